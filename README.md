@@ -1,0 +1,3 @@
+# Translated Help Screenshots
+
+An HTTP service that stores a manual's localized screenshots. SPEC.md says what it's for.

@@ -1,0 +1,19 @@
+// Steps that the scenes share. A scene runs the real server on a simulated network, disk and clock.
+import json
+import server/scenarios { TestClient, anonymous, as_user }
+
+pub const admin_settings: List<Text> = ["ADMIN_NAME=admin", "ADMIN_PASSWORD=admin password"]
+
+pub fn sign_up(name: Str) -> TestClient {
+  as_user(name).with_login(anonymous().post("/join", "name={name}&password={name}+password", :form))
+}
+
+pub fn log_in(name: Str) -> TestClient {
+  as_user(name)
+    .with_login(anonymous().post("/login", "name={name}&password={name}+password", :form))
+}
+
+pub fn add_language(coordinator: TestClient, tag: Str) {
+  body = json.object().put("tag", tag).put("name", "Language {tag}").finish()
+  expect coordinator.post("/languages", body).status() == 201
+}

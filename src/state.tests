@@ -1,0 +1,28 @@
+// These tests break each rule in `State.rules` on purpose. The routes never do, so nothing else
+// would notice if a rule were weakened or removed.
+
+fn sample() -> State {
+  var state = State {}
+  for tag in ["de", "fr"] { state.languages.put(tag, Language { name: tag }) }
+  state
+}
+
+// Returns whether the rules let `user_id` make this edit to the sample. Cora is a coordinator.
+fn is_allowed(user_id: Str, make_edit: fn(edit State)) -> Bool {
+  before = sample()
+  role = if user_id == "cora" { access.coordinator_role } else { 0 }
+  var after = copy before, tx = saved_state.fake_tx(user_id, Moment.epoch(), role)
+  make_edit(edit after)
+  saved_state.run_rules(before, after, edit tx)
+  tx.broken_rule is none
+}
+
+fn only_coordinators_may(make_edit: fn(edit State)) -> Bool {
+  is_allowed("cora", make_edit)
+    and not is_allowed("ann", make_edit)
+    and not is_allowed("", make_edit)
+}
+
+test "only a coordinator changes the catalog" {
+  expect only_coordinators_may(state => state.languages.put("es", Language { name: "Spanish" }))
+}
