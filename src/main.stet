@@ -12,11 +12,13 @@ import server/saved_state
 import ./access
 import ./accounts
 import ./languages
+import ./teams
 import ./state { database }
 
 fn add_routes(edit router: http.Router<Text>) {
   accounts.add_routes(edit router)
   languages.add_routes(edit router)
+  teams.add_routes(edit router)
   router.health("/healthz", () => true)
 }
 

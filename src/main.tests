@@ -1,6 +1,6 @@
 // These tests run the real server on a simulated network, disk and clock.
 import server/scenarios { anonymous, day, kill, start, wait }
-import ./scenes { add_language, log_in, sign_up }
+import ./scenes { add_language, add_translator, log_in, sign_up }
 
 with scenarios
 
@@ -28,5 +28,37 @@ test "an old session needs the password to delete the account" {
     wait(day)
     expect ann.delete("/me").status() == 403
     expect ann.call("DELETE", "/me", `{"password":"ann password"}`).status() == 204
+  })
+}
+
+test "only an administrator appoints and dismisses coordinators" {
+  with_server(() => {
+    (admin, cora, ann) = (log_in("admin"), sign_up("cora"), sign_up("ann"))
+    expect ann.put("/coordinators/ann", "").status() == 403
+    expect admin.put("/coordinators/nobody", "").text_at("error") == "unknown_member"
+    expect admin.put("/coordinators/cora", "").status() == 204
+    add_language(cora, "de")
+    expect cora.put("/coordinators/ann", "").status() == 403
+    expect cora.delete("/coordinators/admin").status() == 403
+    expect admin.delete("/coordinators/admin").status() == 403
+
+    expect admin.delete("/coordinators/cora").status() == 204
+    expect cora.post("/languages", `{"tag":"fr","name":"French"}`).status() == 403
+  })
+}
+
+test "a team has those whom a coordinator added, until they're removed or leave" {
+  with_server(() => {
+    admin = log_in("admin")
+    add_language(admin, "de")
+    (ann, bo) = (add_translator(admin, "de", "ann"), add_translator(admin, "de", "bo"))
+    expect admin.get("/languages/de/team").json_at("translators") == `["ann","bo"]`
+    expect admin.put("/languages/fr/team/ann", "").text_at("error") == "unknown_language"
+    expect ann.delete("/languages/de/team/bo").status() == 403
+
+    expect admin.delete("/languages/de/team/ann").status() == 204
+    expect bo.call("DELETE", "/me", `{"password":"bo password"}`).status() == 204
+    _ = sign_up("bo")  // Someone else takes the name, but not the seat.
+    expect admin.get("/languages/de/team").json_at("translators") == "[]"
   })
 }

@@ -17,3 +17,9 @@ pub fn add_language(coordinator: TestClient, tag: Str) {
   body = json.object().put("tag", tag).put("name", "Language {tag}").finish()
   expect coordinator.post("/languages", body).status() == 201
 }
+
+pub fn add_translator(coordinator: TestClient, language: Str, name: Str) -> TestClient {
+  translator = sign_up(name)
+  expect coordinator.put("/languages/{language}/team/{name}", "").status() == 204
+  translator
+}

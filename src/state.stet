@@ -1,4 +1,5 @@
 // The stored data, and the rules that every change has to follow.
+import error
 import server/saved_state { Tx }
 import server/store
 import ./access
@@ -6,10 +7,29 @@ import ./names { Title }
 
 pub data Language { name: Title }
 
-pub type State { pub languages: store.Table<Text, Language> = store.Table() }  // by tag
+// A translator's place on a language's team.
+pub data Seat {}
+
+pub type State {
+  pub languages: store.Table<Text, Language> = store.Table(),  // by tag
+  pub seats: store.Table<(Text, Text), Seat> = store.Table(),  // by language and member id
+}
+
 pub State is store.Tables
 
 pub const database = saved_state.Database<State>.new()
+
+pub fn State.require_language(self, language: Str) {
+  if not @languages.has(language) {
+    fail error.new(404, "There's no such language.", code: "unknown_language")
+  }
+}
+
+// Takes a removed member off their teams. The library calls it as that member.
+pub fn State.remove_member(edit self, edit tx: Tx, _member_id: Str) {
+  State { languages: _, seats: _ } = self  // A new table won't compile until it's listed here.
+  for language in @languages.all().keys() { @seats.remove((language, tx.user_id)) }
+}
 
 pub State is saved_state.Stored {
   keeps_members = true
@@ -17,12 +37,16 @@ pub State is saved_state.Stored {
   // This runs after every change, whichever route made it. If a rule is broken, nothing is saved.
   fn rules(before: State, after: State, edit tx: Tx) {
     // A new table won't compile until it's listed here.
-    State { languages } = after
+    State { languages, seats } = after
+    is_coordinator = tx.role >= access.coordinator_role
 
     keeps_catalog = languages.all_changes(before.languages, (_, _, _) => false)
-    tx.guard_rule(
-      "only a coordinator changes the catalog",
-      keeps_catalog or tx.role >= access.coordinator_role,
+    tx.guard_rule("only a coordinator changes the catalog", is_coordinator or keeps_catalog)
+
+    only_leaves = seats.all_changes(
+      before.seats,
+      ((_, member), _, seat) => member == tx.user_id and seat is none,
     )
+    tx.guard_rule("only a coordinator chooses a team", is_coordinator or only_leaves)
   }
 }

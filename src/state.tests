@@ -4,6 +4,8 @@
 fn sample() -> State {
   var state = State {}
   for tag in ["de", "fr"] { state.languages.put(tag, Language { name: tag }) }
+  state.seats.put(("de", "ann"), Seat {})
+  state.seats.put(("fr", "bo"), Seat {})
   state
 }
 
@@ -25,4 +27,16 @@ fn only_coordinators_may(make_edit: fn(edit State)) -> Bool {
 
 test "only a coordinator changes the catalog" {
   expect only_coordinators_may(state => state.languages.put("es", Language { name: "Spanish" }))
+}
+
+test "only a coordinator chooses a team, though a member may leave" {
+  expect only_coordinators_may(state => state.seats.put(("fr", "ann"), Seat {}))
+  expect only_coordinators_may(state => state.seats.remove(("fr", "bo")))
+  expect is_allowed("ann", state => state.seats.remove(("de", "ann")))
+}
+
+test "a removed member loses their seats, and nobody else does" {
+  var state = sample(), tx = saved_state.fake_tx("ann", Moment.epoch())
+  state.remove_member(edit tx, "ann")
+  expect state.seats.all().keys() == [("fr", "bo")]
 }
