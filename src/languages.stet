@@ -1,31 +1,36 @@
-// The routes for languages.
+// The routes for languages and their fallbacks.
 import error
 import json { Json }
 import server/http { Anyone, Created, Reply, Request, Response, Staff }
 import server/verbs { Verbs }
+import ./chains
 import ./names { Tag, Title }
-import ./state { database, Language }
+import ./state { database, State }
 
 const max_languages = 500
 
 pub fn add_routes(edit router: http.Router<Text>) {
   router.read("GET /languages", list)
   router.write("POST /languages", create)
+  router.write("PUT /languages/:language/fallback", set_fallback)
+  router.write("DELETE /languages/:language/fallback", clear_fallback)
 }
 
-data LanguageView is Json { tag: Text, name: Text }
+data LanguageView is Json { tag: Text, name: Text, chain: List<Text> }
 data LanguageList is Json { languages: List<LanguageView> }
+
+fn view(state: State, tag: Text) -> LanguageView {
+  language = state.languages.get(tag) else panic("the caller has found this language")
+  LanguageView { tag, name: language.name, chain: chains.chain_of(state.languages, tag) }
+}
 
 fn list(_: Anyone, request: Request) -> LanguageList {
   database.read(request, state => {
-    LanguageList {
-      languages: state.languages.all()
-        .map(row => LanguageView { tag: row.key(), name: row.value().name }),
-    }
+    LanguageList { languages: state.languages.all().keys().map(tag => view(state, tag)) }
   })
 }
 
-data NewLanguage is Json { tag: Tag, name: Title }
+data NewLanguage is Json { tag: Tag, name: Title, fallback: Tag? }
 
 fn create(caller: Staff<Text>, request: Request, new: NewLanguage) -> Response {
   database.write(request, caller, (state, _) => {
@@ -37,7 +42,38 @@ fn create(caller: Staff<Text>, request: Request, new: NewLanguage) -> Response {
       fail error.conflict("There are too many languages.", code: "too_many")
     }
 
-    state.languages.insert(new.tag, Language { name: new.name })
-    Created(LanguageView { tag: new.tag, name: new.name }).respond()
+    chains.add(edit state.languages, new.tag, new.name)
+    link(edit state, new.tag, new.fallback)
+    Created(view(state, new.tag)).respond()
   })
+}
+
+data NewFallback is Json { fallback: Tag }
+
+fn set_fallback(
+  caller: Staff<Text>,
+  request: Request,
+  language: Tag,
+  new: NewFallback,
+) -> Response {
+  database.write(request, caller, (state, _) => {
+    link(edit state, language, new.fallback)
+    http.json_of(200, view(state, language))
+  })
+}
+
+fn clear_fallback(caller: Staff<Text>, request: Request, language: Tag) -> Response {
+  database.write(request, caller, (state, _) => {
+    link(edit state, language, none)
+    http.json_of(200, view(state, language))
+  })
+}
+
+fn link(edit state: State, language: Text, fallback: Tag?) {
+  state.require_language(language)
+  if fallback is some(tag) and not state.languages.has(tag) {
+    fail error.new(422, "Add the fallback language first.", code: "unknown_fallback")
+  }
+
+  chains.set_fallback(edit state.languages, language, fallback)
 }

@@ -1,6 +1,7 @@
 // These tests run the real server on a simulated network, disk and clock.
+import tasks
 import server/scenarios { anonymous, day, kill, start, wait }
-import ./scenes { add_language, add_translator, log_in, sign_up }
+import ./scenes { add_language, add_translator, log_in, set_fallback, sign_up }
 
 with scenarios
 
@@ -60,5 +61,39 @@ test "a team has those whom a coordinator added, until they're removed or leave"
     expect bo.call("DELETE", "/me", `{"password":"bo password"}`).status() == 204
     _ = sign_up("bo")  // Someone else takes the name, but not the seat.
     expect admin.get("/languages/de/team").json_at("translators") == "[]"
+  })
+}
+
+test "a chain follows each fallback, and can't be closed into a loop" {
+  with_server(() => {
+    admin = log_in("admin")
+    for tag in ["en", "es"] { add_language(admin, tag) }
+    catalan = admin.post("/languages", `{"tag":"ca","name":"Català","fallback":"es"}`)
+    expect catalan.json_at("chain") == `["ca","es"]`
+    expect set_fallback(admin, "es", "en").status() == 200
+    expect anonymous().get("/languages").json_at("languages.0.chain") == `["ca","es","en"]`
+
+    for tag in ["ca", "es", "en"] {
+      expect set_fallback(admin, "en", tag).text_at("error") == "loop"
+    }
+
+    expect set_fallback(admin, "en", "fr").text_at("error") == "unknown_fallback"
+    expect admin.post("/languages", `{"tag":"fr","name":"F","fallback":"fr"}`).status() == 409
+    expect anonymous().get("/languages").int_at("languages.size") == 3
+
+    expect admin.delete("/languages/es/fallback").json_at("chain") == `["es"]`
+    expect set_fallback(admin, "en", "ca").json_at("chain") == `["en","ca","es"]`
+  })
+}
+
+test "when three requests would close a loop between them, just one is refused" {
+  with_server(() => {
+    (admin, tags) = (log_in("admin"), ["ca", "es", "pt"])
+    for tag in tags { add_language(admin, tag) }
+    statuses = simulate(only: [], () => {
+      tasks.map_index(3, i => set_fallback(admin, tags[i], tags[(i + 1) % 3]).status())
+    })
+
+    expect statuses.sorted() == [200, 200, 409]
   })
 }

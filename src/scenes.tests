@@ -1,6 +1,6 @@
 // Steps that the scenes share. A scene runs the real server on a simulated network, disk and clock.
 import json
-import server/scenarios { TestClient, anonymous, as_user }
+import server/scenarios { Reply, TestClient, anonymous, as_user }
 
 pub const admin_settings: List<Text> = ["ADMIN_NAME=admin", "ADMIN_PASSWORD=admin password"]
 
@@ -22,4 +22,11 @@ pub fn add_translator(coordinator: TestClient, language: Str, name: Str) -> Test
   translator = sign_up(name)
   expect coordinator.put("/languages/{language}/team/{name}", "").status() == 204
   translator
+}
+
+pub fn set_fallback(coordinator: TestClient, language: Str, fallback: Str) -> Reply {
+  coordinator.put(
+    "/languages/{language}/fallback",
+    json.object().put("fallback", fallback).finish(),
+  )
 }

@@ -3,15 +3,13 @@ import error
 import server/saved_state { Tx }
 import server/store
 import ./access
-import ./names { Title }
-
-pub data Language { name: Title }
+import ./chains { Languages }
 
 // A translator's place on a language's team.
 pub data Seat {}
 
 pub type State {
-  pub languages: store.Table<Text, Language> = store.Table(),  // by tag
+  pub languages: Languages = store.Table(),
   pub seats: store.Table<(Text, Text), Seat> = store.Table(),  // by language and member id
 }
 
@@ -48,5 +46,16 @@ pub State is saved_state.Stored {
       ((_, member), _, seat) => member == tx.user_id and seat is none,
     )
     tx.guard_rule("only a coordinator chooses a team", is_coordinator or only_leaves)
+
+    // A new server has no loops, and no route can make one.
+    if not tx.skips_proof {
+      proved require if chains.has_no_loops(before.languages) { chains.has_no_loops(languages) }
+    }
   }
+}
+
+pub proof fn new_state_has_no_loops() {
+  claim chains.has_no_loops(State {}.languages)
+
+  chains.no_fallbacks_make_no_loops(State {}.languages)
 }
