@@ -13,12 +13,14 @@ import ./access
 import ./accounts
 import ./languages
 import ./teams
+import ./releases
 import ./state { database }
 
 fn add_routes(edit router: http.Router<Text>) {
   accounts.add_routes(edit router)
   languages.add_routes(edit router)
   teams.add_routes(edit router)
+  releases.add_routes(edit router)
   router.health("/healthz", () => true)
 }
 

@@ -1,7 +1,9 @@
 // These tests run the real server on a simulated network, disk and clock.
 import tasks
 import server/scenarios { anonymous, day, kill, start, wait }
-import ./scenes { add_language, add_translator, log_in, set_fallback, sign_up }
+import ./scenes {
+  add_language, add_release, add_translator, log_in, set_fallback, set_pages, sign_up,
+}
 
 with scenarios
 
@@ -95,5 +97,27 @@ test "when three requests would close a loop between them, just one is refused" 
     })
 
     expect statuses.sorted() == [200, 200, 409]
+  })
+}
+
+test "releases are listed in the order that they were added" {
+  with_server(() => {
+    admin = log_in("admin")
+    for name in ["9", "10"] { add_release(admin, name, `{}`) }
+    expect admin.post("/releases", `{"name":"9"}`).text_at("error") == "exists"
+    expect anonymous().get("/releases").json_at("releases") == `["9","10"]`
+  })
+}
+
+test "an upload of pages replaces that release's, and counts a figure once on each" {
+  with_server(() => {
+    admin = log_in("admin")
+    for name in ["4", "46"] { add_release(admin, name, `{"intro":["dock"]}`) }
+    expect set_pages(admin, "4", `{"net/wifi":["menu","menu"]}`).status() == 204
+    expect set_pages(admin, "4", `{"intro":["../dock"]}`).status() == 400
+    expect set_pages(admin, "4", `{"intro":["dock"],"intro":["menu"]}`).status() == 400
+    expect set_pages(admin, "5", `{}`).text_at("error") == "unknown_release"
+    expect anonymous().get("/releases/4/pages").json_at("pages") == `{"net/wifi":["menu"]}`
+    expect anonymous().get("/releases/46/pages").json_at("pages") == `{"intro":["dock"]}`
   })
 }

@@ -7,6 +7,18 @@ pub type Tag = Text where is_tag(it), "must be a language tag such as de, pt-BR 
 // What people call a language.
 pub type Title = Text where 1 <= it.size <= 200
 
+// A release or a figure. A builder can use it as a file's name, or in a URL, without escaping it.
+pub type Name = Text
+  where is_name(it), "must be letters, digits and . _ -, and begin with a letter or a digit"
+
+pub type PageName = Text where 1 <= it.size <= 200
+
+fn is_name(text: [u8]) -> Bool {
+  1 <= text.size <= 128
+    and text[0] is not '.' | '_' | '-'
+    and text.all(c => c is 'a'..='z' | 'A'..='Z' | '0'..='9' | '.' | '_' | '-')
+}
+
 fn is_tag(text: Str) -> Bool {
   if text.size > 35 { return false }
   for at, subtag in text.split('-').list() {
@@ -37,4 +49,9 @@ fn is_later_subtag(subtag: [u8]) -> Bool {
 test "a tag has one spelling" {
   expect is_tag(each("de", "ast", "pt-BR", "es-419", "zh-Hant-TW", "ca-valencia", "de-1996"))
   expect not is_tag(each("", "d", "DE", "pt_BR", "pt-br", "sr-latn", "de-", "-de", "de\r\n", "dé"))
+}
+
+test "a name can't leave a builder's folder, or pass for an option" {
+  expect is_name(each("46", "3.38.1", "wifi-menu.png", "Top_bar"))
+  expect not is_name(each("", ".", "..", "../x", "a/b", "a\\b", "-rf", "a b", "a?b"))
 }

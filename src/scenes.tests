@@ -30,3 +30,12 @@ pub fn set_fallback(coordinator: TestClient, language: Str, fallback: Str) -> Re
     json.object().put("fallback", fallback).finish(),
   )
 }
+
+pub fn add_release(coordinator: TestClient, name: Str, pages: Str) {
+  expect coordinator.post("/releases", json.object().put("name", name).finish()).status() == 201
+  expect set_pages(coordinator, name, pages).status() == 204
+}
+
+pub fn set_pages(coordinator: TestClient, release: Str, pages: Str) -> Reply {
+  coordinator.put("/releases/{release}/pages", "\{\"pages\":{pages}}")
+}

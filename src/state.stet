@@ -8,9 +8,17 @@ import ./chains { Languages }
 // A translator's place on a language's team.
 pub data Seat {}
 
+// `position` counts the releases that were added before this one.
+pub data Release { position: Size }
+
+// A place for a screenshot in one release's manual, with the distinct pages that show it.
+pub data Figure { pages: List<Text> }
+
 pub type State {
   pub languages: Languages = store.Table(),
-  pub seats: store.Table<(Text, Text), Seat> = store.Table(),  // by language and member id
+  pub seats: store.Table<(Text, Text), Seat> = store.Table(),      // by language and member id
+  pub releases: store.Table<Text, Release> = store.Table(),        // by name
+  pub figures: store.Table<(Text, Text), Figure> = store.Table(),  // by release and name
 }
 
 pub State is store.Tables
@@ -23,9 +31,14 @@ pub fn State.require_language(self, language: Str) {
   }
 }
 
+pub fn State.require_release(self, release: Str) {
+  if not @releases.has(release) {
+    fail error.new(404, "There's no such release.", code: "unknown_release")
+  }
+}
+
 // Takes a removed member off their teams. The library calls it as that member.
 pub fn State.remove_member(edit self, edit tx: Tx, _member_id: Str) {
-  State { languages: _, seats: _ } = self  // A new table won't compile until it's listed here.
   for language in @languages.all().keys() { @seats.remove((language, tx.user_id)) }
 }
 
@@ -35,10 +48,12 @@ pub State is saved_state.Stored {
   // This runs after every change, whichever route made it. If a rule is broken, nothing is saved.
   fn rules(before: State, after: State, edit tx: Tx) {
     // A new table won't compile until it's listed here.
-    State { languages, seats } = after
+    State { languages, seats, releases, figures } = after
     is_coordinator = tx.role >= access.coordinator_role
 
     keeps_catalog = languages.all_changes(before.languages, (_, _, _) => false)
+      and releases.all_changes(before.releases, (_, _, _) => false)
+      and figures.all_changes(before.figures, (_, _, _) => false)
     tx.guard_rule("only a coordinator changes the catalog", is_coordinator or keeps_catalog)
 
     only_leaves = seats.all_changes(
