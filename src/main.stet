@@ -9,11 +9,13 @@ import server/config
 import server/http
 import server/members
 import server/saved_state
+import server/saved_state_disk
 import ./access
 import ./accounts
 import ./languages
 import ./teams
 import ./releases
+import ./tables
 import ./state { database }
 
 fn add_routes(edit router: http.Router<Text>) {
@@ -21,6 +23,7 @@ fn add_routes(edit router: http.Router<Text>) {
   languages.add_routes(edit router)
   teams.add_routes(edit router)
   releases.add_routes(edit router)
+  tables.add_routes(edit router)
   router.health("/healthz", () => true)
 }
 
@@ -36,7 +39,7 @@ fn main() {
 
   // Check the settings first, since opening the data may upgrade it, and that can't be undone.
   http_config.validate(host)
-  with saved_state.Store = database.open() {
+  with saved_state.Store = saved_state_disk.open(database) {
     members.add_admin_from_env("ADMIN_NAME", "ADMIN_PASSWORD", database, access.administrator_role)
     cores.each(config.core_count(port), _ => {
       http.serve(

@@ -2,7 +2,7 @@
 import tasks
 import server/scenarios { anonymous, day, kill, start, wait }
 import ./scenes {
-  add_language, add_release, add_translator, log_in, set_fallback, set_pages, sign_up,
+  add_language, add_release, add_translator, log_in, set_fallback, set_messages, set_pages, sign_up,
 }
 
 with scenarios
@@ -119,5 +119,31 @@ test "an upload of pages replaces that release's, and counts a figure once on ea
     expect set_pages(admin, "5", `{}`).text_at("error") == "unknown_release"
     expect anonymous().get("/releases/4/pages").json_at("pages") == `{"net/wifi":["menu"]}`
     expect anonymous().get("/releases/46/pages").json_at("pages") == `{"intro":["dock"]}`
+  })
+}
+
+test "an upload replaces one whole message table, and a bad one changes nothing" {
+  with_server(() => {
+    admin = log_in("admin")
+    add_release(admin, "46", `{}`)
+    for tag in ["pt", "pt-BR"] {
+      add_language(admin, tag)
+      expect set_messages(admin, "46", tag, `{"a":"1","b":"2","c":"3"}`).status() == 204
+    }
+
+    expect set_messages(admin, "46", "pt", `{"d":"4","b":"two","a":"1"}`).status() == 204
+    for bad in [`{"a":""}`, `{"":"1"}`, `{"a":"1","a":"2"}`, `{"a":null}`] {
+      expect set_messages(admin, "46", "pt", bad).status() == 400
+    }
+
+    expect set_messages(admin, "47", "pt", `{}`).text_at("error") == "unknown_release"
+    expect set_messages(admin, "46", "de", `{}`).text_at("error") == "unknown_language"
+
+    kill()
+    start([])
+    portuguese = anonymous().get("/releases/46/languages/pt/messages")
+    brazilian = anonymous().get("/releases/46/languages/pt-BR/messages")
+    expect portuguese.json_at("messages") == `{"a":"1","b":"two","d":"4"}`
+    expect brazilian.json_at("messages") == `{"a":"1","b":"2","c":"3"}`
   })
 }

@@ -13,6 +13,12 @@ pub type Name = Text
 
 pub type PageName = Text where 1 <= it.size <= 200
 
+pub type MessageId = Text where 1 <= it.size <= 512
+
+// In gettext an empty text means "not translated". If it were accepted, the source text that's
+// displayed in its place could change without any picture being seen as outdated.
+pub type MessageText = Text where 1 <= it.size <= 8_192
+
 fn is_name(text: [u8]) -> Bool {
   1 <= text.size <= 128
     and text[0] is not '.' | '_' | '-'

@@ -39,3 +39,7 @@ pub fn add_release(coordinator: TestClient, name: Str, pages: Str) {
 pub fn set_pages(coordinator: TestClient, release: Str, pages: Str) -> Reply {
   coordinator.put("/releases/{release}/pages", "\{\"pages\":{pages}}")
 }
+
+pub fn set_messages(coordinator: TestClient, release: Str, language: Str, messages: Str) -> Reply {
+  coordinator.put("/releases/{release}/languages/{language}/messages", "\{\"messages\":{messages}}")
+}

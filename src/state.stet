@@ -19,6 +19,9 @@ pub type State {
   pub seats: store.Table<(Text, Text), Seat> = store.Table(),      // by language and member id
   pub releases: store.Table<Text, Release> = store.Table(),        // by name
   pub figures: store.Table<(Text, Text), Figure> = store.Table(),  // by release and name
+
+  // Each message's text, by release, language and id. Every release adds as many rows again.
+  pub messages: store.Table<(Text, Text, Text), Text, store.OnDisk> = store.Table(),
 }
 
 pub State is store.Tables
@@ -37,6 +40,12 @@ pub fn State.require_release(self, release: Str) {
   }
 }
 
+// An edition is one release in one language.
+pub fn State.require_edition(self, release: Str, language: Str) {
+  @require_release(release)
+  @require_language(language)
+}
+
 // Takes a removed member off their teams. The library calls it as that member.
 pub fn State.remove_member(edit self, edit tx: Tx, _member_id: Str) {
   for language in @languages.all().keys() { @seats.remove((language, tx.user_id)) }
@@ -48,12 +57,13 @@ pub State is saved_state.Stored {
   // This runs after every change, whichever route made it. If a rule is broken, nothing is saved.
   fn rules(before: State, after: State, edit tx: Tx) {
     // A new table won't compile until it's listed here.
-    State { languages, seats, releases, figures } = after
+    State { languages, seats, releases, figures, messages } = after
     is_coordinator = tx.role >= access.coordinator_role
 
     keeps_catalog = languages.all_changes(before.languages, (_, _, _) => false)
       and releases.all_changes(before.releases, (_, _, _) => false)
       and figures.all_changes(before.figures, (_, _, _) => false)
+      and messages.all_changes(before.messages, (_, _, _) => false)
     tx.guard_rule("only a coordinator changes the catalog", is_coordinator or keeps_catalog)
 
     only_leaves = seats.all_changes(

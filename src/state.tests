@@ -30,6 +30,7 @@ test "only a coordinator changes the catalog" {
   expect only_coordinators_may(state => state.languages.put("es", Language { name: "Spanish" }))
   expect only_coordinators_may(state => state.releases.put("48", Release { position: 2 }))
   expect only_coordinators_may(state => state.figures.put(("46", "dock"), Figure { pages: ["a"] }))
+  expect only_coordinators_may(state => state.messages.put(("46", "de", "ok"), "Gut"))
 }
 
 test "only a coordinator chooses a team, though a member may leave" {

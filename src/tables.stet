@@ -1,0 +1,65 @@
+// The routes for message tables, which say what the desktop displays in one release and language.
+import error
+import json { Json }
+import server/http { Anyone, Request, Response, Staff }
+import server/verbs { Verbs }
+import ./names { MessageId, MessageText, Name, Tag }
+import ./state { database, State }
+
+const max_messages = 50_000
+const page_size = 1_000
+
+pub fn add_routes(edit router: http.Router<Text>) {
+  router.read("GET /releases/:release/languages/:language/messages", list)
+  router.with(http.Options { max_body: 16 << 20, cpu: 5s }, group => {
+    group.write("PUT /releases/:release/languages/:language/messages", replace_table)
+  })
+}
+
+data NewTable is Json { messages: Map<MessageId, MessageText> }
+
+fn replace_table(
+  caller: Staff<Text>,
+  request: Request,
+  release: Name,
+  language: Tag,
+  new: NewTable,
+) -> Response {
+  if new.messages.size > max_messages {
+    fail error.new(422, "A table may have {max_messages} messages.", code: "too_many")
+  }
+
+  database.write(request, caller, (state, _) => {
+    state.require_edition(release, language)
+    save_table(edit state, release, language, new)
+    http.empty(204)
+  })
+}
+
+// A corrected table is mostly the same as the last one, so this writes only what differs.
+fn save_table(edit state: State, release: Text, language: Text, new: NewTable) {
+  var unchanged = Set<Text>(), dropped = List<Text>()
+  for row in state.messages.all().under((release, language)) {
+    (_, _, id) = row.key()
+    text = new.messages.get(id)
+    if text is none { dropped.push(id) } else if text == row.value() { unchanged.add(id) }
+  }
+
+  for id in dropped { state.messages.remove((release, language, id)) }
+
+  for id, text in new.messages {
+    if not unchanged.has(id) { state.messages.put((release, language, id), text) }
+  }
+}
+
+data Cursor is http.Query { from: Text = "" }
+data TablePage is Json { messages: Map<Text, Text>, next: Text? }
+
+fn list(_: Anyone, request: Request, release: Name, language: Tag, cursor: Cursor) -> TablePage {
+  database.read(request, state => {
+    state.require_edition(release, language)
+    rows = state.messages.all().under((release, language))
+    page = rows.page(cursor.from, page_size, ((_, _, id), text) => (id, text))
+    TablePage { messages: Map.of_pairs(page.items), next: page.next }
+  })
+}
