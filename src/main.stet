@@ -16,6 +16,7 @@ import ./languages
 import ./teams
 import ./releases
 import ./tables
+import ./pictures
 import ./state { database }
 
 fn add_routes(edit router: http.Router<Text>) {
@@ -24,6 +25,7 @@ fn add_routes(edit router: http.Router<Text>) {
   teams.add_routes(edit router)
   releases.add_routes(edit router)
   tables.add_routes(edit router)
+  pictures.add_routes(edit router)
   router.health("/healthz", () => true)
 }
 

@@ -43,3 +43,16 @@ pub fn set_pages(coordinator: TestClient, release: Str, pages: Str) -> Reply {
 pub fn set_messages(coordinator: TestClient, release: Str, language: Str, messages: Str) -> Reply {
   coordinator.put("/releases/{release}/languages/{language}/messages", "\{\"messages\":{messages}}")
 }
+
+// Returns a file that begins as a PNG does. `content` tells it from others.
+pub fn png(content: Str) -> List<u8> {
+  signature: List<u8> = [
+    0x89, 'P', 'N', 'G', '\r', '\n', 0x1a, '\n', 0, 0, 0, 13, 'I', 'H', 'D', 'R',
+  ]
+  concat([signature, content])
+}
+
+// `path` ends with the query that names the visible messages.
+pub fn put_picture(translator: TestClient, path: Str, content: Str) -> Reply {
+  translator.call_with_bytes("PUT", path, png(content))
+}

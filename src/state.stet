@@ -1,5 +1,7 @@
 // The stored data, and the rules that every change has to follow.
 import error
+import json { Json }
+import server/attachments
 import server/saved_state { Tx }
 import server/store
 import ./access
@@ -14,6 +16,12 @@ pub data Release { position: Size }
 // A place for a screenshot in one release's manual, with the distinct pages that show it.
 pub data Figure { pages: List<Text> }
 
+pub data Message is Json { id: Text, text: Text }
+
+// `wording` is a copy of what its messages said when it was uploaded. Looking that up in its
+// release's table instead would let a correction there pass for a correction of the picture.
+pub data Picture { wording: List<Message>, file: attachments.File, media_type: Text }
+
 pub type State {
   pub languages: Languages = store.Table(),
   pub seats: store.Table<(Text, Text), Seat> = store.Table(),      // by language and member id
@@ -22,6 +30,9 @@ pub type State {
 
   // Each message's text, by release, language and id. Every release adds as many rows again.
   pub messages: store.Table<(Text, Text, Text), Text, store.OnDisk> = store.Table(),
+
+  // By language, figure and the release that it was taken in.
+  pub pictures: store.Table<(Text, Text, Text), Picture, store.OnDisk> = store.Table(),
 }
 
 pub State is store.Tables
@@ -46,18 +57,32 @@ pub fn State.require_edition(self, release: Str, language: Str) {
   @require_language(language)
 }
 
-// Takes a removed member off their teams. The library calls it as that member.
+pub fn State.require_figure(self, release: Str, figure: Str) {
+  if not @figures.has((release, figure)) {
+    fail error.new(404, "No page of this release has that figure.", code: "unknown_figure")
+  }
+}
+
+// Whether each of these messages has the same text in this release and language.
+pub spec fn State.has_wording(self, release: Text, language: Text, wording: [Message]) -> Bool {
+  every shown in wording {
+    @messages.row((release, language, shown.id)) == some(shown.text)
+  }
+}
+
+// Takes a removed member off their teams, whose pictures stay. The library calls it as that member.
 pub fn State.remove_member(edit self, edit tx: Tx, _member_id: Str) {
   for language in @languages.all().keys() { @seats.remove((language, tx.user_id)) }
 }
 
 pub State is saved_state.Stored {
   keeps_members = true
+  keeps_files = true
 
   // This runs after every change, whichever route made it. If a rule is broken, nothing is saved.
   fn rules(before: State, after: State, edit tx: Tx) {
     // A new table won't compile until it's listed here.
-    State { languages, seats, releases, figures, messages } = after
+    State { languages, seats, releases, figures, messages, pictures } = after
     is_coordinator = tx.role >= access.coordinator_role
 
     keeps_catalog = languages.all_changes(before.languages, (_, _, _) => false)
@@ -71,6 +96,13 @@ pub State is saved_state.Stored {
       ((_, member), _, seat) => member == tx.user_id and seat is none,
     )
     tx.guard_rule("only a coordinator chooses a team", is_coordinator or only_leaves)
+
+    only_own_team = pictures.all_changes(
+      before.pictures,
+      ((language, _, _), _, _) => before.seats.has((language, tx.user_id)),
+    )
+    kept_own_team = tx.keeps_rule("only a language's team changes its pictures", only_own_team)
+    proved require kept_own_team
 
     // A new server has no loops, and no route can make one.
     if not tx.skips_proof {

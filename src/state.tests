@@ -2,11 +2,16 @@
 // would notice if a rule were weakened or removed.
 import ./chains { Language }
 
+fn picture(contents: Str) -> Picture {
+  Picture { wording: [], file: attachments.fake_file(contents), media_type: "image/png" }
+}
+
 fn sample() -> State {
   var state = State {}
   for tag in ["de", "fr"] { state.languages.put(tag, Language { name: tag }) }
   state.seats.put(("de", "ann"), Seat {})
   state.seats.put(("fr", "bo"), Seat {})
+  state.pictures.put(("de", "menu", "46"), picture("old"))
   state
 }
 
@@ -43,4 +48,13 @@ test "a removed member loses their seats, and nobody else does" {
   var state = sample(), tx = saved_state.fake_tx("ann", Moment.epoch())
   state.remove_member(edit tx, "ann")
   expect state.seats.all().keys() == [("fr", "bo")]
+}
+
+test "only a language's team changes its pictures" {
+  user = each("ann", "bo", "cora", "")
+  release = each("46", "47")
+  is_on_team = user == "ann"
+  expect is_allowed(user, state => state.pictures.put(("de", "menu", release), picture("new")))
+    == is_on_team
+  expect is_allowed(user, state => state.pictures.remove(("de", "menu", "46"))) == is_on_team
 }

@@ -1,0 +1,157 @@
+// The routes for one picture, which is named by the release that it was taken in, its language and
+// the figure that it's for.
+import error
+import json { Json }
+import server/attachments
+import server/blobs
+import server/http { Anyone, Request, Response, SignedIn }
+import server/rules
+import server/verbs { Verbs }
+import ./access
+import ./names { MessageId, Name, Tag }
+import ./state { database, Message, Picture, State }
+
+const max_picture_bytes = 10 << 20
+const max_messages_shown = 200
+
+pub fn add_routes(edit router: http.Router<Text>) {
+  router.stream("GET /releases/:release/languages/:language/pictures/:figure", download)
+  router.write("DELETE /releases/:release/languages/:language/pictures/:figure", remove)
+  router.with(
+    http.Options { max_body: max_picture_bytes, stream_body: true, time_limit: 10m },
+    group => {
+      group.write_stream("PUT /releases/:release/languages/:language/pictures/:figure", upload)
+    },
+  )
+}
+
+// The messages that are visible in a picture, as in ?message=ok&message=cancel.
+data Visible is http.Query { message: List<MessageId> = [], textless: Bool = false }
+
+// A picture with no messages never goes out of date, so that mustn't be what forgetting them means.
+fn Visible.ids(self) -> List<MessageId> {
+  if @message.is_empty() != @textless {
+    fail error.bad_request(
+      "Send either a `message` for each one that's visible, or textless=true.",
+      code: "messages_needed",
+    )
+  }
+
+  ids = Set.of(@message).keys()
+  if ids.size > max_messages_shown {
+    fail error.new(422, "A picture may show {max_messages_shown} messages.", code: "too_many")
+  }
+
+  ids
+}
+
+// Returns what these messages say now, which is taken to be what the picture shows. Returns none if
+// the table lacks one of them.
+fn wording_of(state: State, release: Text, language: Text, ids: [MessageId]) -> List<Message>? {
+  claim if result is some(wording) {
+    wording.size == ids.size
+      and state.has_wording(release, language, wording)
+      and every i in 0..ids.size { wording[i].id == ids[i] }
+  }
+
+  var wording = List<Message>()
+  for id in ids {
+    wording.push(Message { id, text: try state.messages.get((release, language, id)) })
+  }
+
+  wording
+}
+
+// An error in the usual form, which also names the ids, since a picture may have dozens.
+data UnknownMessages is Json { error: Text, message: Text, ids: List<Text> }
+
+fn refuse_unknown(state: State, release: Text, language: Text, ids: [MessageId]) -> Response {
+  var unknown = List<Text>()
+  for id in ids {
+    if not state.messages.has((release, language, id)) { unknown.push(id) }
+  }
+
+  message = "This release's table for the language lacks these messages."
+  http.json(422, json.encode(UnknownMessages { error: "unknown_message", message, ids: unknown }))
+}
+
+data Uploaded is Json { sha256: Text, wording: List<Message> }
+
+fn upload(
+  caller: SignedIn<Text>,
+  edit out: http.Stream,
+  request: Request,
+  release: Name,
+  language: Tag,
+  figure: Name,
+  visible: Visible,
+) {
+  ids = visible.ids()
+  attachments.receive_only(
+    [:png, :jpeg, :gif, :webp],
+    request,
+    rules.caller(caller),
+    database.upload_folder(),
+    max_picture_bytes,
+    edit out,
+    database,
+    (state, tx) => {
+      state.require_edition(release, language)
+      access.require_translator(state, tx, language)
+      state.require_figure(release, figure)
+      language  // The file counts against the team's quota.
+    },
+    (state, tx, file, file_type) => {
+      // The library has just run the test above, but a proof of the rules can't see that.
+      access.require_translator(state, tx, language)
+      key = (language, figure, release)
+      status: u16 = if state.pictures.has(key) { 200 } else { 201 }
+      wording = wording_of(state, release, language, ids)
+        else return refuse_unknown(state, release, language, ids)
+      state.pictures.put(key, Picture { wording, file, media_type: file_type.media_type })
+      http.json_of(status, Uploaded { sha256: file.sha256, wording })
+    },
+  )
+}
+
+fn remove(
+  caller: SignedIn<Text>,
+  request: Request,
+  release: Name,
+  language: Tag,
+  figure: Name,
+) -> Response {
+  database.write(request, caller, (state, tx) => {
+    state.require_edition(release, language)
+    access.require_translator(state, tx, language)
+    _ = find(state, release, language, figure)
+    state.pictures.remove((language, figure, release))
+    http.empty(204)
+  })
+}
+
+fn find(state: State, release: Text, language: Text, figure: Text) -> Picture {
+  state.pictures.get((language, figure, release))
+    else fail error.new(404, "There's no such picture.", code: "unknown_picture")
+}
+
+fn download(
+  _: Anyone,
+  edit out: http.Stream,
+  request: Request,
+  release: Name,
+  language: Tag,
+  figure: Name,
+) {
+  picture = database.read(request, state => find(state, release, language, figure))
+  send(request, picture, language, edit out)
+}
+
+// Sends a picture, labeled with the language that it's in.
+fn send(request: Request, picture: Picture, language: Str, edit out: http.Stream) {
+  head = http.user_file(picture.media_type, [])
+    .header("content-language", language)
+    .header("etag", "\"{language}.{picture.file.sha256}\"")
+    .header("cache-control", "no-cache")
+  blobs.send_with_if_range(request, database.upload_folder(), picture.file.blob, head, edit out)
+}

@@ -1,0 +1,107 @@
+import tasks
+import server/scenarios { TestClient, anonymous }
+import ./main
+import ./scenes {
+  add_language, add_release, add_translator, log_in, png, put_picture, set_messages,
+}
+
+with scenarios
+
+const menu = "/releases/46/languages/de/pictures/menu"
+
+// Runs a scene for the administrator and Ann, who is on the German team.
+fn with_german_team(scene: fn(TestClient, TestClient)) {
+  scenarios.run(main.main, settings: scenes.admin_settings, () => {
+    admin = log_in("admin")
+    for tag in ["de", "fr"] { add_language(admin, tag) }
+    add_release(admin, "46", `{"intro":["menu"]}`)
+    expect set_messages(admin, "46", "de", `{"open":"Öffnen","Save & quit":"Fertig"}`).status()
+      == 204
+    scene(admin, add_translator(admin, "de", "ann"))
+  })
+}
+
+test "a translator adds, replaces and removes a picture" {
+  with_german_team((_, ann) => {
+    added = put_picture(ann, "{menu}?message=open&message=Save%20%26%20quit&message=open", "first")
+    expect added.status() == 201
+    expect added.json_at("wording")
+      == `[{"id":"open","text":"Öffnen"},{"id":"Save & quit","text":"Fertig"}]`
+
+    first = anonymous().get(menu)
+    expect first.bytes() == png("first")
+    expect first.header("content-type") == "image/png" and first.header("content-language") == "de"
+    cached = anonymous().with_header("if-none-match", first.header("etag"))
+    expect cached.get(menu).status() == 304
+
+    expect put_picture(ann, "{menu}?textless=true", "second").status() == 200
+    expect cached.get(menu).bytes() == png("second")
+
+    expect ann.delete(menu).status() == 204
+    expect ann.delete(menu).status() == 404 and anonymous().get(menu).status() == 404
+  })
+}
+
+test "nobody outside the team can replace or remove its picture" {
+  with_german_team((admin, ann) => {
+    expect put_picture(ann, "{menu}?message=open", "ours").status() == 201
+    bo = add_translator(admin, "fr", "bo")
+    expect admin.delete("/languages/de/team/ann").status() == 204
+    for outsider in [admin, ann, bo] {
+      expect put_picture(outsider, "{menu}?message=open", "theirs").text_at("error")
+        == "not_on_team"
+      expect outsider.delete(menu).text_at("error") == "not_on_team"
+    }
+
+    expect put_picture(anonymous(), "{menu}?message=open", "theirs").status() == 401
+    expect anonymous().get(menu).bytes() == png("ours")
+  })
+}
+
+test "a translator who is removed during an upload saves nothing" {
+  with_german_team((admin, ann) => {
+    statuses = tasks.map_index(2, i => {
+      if i == 0 {
+        return put_picture(ann.with_slow_body(10s), "{menu}?message=open", "late ".repeat(99))
+          .status()
+      }
+
+      scenarios.wait(5s)
+      admin.delete("/languages/de/team/ann").status()
+    })
+
+    expect statuses == [403, 204] and anonymous().get(menu).status() == 404
+  })
+}
+
+test "an upload needs a known figure, known messages and a real picture" {
+  with_german_team((_, ann) => {
+    expect put_picture(ann, menu, "x").text_at("error") == "messages_needed"
+    expect put_picture(ann, "{menu}?message=open&textless=true", "x").text_at("error")
+      == "messages_needed"
+    expect put_picture(ann, "{menu}?message=a&message=open&message=b", "x").json_at("ids")
+      == `["a","b"]`
+    expect put_picture(ann, "{menu}s?message=open", "x").text_at("error") == "unknown_figure"
+    expect ann.call_with_bytes("PUT", "{menu}?message=open", "<svg></svg>").status() == 415
+
+    too_many = List.filled_by(201, i => "message={i}").join("&")
+    expect put_picture(ann, "{menu}?{too_many}", "x").text_at("error") == "too_many"
+    expect anonymous().get(menu).status() == 404
+  })
+}
+
+test "a download that races with replacements gets one whole picture" {
+  with_german_team((admin, ann) => {
+    eva = add_translator(admin, "de", "eva")
+    expect put_picture(ann, "{menu}?message=open", "first").status() == 201
+    replies = simulate(only: [], () => tasks.map_index(3, i => match i {
+      0 => put_picture(ann, "{menu}?message=open", "Ann's")
+      1 => put_picture(eva, "{menu}?message=open", "Eva's")
+      else => anonymous().get(menu)
+    }))
+
+    expect replies.all(reply => reply.status() == 200)
+    expect [png("first"), png("Ann's"), png("Eva's")].has(replies[2].bytes())
+    expect [png("Ann's"), png("Eva's")].has(anonymous().get(menu).bytes())
+  })
+}
