@@ -17,6 +17,7 @@ import ./teams
 import ./releases
 import ./tables
 import ./pictures
+import ./builders
 import ./state { database }
 
 fn add_routes(edit router: http.Router<Text>) {
@@ -26,6 +27,7 @@ fn add_routes(edit router: http.Router<Text>) {
   releases.add_routes(edit router)
   tables.add_routes(edit router)
   pictures.add_routes(edit router)
+  builders.add_routes(edit router)
   router.health("/healthz", () => true)
 }
 

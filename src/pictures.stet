@@ -148,7 +148,7 @@ fn download(
 }
 
 // Sends a picture, labeled with the language that it's in.
-fn send(request: Request, picture: Picture, language: Str, edit out: http.Stream) {
+pub fn send(request: Request, picture: Picture, language: Str, edit out: http.Stream) {
   head = http.user_file(picture.media_type, [])
     .header("content-language", language)
     .header("etag", "\"{language}.{picture.file.sha256}\"")

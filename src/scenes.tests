@@ -56,3 +56,43 @@ pub fn png(content: Str) -> List<u8> {
 pub fn put_picture(translator: TestClient, path: Str, content: Str) -> Reply {
   translator.call_with_bytes("PUT", path, png(content))
 }
+
+// Catalan falls back on Spanish, and that on English. Releases 1, 2 and 3 begin with the same pages
+// and tables, and there are no pictures yet. The translator is on every team.
+pub data Project { admin: TestClient, translator: TestClient }
+
+const project_pages =
+  `{"intro":["menu","dock"],"files":["menu","saver"],"wifi":["menu","saver","applet"]}`
+
+pub fn Project.new() -> Project {
+  (admin, translator) = (log_in("admin"), sign_up("ann"))
+  for release in ["1", "2", "3"] { add_release(admin, release, project_pages) }
+  for language in ["ca", "es", "en"] {
+    add_language(admin, language)
+    expect admin.put("/languages/{language}/team/ann", "").status() == 204
+    for release in ["1", "2", "3"] {
+      expect set_messages(admin, release, language, project_table(language, "")).status() == 204
+    }
+  }
+
+  expect set_fallback(admin, "ca", "es").status() == 200
+  expect set_fallback(admin, "es", "en").status() == 200
+  Project { admin, translator }
+}
+
+fn project_table(language: Str, reworded: Str) -> Text {
+  json.encode(Map.of(["open", "save", "quit"], id => {
+    ("{id}", if id == reworded { "{language} new {id}" } else { "{language} {id}" })
+  }))
+}
+
+// Uploads a table in which just this message differs from the first wording.
+pub fn Project.reword(self, release: Str, language: Str, id: Str) {
+  expect set_messages(@admin, release, language, project_table(language, id)).status() == 204
+}
+
+// The picture's content is its language, figure and release, as in "ca menu 1".
+pub fn Project.take_picture(self, release: Str, language: Str, figure: Str, query: Str) {
+  path = "/releases/{release}/languages/{language}/pictures/{figure}?{query}"
+  expect put_picture(@translator, path, "{language} {figure} {release}").status() == 201
+}

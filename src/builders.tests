@@ -1,0 +1,87 @@
+import server/scenarios { anonymous }
+import ./main
+import ./scenes { Project, png, set_fallback, set_messages }
+
+with scenarios
+
+fn with_project(scene: fn(Project)) {
+  scenarios.run(main.main, settings: scenes.admin_settings, () => scene(Project.new()))
+}
+
+// Whether a builder who asks for the menu in Catalan gets this picture, labeled as `language`.
+fn catalan_gets(release: Str, language: Str, content: Str) -> Bool {
+  reply = anonymous().get("/releases/{release}/languages/ca/figures/menu")
+  reply.bytes() == png(content) and reply.header("content-language") == language
+}
+
+fn catalan_gets_nothing(release: Str) -> Bool {
+  reply = anonymous().get("/releases/{release}/languages/ca/figures/menu")
+  reply.status() == 404 and reply.text_at("error") == "no_current_picture"
+}
+
+test "a picture is carried forward until a message that it shows changes" {
+  with_project(project => {
+    project.take_picture("1", "ca", "menu", "message=open&message=save")
+    project.reword("2", "ca", "quit")  // The picture doesn't show this one.
+    project.reword("3", "ca", "save")
+    expect catalan_gets("1", "ca", "ca menu 1") and catalan_gets("2", "ca", "ca menu 1")
+    expect catalan_gets_nothing("3")
+  })
+}
+
+test "a substitute comes from the nearest language that has a current picture" {
+  with_project(project => {
+    for language in ["ca", "es", "en"] {
+      project.take_picture("1", language, "menu", "message=open")
+    }
+
+    project.reword("2", "ca", "open")
+    expect catalan_gets("2", "es", "es menu 1")
+    project.reword("2", "es", "open")
+    expect catalan_gets("2", "en", "en menu 1")
+    project.reword("2", "en", "open")
+    expect catalan_gets_nothing("2")
+
+    // A team's own old picture beats a substitute that was taken for this very release.
+    project.take_picture("3", "es", "menu", "message=open")
+    expect catalan_gets("3", "ca", "ca menu 1")
+    project.reword("3", "ca", "open")
+    expect catalan_gets("3", "es", "es menu 3")
+    expect set_fallback(project.admin, "ca", "en").status() == 200
+    expect catalan_gets("3", "en", "en menu 1")
+  })
+}
+
+test "a correction to a table outdates even the pictures that were taken in its release" {
+  with_project(project => {
+    project.take_picture("1", "ca", "menu", "message=open")
+    project.reword("1", "ca", "open")
+    expect catalan_gets_nothing("1") and catalan_gets("2", "ca", "ca menu 1")
+  })
+}
+
+test "a message that's gone, or differs by a space or a capital, isn't the same" {
+  with_project(project => {
+    project.take_picture("1", "ca", "menu", "message=open")
+    for messages in [`{}`, `{"save":"ca open"}`, `{"open":"ca open "}`, `{"open":"ca Open"}`] {
+      expect set_messages(project.admin, "2", "ca", messages).status() == 204
+      expect catalan_gets_nothing("2")
+    }
+  })
+}
+
+test "a release prefers its own picture, then the latest earlier one, then the next later one" {
+  with_project(project => {
+    project.take_picture("3", "ca", "menu", "textless=true")
+    expect catalan_gets("1", "ca", "ca menu 3")
+    project.take_picture("2", "ca", "menu", "message=open")
+    expect catalan_gets("1", "ca", "ca menu 2")
+    project.take_picture("1", "ca", "menu", "message=save")
+    for release in ["1", "2", "3"] { expect catalan_gets(release, "ca", "ca menu {release}") }
+
+    project.reword("2", "ca", "open")
+    expect catalan_gets("2", "ca", "ca menu 1")
+    expect project.translator.delete("/releases/3/languages/ca/pictures/menu").status() == 204
+    expect catalan_gets("3", "ca", "ca menu 2")
+  })
+}

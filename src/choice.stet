@@ -1,0 +1,100 @@
+// Which picture a manual gets.
+import ./state { Picture, State }
+
+// A picture, with the language that it's really in and the release that it was taken in.
+pub data Choice { language: Text, taken_in: Text, picture: Picture }
+
+// Whether this language has a picture of the figure whose wording is current in the release.
+pub spec fn has_current(state: State, release: Text, language: Text, figure: Text) -> Bool {
+  any taken_in: Text {
+    state.pictures.row((language, figure, taken_in)) is some(picture)
+      and state.has_wording(release, language, picture.wording)
+  }
+}
+
+// Whether this is what the team of its language stored for the figure, and is current.
+pub spec fn Choice.is_right_for(self, state: State, release: Text, figure: Text) -> Bool {
+  state.pictures.row((@language, figure, @taken_in)) == some(@picture)
+    and state.has_wording(release, @language, @picture.wording)
+}
+
+pub fn is_current(state: State, release: Text, language: Text, picture: Picture) -> Bool {
+  claim result == state.has_wording(release, language, picture.wording)
+
+  for shown in picture.wording {
+    if state.messages.get((release, language, shown.id)) != some(shown.text) { return false }
+  }
+
+  true
+}
+
+fn position(state: State, release: Text) -> Size {
+  state.releases.get(release)?.position else panic("a release is never removed")
+}
+
+// Returns a language's pictures of a figure, whether or not they're current, in the order that the
+// release prefers them: its own, then earlier releases' from the newest, then later ones'.
+pub fn candidates(state: State, release: Text, language: Text, figure: Text) -> List<Choice> {
+  claim every choice in result {
+    choice.language == language
+      and state.pictures.row((language, figure, choice.taken_in)) == some(choice.picture)
+  }
+
+  claim every taken_in: Text {
+    if state.pictures.row((language, figure, taken_in)) is not none {
+      any choice in result { choice.taken_in == taken_in }
+    }
+  }
+
+  wanted = position(state, release)
+  rows = state.pictures.all().under((language, figure)).to_list()
+  var choices = rows.map((((_, _, taken_in), picture)) => Choice { language, taken_in, picture })
+  choices.sort_by(choice => {
+    taken = position(state, choice.taken_in)
+    (taken > wanted, (taken - wanted).abs())
+  })
+
+  choices
+}
+
+fn choose_in_language(state: State, release: Text, language: Text, figure: Text) -> Choice? {
+  claim (result is not none) == has_current(state, release, language, figure)
+  claim if result is some(choice) {
+    choice.language == language and choice.is_right_for(state, release, figure)
+  }
+
+  choices = candidates(state, release, language, figure)
+  for at, choice in choices {
+    invariant every i in 0..at {
+      not state.has_wording(release, language, choices[i].picture.wording)
+    }
+
+    if is_current(state, release, language, choice.picture) { return choice }
+  }
+
+  none
+}
+
+// Returns a current picture from the first language of the chain that has one. Each is judged by
+// the table of its own language.
+pub fn choose(state: State, release: Text, chain: [Text], figure: Text) -> Choice? {
+  claim if result is some(choice) { choice.is_right_for(state, release, figure) }
+  claim if result is some(choice) {
+    any at in 0..chain.size {
+      chain[at] == choice.language
+        and every nearer in 0..at { not has_current(state, release, chain[nearer], figure) }
+    }
+  }
+
+  claim if result is none {
+    every language in chain { not has_current(state, release, language, figure) }
+  }
+
+  for at, language in chain {
+    invariant every nearer in 0..at { not has_current(state, release, chain[nearer], figure) }
+
+    if choose_in_language(state, release, language, figure) is some(choice) { return choice }
+  }
+
+  none
+}
