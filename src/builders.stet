@@ -1,15 +1,93 @@
 // The routes for documentation builders.
 import error
+import json { Json }
 import server/http { Anyone, Request }
 import server/verbs { Verbs }
 import ./chains
 import ./choice
 import ./names { Name, Tag }
 import ./pictures
-import ./state { database }
+import ./state { database, State }
 
 pub fn add_routes(edit router: http.Router<Text>) {
+  router.read("GET /releases/:release/languages/:language/manifest", show_manifest)
   router.stream("GET /releases/:release/languages/:language/figures/:figure", download_chosen)
+}
+
+data Manifest is Json { release: Text, language: Text, chain: List<Text>, figures: List<Entry> }
+
+data Entry { figure: Text, picture: Label? }
+Entry is Json { writes_null = true }
+
+// `url` only ever gives these exact bytes, so a build can't be sent a file that its label doesn't
+// fit.
+data Label is Json {
+  language: Text,
+  is_substitute: Bool,
+  taken_in: Text,
+  media_type: Text,
+  sha256: Text,
+  url: Text,
+}
+
+// Whether the entry names a stored, current picture by its real language, or rightly has none.
+spec fn Entry.is_honest(self, state: State, release: Text, language: Text, chain: [Text]) -> Bool {
+  label = @picture
+    else return every tag in chain { not choice.has_current(state, release, tag, @figure) }
+  state.pictures.row((label.language, @figure, label.taken_in)) is some(picture)
+    and picture.file.sha256 == label.sha256
+    and state.has_wording(release, label.language, picture.wording)
+    and label.is_substitute == (label.language != language)
+    and any at in 0..chain.size {
+      chain[at] == label.language and every nearer in 0..at {
+        not choice.has_current(state, release, chain[nearer], @figure)
+      }
+    }
+}
+
+fn entry(state: State, release: Text, language: Text, chain: [Text], figure: Text) -> Entry {
+  claim result.figure == figure and result.is_honest(state, release, language, chain)
+
+  chosen = choice.choose(state, release, chain, figure) else return Entry { figure, picture: none }
+  label = Label {
+    language: chosen.language,
+    is_substitute: chosen.language != language,
+    taken_in: chosen.taken_in,
+    media_type: chosen.picture.media_type,
+    sha256: chosen.picture.file.sha256,
+    url: pictures.url_of(chosen, figure),
+  }
+
+  Entry { figure, picture: label }
+}
+
+fn manifest(state: State, release: Text, language: Text) -> Manifest {
+  claim chains.is_chain(state.languages, language, result.chain)
+  claim every listed in result.figures { listed.is_honest(state, release, language, result.chain) }
+  claim every figure: Text {
+    state.figures.has((release, figure)) == any listed in result.figures { listed.figure == figure }
+  }
+
+  chain = chains.chain_of(state.languages, language)
+  keys = state.figures.all().under(release).keys()
+  var figures = List<Entry>()
+  for at, (_, figure) in keys {
+    invariant figures.size == at
+    invariant every i in 0..at {
+      figures[i].figure == keys[i].1 and figures[i].is_honest(state, release, language, chain)
+    }
+
+    figures.push(entry(state, release, language, chain, figure))
+  }
+
+  Manifest { release, language, chain, figures }
+}
+
+fn show_manifest(_: Anyone, request: Request, release: Name, language: Tag) -> Manifest {
+  database.read(request, state => {
+    state.require_edition(release, language)
+    manifest(state, release, language)
+  })
 }
 
 fn download_chosen(

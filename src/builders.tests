@@ -1,3 +1,5 @@
+import codec
+import sha256
 import server/scenarios { anonymous }
 import ./main
 import ./scenes { Project, png, set_fallback, set_messages }
@@ -83,5 +85,46 @@ test "a release prefers its own picture, then the latest earlier one, then the n
     expect catalan_gets("2", "ca", "ca menu 1")
     expect project.translator.delete("/releases/3/languages/ca/pictures/menu").status() == 204
     expect catalan_gets("3", "ca", "ca menu 2")
+  })
+}
+
+test "a manifest labels each figure's picture with its real language" {
+  with_project(project => {
+    project.take_picture("1", "ca", "menu", "message=open")
+    project.take_picture("1", "ca", "dock", "message=save")
+    project.take_picture("2", "en", "dock", "message=save")
+    project.reword("3", "ca", "save")
+
+    reply = anonymous().get("/releases/3/languages/ca/manifest")
+    expect reply.json_at("chain") == `["ca","es","en"]` and reply.int_at("figures.size") == 4
+    expect reply.json_at("figures.0") == `{"figure":"applet","picture":null}`
+    for (at, figure, language, taken_in) in [(1, "dock", "en", "2"), (2, "menu", "ca", "1")] {
+      label = "figures.{at}.picture"
+      expect reply.text_at("figures.{at}.figure") == figure
+      expect reply.text_at("{label}.language") == language
+      expect reply.json_at("{label}.is_substitute") == "{language != "ca"}"
+      expect reply.text_at("{label}.taken_in") == taken_in
+
+      file = anonymous().get(reply.text_at("{label}.url"))
+      expect file.bytes() == png("{language} {figure} {taken_in}")
+      expect file.header("content-language") == language
+      expect reply.text_at("{label}.sha256") == codec.hex(sha256.sha256(file.bytes()))
+    }
+
+    expect anonymous().get("/releases/4/languages/ca/manifest").status() == 404
+    expect anonymous().get("/releases/3/languages/de/manifest").status() == 404
+  })
+}
+
+test "a manifest's address never gives the picture that replaced it" {
+  with_project(project => {
+    project.take_picture("1", "ca", "dock", "message=save")
+    url = anonymous().get("/releases/2/languages/ca/manifest").text_at("figures.1.picture.url")
+
+    // The new picture has wording that release 2 doesn't.
+    project.reword("1", "ca", "save")
+    path = "/releases/1/languages/ca/pictures/dock?message=save"
+    expect scenes.put_picture(project.translator, path, "retaken").status() == 200
+    expect anonymous().get(url).text_at("error") == "replaced"
   })
 }

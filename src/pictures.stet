@@ -8,6 +8,7 @@ import server/http { Anyone, Request, Response, SignedIn }
 import server/rules
 import server/verbs { Verbs }
 import ./access
+import ./choice { Choice }
 import ./names { MessageId, Name, Tag }
 import ./state { database, Message, Picture, State }
 
@@ -135,6 +136,14 @@ fn find(state: State, release: Text, language: Text, figure: Text) -> Picture {
     else fail error.new(404, "There's no such picture.", code: "unknown_picture")
 }
 
+// Returns an address that gives this picture, and is refused once it has been replaced.
+pub fn url_of(choice: Choice, figure: Str) -> Text {
+  edition = "/releases/{choice.taken_in}/languages/{choice.language}"
+  "{edition}/pictures/{figure}?sha256={choice.picture.file.sha256}"
+}
+
+data Expected is http.Query { sha256: Text? }
+
 fn download(
   _: Anyone,
   edit out: http.Stream,
@@ -142,8 +151,13 @@ fn download(
   release: Name,
   language: Tag,
   figure: Name,
+  expected: Expected,
 ) {
   picture = database.read(request, state => find(state, release, language, figure))
+  if expected.sha256 is some(sha256) and sha256 != picture.file.sha256 {
+    fail error.conflict("That picture has been replaced.", code: "replaced")
+  }
+
   send(request, picture, language, edit out)
 }
 
