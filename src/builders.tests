@@ -1,14 +1,9 @@
 import codec
 import sha256
 import server/scenarios { anonymous }
-import ./main
-import ./scenes { Project, png, set_fallback, set_messages }
+import ./scenes { png, set_fallback, set_messages, with_project }
 
 with scenarios
-
-fn with_project(scene: fn(Project)) {
-  scenarios.run(main.main, settings: scenes.admin_settings, () => scene(Project.new()))
-}
 
 // Whether a builder who asks for the menu in Catalan gets this picture, labeled as `language`.
 fn catalan_gets(release: Str, language: Str, content: Str) -> Bool {

@@ -57,7 +57,7 @@ pub fn candidates(state: State, release: Text, language: Text, figure: Text) -> 
   choices
 }
 
-fn choose_in_language(state: State, release: Text, language: Text, figure: Text) -> Choice? {
+pub fn choose_in_language(state: State, release: Text, language: Text, figure: Text) -> Choice? {
   claim (result is not none) == has_current(state, release, language, figure)
   claim if result is some(choice) {
     choice.language == language and choice.is_right_for(state, release, figure)

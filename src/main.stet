@@ -18,6 +18,7 @@ import ./releases
 import ./tables
 import ./pictures
 import ./builders
+import ./retakes
 import ./state { database }
 
 fn add_routes(edit router: http.Router<Text>) {
@@ -28,6 +29,7 @@ fn add_routes(edit router: http.Router<Text>) {
   tables.add_routes(edit router)
   pictures.add_routes(edit router)
   builders.add_routes(edit router)
+  retakes.add_routes(edit router)
   router.health("/healthz", () => true)
 }
 

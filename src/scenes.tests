@@ -1,6 +1,7 @@
 // Steps that the scenes share. A scene runs the real server on a simulated network, disk and clock.
 import json
 import server/scenarios { Reply, TestClient, anonymous, as_user }
+import ./main
 
 pub const admin_settings: List<Text> = ["ADMIN_NAME=admin", "ADMIN_PASSWORD=admin password"]
 
@@ -64,7 +65,11 @@ pub data Project { admin: TestClient, translator: TestClient }
 const project_pages =
   `{"intro":["menu","dock"],"files":["menu","saver"],"wifi":["menu","saver","applet"]}`
 
-pub fn Project.new() -> Project {
+pub fn with_project(scene: fn(Project)) {
+  scenarios.run(main.main, settings: admin_settings, () => scene(Project.new()))
+}
+
+fn Project.new() -> Project {
   (admin, translator) = (log_in("admin"), sign_up("ann"))
   for release in ["1", "2", "3"] { add_release(admin, release, project_pages) }
   for language in ["ca", "es", "en"] {

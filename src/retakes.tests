@@ -1,0 +1,69 @@
+import server/scenarios { anonymous }
+import ./scenes { png, set_messages, set_pages, with_project }
+
+with scenarios
+
+fn listed_figures(release: Str, language: Str) -> List<Text> {
+  reply = anonymous().get("/releases/{release}/languages/{language}/retakes")
+  List.filled_by(reply.int_at("retakes.size"), at => reply.text_at("retakes.{at}.figure"))
+}
+
+test "retakes are ranked by that release's pages, and then by name" {
+  with_project(project => {
+    expect listed_figures("1", "ca") == ["menu", "saver", "applet", "dock"]
+    expect set_pages(project.admin, "2", `{"a":["menu","menu","menu","saver"],"b":["saver"]}`)
+        .status()
+      == 204
+    expect listed_figures("2", "ca") == ["saver", "menu"]
+  })
+}
+
+test "a figure stays on the list until its own team has a current picture" {
+  with_project(project => {
+    for figure in ["menu", "saver"] { project.take_picture("1", "ca", figure, "message=open") }
+    project.take_picture("1", "ca", "dock", "message=save")
+    project.take_picture("1", "en", "menu", "message=open")
+    project.reword("2", "ca", "open")
+    expect listed_figures("1", "ca") == ["applet"]
+
+    expect anonymous().get("/releases/2/languages/ca/retakes").json_at("retakes")
+      == [
+        `[{"figure":"menu","pages_affected":3,"pages":["files","intro","wifi"],"reason":"outdated","substitute":"en"}`,
+        `{"figure":"saver","pages_affected":2,"pages":["files","wifi"],"reason":"outdated","substitute":null}`,
+        `{"figure":"applet","pages_affected":1,"pages":["wifi"],"reason":"never_taken","substitute":null}]`,
+      ].join(",")
+
+    project.take_picture("2", "ca", "menu", "message=open")
+    expect listed_figures("2", "ca") == ["saver", "applet"]
+  })
+}
+
+test "a team is told when it's the table that's missing" {
+  with_project(project => {
+    project.take_picture("1", "ca", "menu", "message=open")
+    scenes.add_release(project.admin, "4", `{"intro":["menu"]}`)
+    expect anonymous().get("/releases/4/languages/ca/retakes").text_at("retakes.0.reason")
+      == "no_table"
+  })
+}
+
+test "a review shows what each picture says, and what the release does" {
+  with_project(project => {
+    project.take_picture("1", "ca", "menu", "message=open&message=save&message=quit")
+    expect set_messages(project.admin, "2", "ca", `{"open":"ca open","save":"Desa"}`).status()
+      == 204
+    project.take_picture("2", "ca", "menu", "message=save")
+
+    reply = anonymous().get("/releases/2/languages/ca/figures/menu/review")
+    expect reply.text_at("pictures.0.taken_in") == "2"
+      and reply.json_at("pictures.0.is_current") == "true"
+    expect reply.json_at("pictures.1.is_current") == "false"
+    expect anonymous().get(reply.text_at("pictures.1.url")).bytes() == png("ca menu 1")
+    expect reply.json_at("pictures.1.messages")
+      == [
+        `[{"id":"open","shown":"ca open","now":"ca open","is_same":true}`,
+        `{"id":"save","shown":"ca save","now":"Desa","is_same":false}`,
+        `{"id":"quit","shown":"ca quit","now":null,"is_same":false}]`,
+      ].join(",")
+  })
+}
