@@ -1,8 +1,11 @@
 // These tests run the real server on a simulated network, disk and clock.
 import tasks
-import server/scenarios { anonymous, day, kill, start, wait }
+import server/access_test { Customer }
+import server/request_search
+import server/scenarios { Reply, anonymous, day, kill, start, wait }
 import ./scenes {
-  add_language, add_release, add_translator, log_in, set_fallback, set_messages, set_pages, sign_up,
+  add_language, add_release, add_translator, log_in, png, put_picture, set_fallback, set_messages,
+  set_pages, sign_up,
 }
 
 with scenarios
@@ -146,4 +149,87 @@ test "an upload replaces one whole message table, and a bad one changes nothing"
     expect portuguese.json_at("messages") == `{"a":"1","b":"two","d":"4"}`
     expect brazilian.json_at("messages") == `{"a":"1","b":"2","c":"3"}`
   })
+}
+
+// This runs many times, with a crash, a power loss, a full disk or a failed sync at each write.
+test "whatever fails, an upload is saved whole or not at all, and is kept once acknowledged" {
+  set_time_limit(5m)
+  scenes.with_project(project => {
+    project.take_picture("1", "ca", "menu", "message=open")
+    path = "/releases/1/languages/ca/pictures/menu"
+    replies: List<Reply> = simulate(() => tasks.map_index(2, i => {
+      if i == 0 {
+        return put_picture(project.translator, "{path}?message=save", "retaken")
+      }
+
+      set_messages(project.admin, "2", "ca", `{"help":"Ajuda","open":"Obre"}`)
+    }))
+
+    // The file and its list of messages are never from different uploads.
+    review = anonymous().get("/releases/1/languages/ca/figures/menu/review")
+    picture = (anonymous().get(path).bytes(), review.text_at("pictures.0.messages.0.id"))
+    if picture != (png("retaken"), "save") {
+      expect picture == (png("ca menu 1"), "open") and replies[0].end is not :status(200)
+    }
+
+    messages = anonymous().get("/releases/2/languages/ca/messages").json_at("messages")
+    if messages != `{"help":"Ajuda","open":"Obre"}` {
+      expect messages == `{"open":"ca open","quit":"ca quit","save":"ca save"}`
+      expect replies[1].end is not :status(204)
+    }
+  })
+}
+
+// A "customer" is a language's team. This passes through every route, so that the next two tests
+// have a working request for each.
+fn set_up_team(name: Str) -> Customer {
+  admin = log_in("admin")
+  (language, release) = (name.first_bytes(3), "for-{name}")
+  for tag in [language, "{language}-XX"] { add_language(admin, tag) }
+  expect admin.delete("/languages/{language}/fallback").status() == 200
+  expect set_fallback(admin, language, "{language}-XX").status() == 200
+  add_release(admin, release, `{"intro":["menu","dock"]}`)
+  expect set_messages(admin, release, language, `{"open":"Open"}`).status() == 204
+
+  translator = add_translator(admin, language, name)
+  spare = add_translator(admin, language, "{name}-spare")
+
+  // The tests send these again, so they mustn't name the spare, who has to stay a plain translator.
+  _ = sign_up("{name}-deputy")
+  expect admin.put("/coordinators/{name}-deputy", "").status() == 204
+  expect admin.delete("/coordinators/{name}-deputy").status() == 204
+
+  edition = "/releases/{release}/languages/{language}"
+  for picture in ["menu?message=open", "dock?textless=true"] {
+    expect put_picture(translator, "{edition}/pictures/{picture}", name).status() == 201
+  }
+
+  Customer {
+    people: [translator],
+    staff: [admin],
+    staff_only: [
+      "/coordinators/*",
+      "POST /languages",
+      "/languages/:language/*",
+      "POST /releases",
+      "PUT /releases/:release/pages",
+      "PUT /releases/:release/languages/:language/messages",
+    ],
+    leavers: [(spare, admin.new_request("DELETE", "/languages/{language}/team/{name}-spare", ""))],
+  }
+}
+
+test "no route lets one team change another's data, or a translator do a coordinator's job" {
+  set_time_limit(5m)
+
+  // Anyone may read, and every team works on the same releases.
+  access_test.run(with_server, set_up_team, [
+    :shared("GET /languages"),
+    :shared("GET /releases/*"),
+    :shared_input("/releases/*", "release"),
+  ])
+}
+
+test "no sequence of requests breaks a rule or panics" (seed: request_search.Seed) {
+  request_search.run(with_server, seed, set_up_team)
 }

@@ -165,7 +165,6 @@ fn download(
 pub fn send(request: Request, picture: Picture, language: Str, edit out: http.Stream) {
   head = http.user_file(picture.media_type, [])
     .header("content-language", language)
-    .header("etag", "\"{language}.{picture.file.sha256}\"")
     .header("cache-control", "no-cache")
   blobs.send_with_if_range(request, database.upload_folder(), picture.file.blob, head, edit out)
 }
