@@ -98,7 +98,7 @@ fn download_chosen(
   language: Tag,
   figure: Name,
 ) {
-  chosen = database.read(request, state => {
+  pictures.send(request, edit out, () => database.read(request, state => {
     state.require_edition(release, language)
     state.require_figure(release, figure)
     choice.choose(state, release, chains.chain_of(state.languages, language), figure)
@@ -107,7 +107,5 @@ fn download_chosen(
         "No language in the chain has a current picture.",
         code: "no_current_picture",
       )
-  })
-
-  pictures.send(request, chosen.picture, chosen.language, edit out)
+  }))
 }

@@ -153,18 +153,34 @@ fn download(
   figure: Name,
   expected: Expected,
 ) {
-  picture = database.read(request, state => find(state, release, language, figure))
-  if expected.sha256 is some(sha256) and sha256 != picture.file.sha256 {
-    fail error.conflict("That picture has been replaced.", code: "replaced")
-  }
+  send(request, edit out, () => database.read(request, state => {
+    picture = find(state, release, language, figure)
+    if expected.sha256 is some(sha256) and sha256 != picture.file.sha256 {
+      fail error.conflict("That picture has been replaced.", code: "replaced")
+    }
 
-  send(request, picture, language, edit out)
+    Choice { language, taken_in: release, picture }
+  }))
 }
 
-// Sends a picture, labeled with the language that it's in.
-pub fn send(request: Request, picture: Picture, language: Str, edit out: http.Stream) {
-  head = http.user_file(picture.media_type, [])
-    .header("content-language", language)
-    .header("cache-control", "no-cache")
-  blobs.send_with_if_range(request, database.upload_folder(), picture.file.blob, head, edit out)
+// Sends the picture that `look_up` finds, labeled with the language that it's in.
+pub fn send(request: Request, edit out: http.Stream, look_up: fn() -> Choice fails error.Error) {
+  var chosen = look_up()
+  loop {
+    head = http.user_file(chosen.picture.media_type, [])
+      .header("content-language", chosen.language)
+      .header("cache-control", "no-cache")
+    blob = chosen.picture.file.blob
+    blobs.send_with_if_range(request, database.upload_folder(), blob, head, edit out) catch e {
+      // A file is deleted as soon as it's replaced, which may be between the lookup and opening it.
+      has_begun = out.status() != 0
+      if e.status != 503 or has_begun { fail e }
+      latest = look_up()
+      if latest.picture.file == chosen.picture.file { fail e }
+      chosen = latest
+      continue
+    }
+
+    return
+  }
 }

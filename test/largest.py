@@ -1,0 +1,141 @@
+#!/usr/bin/env python3
+"""Runs the built server, in PROGRAM, on the largest requests that it allows and on real races.
+
+It prints how long each large request took.
+"""
+import http.client
+import json
+import os
+import subprocess
+import time
+from concurrent.futures import ThreadPoolExecutor
+
+PNG = b"\x89PNG\r\n\x1a\n\0\0\0\rIHDR"
+FIGURES = 5_000
+MESSAGES = 50_000
+SHOWN = 200
+PICTURE_BYTES = 10 << 20
+# How many figures get a picture with the most messages. All 5,000 are too slow for every run.
+PICTURES = int(os.environ.get("PICTURES", 200))
+
+
+def start():
+    settings = {"ADMIN_NAME": "admin", "ADMIN_PASSWORD": "a long password"}
+    server = subprocess.Popen(
+        [os.environ["PROGRAM"]],
+        env=os.environ | settings,
+        stdout=subprocess.PIPE,
+        stderr=open("server.log", "a"),
+    )
+    assert server.stdout.readline(), "the server didn't start"
+    return server
+
+
+def call(method, path, body=None, status=200):
+    headers = {"authorization": f"Bearer {token}"} if token and method != "GET" else {}
+    if isinstance(body, dict):
+        body, headers["content-type"] = json.dumps(body), "application/json"
+    connection = http.client.HTTPConnection("127.0.0.1", os.environ["PORT"], timeout=120)
+    began = time.monotonic()
+    connection.request(method, path, body, headers)
+    reply = connection.getresponse()
+    content = reply.read()
+    connection.close()
+    if (took := time.monotonic() - began) > 0.2:
+        print(f"{took:5.1f} s  {method} {path[:60]}", flush=True)
+    assert reply.status == status, (method, path[:80], reply.status, content[:200])
+    return json.loads(content) if "json" in reply.getheader("content-type", "") else content
+
+
+def message_id(number):
+    return f"org.desktop.message-{number:05}"
+
+
+def table(word, size=MESSAGES):
+    return {"messages": {message_id(n): f"{word} {n} ".ljust(290, "x") for n in range(size)}}
+
+
+def showing(figure):
+    return "&".join(f"message={message_id((figure + n * 241) % MESSAGES)}" for n in range(SHOWN))
+
+
+def load_catalog():
+    call("POST", "/languages", {"tag": "en", "name": "English"}, 201)
+    call("POST", "/languages", {"tag": "de", "name": "Deutsch", "fallback": "en"}, 201)
+    pages = {f"page-{p}": [f"f{(p + n) % FIGURES}" for n in range(40)] for p in range(FIGURES)}
+    pages["index"] = [f"f{FIGURES - 1}"]
+    for release in "12":
+        call("POST", "/releases", {"name": release}, 201)
+        call("PUT", f"/releases/{release}/pages", {"pages": pages}, 204)
+        for language in ["en", "de"]:
+            call("PUT", f"/releases/{release}/languages/{language}/messages", table(language), 204)
+    call("PUT", "/releases/1/pages", {"pages": pages | {"more": ["one-too-many"]}}, 422)
+    call("PUT", "/releases/1/languages/de/messages", table("de", MESSAGES + 1), 422)
+    assert len(call("GET", "/releases/1/pages")["pages"]) == len(pages)
+
+
+def load_pictures():
+    def take(language, figure):
+        path = f"/releases/1/languages/{language}/pictures/f{figure}?{showing(figure)}"
+        call("PUT", path, PNG + f"{language} {figure}".encode(), 201)
+
+    for language in ["en", "de"]:
+        call("PUT", f"/languages/{language}/team/admin", status=204)
+        with ThreadPoolExecutor(4) as pool:
+            list(pool.map(lambda figure: take(language, figure), range(PICTURES)))
+
+
+def race_downloads_with_replacements():
+    path = "/releases/1/languages/de/pictures/f1"
+    versions = [PNG + bytes([n]) * 20_000 for n in range(100)]
+    call("PUT", f"{path}?{showing(1)}", versions[0])
+    with ThreadPoolExecutor(7) as pool:
+        writer = pool.submit(lambda: [call("PUT", f"{path}?{showing(1)}", v) for v in versions])
+
+        def read(address):
+            while not writer.done():
+                assert call("GET", address) in versions
+
+        list(pool.map(read, [path, "/releases/1/languages/de/figures/f1"] * 3))
+        writer.result()
+
+
+def check_results(largest):
+    for release, language in [("1", "de"), ("2", "en")]:
+        figures = call("GET", f"/releases/{release}/languages/de/manifest")["figures"]
+        assert len(figures) == FIGURES
+        assert [f["picture"]["language"] for f in figures if f["picture"]] == [language] * PICTURES
+    assert len(call("GET", "/releases/1/languages/de/retakes")["retakes"]) == FIGURES - PICTURES
+    retakes = call("GET", "/releases/2/languages/de/retakes")["retakes"]
+    assert len(retakes) == FIGURES and retakes[0]["pages_affected"] == 41
+    assert call("GET", "/releases/2/languages/de/figures/f0") == largest
+
+    saved, cursor = {}, ""
+    while cursor is not None:
+        page = call("GET", f"/releases/2/languages/de/messages?from={cursor}")
+        saved |= page["messages"]
+        cursor = page.get("next")
+    assert saved == table("reworded")["messages"]
+
+
+token = None
+server = start()
+try:
+    token = call("POST", "/login", {"name": "admin", "password": "a long password"})["token"]
+    load_catalog()
+    load_pictures()
+    race_downloads_with_replacements()
+    largest = PNG + os.urandom(PICTURE_BYTES - len(PNG))
+    call("PUT", f"/releases/1/languages/en/pictures/f0?{showing(0)}", largest)
+    call("PUT", "/releases/2/languages/de/messages", table("reworded"), 204)
+
+    # What was acknowledged is really on the disk.
+    server.kill()
+    server.wait()
+    server = start()
+    check_results(largest)
+
+    server.terminate()
+    assert server.wait(30) == 0, "the server didn't stop cleanly"
+finally:
+    server.kill()
