@@ -10,7 +10,11 @@ import ./pictures
 import ./state { database, State }
 
 pub fn add_routes(edit router: http.Router<Text>) {
-  router.read("GET /releases/:release/languages/:language/manifest", show_manifest)
+  // The largest manual takes seconds to check, so this carries on behind other requests.
+  router.with(http.Options { slow: :cut }, group => {
+    group.read("GET /releases/:release/languages/:language/manifest", show_manifest)
+  })
+
   router.stream("GET /releases/:release/languages/:language/figures/:figure", download_chosen)
 }
 

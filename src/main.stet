@@ -4,6 +4,7 @@
 import cores
 import settings
 import system
+import server/attachments
 import server/auth
 import server/config
 import server/http
@@ -20,6 +21,11 @@ import ./pictures
 import ./builders
 import ./retakes
 import ./state { database }
+
+// A file's owner is its language's team.
+const store_options = saved_state.Options {
+  files: attachments.Options { max_bytes_per_owner: 16 << 30 },
+}
 
 fn add_routes(edit router: http.Router<Text>) {
   accounts.add_routes(edit router)
@@ -45,7 +51,7 @@ fn main() {
 
   // Check the settings first, since opening the data may upgrade it, and that can't be undone.
   http_config.validate(host)
-  with saved_state.Store = saved_state_disk.open(database) {
+  with saved_state.Store = saved_state_disk.open(database, store_options) {
     members.add_admin_from_env("ADMIN_NAME", "ADMIN_PASSWORD", database, access.administrator_role)
     cores.each(config.core_count(port), _ => {
       http.serve(

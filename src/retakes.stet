@@ -9,7 +9,11 @@ import ./pictures
 import ./state { database, Picture, State }
 
 pub fn add_routes(edit router: http.Router<Text>) {
-  router.read("GET /releases/:release/languages/:language/retakes", list)
+  // The largest manual takes seconds to check, so this carries on behind other requests.
+  router.with(http.Options { slow: :cut }, group => {
+    group.read("GET /releases/:release/languages/:language/retakes", list)
+  })
+
   router.read("GET /releases/:release/languages/:language/figures/:figure/review", review)
 }
 

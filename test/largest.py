@@ -48,11 +48,11 @@ def call(method, path, body=None, status=200):
 
 
 def message_id(number):
-    return f"org.desktop.message-{number:05}"
+    return f"org.desktop.message-{number:05}".ljust(150, "x")  # 200 of these nearly fill a request's head
 
 
 def table(word, size=MESSAGES):
-    return {"messages": {message_id(n): f"{word} {n} ".ljust(290, "x") for n in range(size)}}
+    return {"messages": {message_id(n): f"{word} {n} ".ljust(170, "x") for n in range(size)}}
 
 
 def showing(figure):
@@ -71,6 +71,8 @@ def load_catalog():
             call("PUT", f"/releases/{release}/languages/{language}/messages", table(language), 204)
     call("PUT", "/releases/1/pages", {"pages": pages | {"more": ["one-too-many"]}}, 422)
     call("PUT", "/releases/1/languages/de/messages", table("de", MESSAGES + 1), 422)
+    tiny = {f"{n:x}": "x" for n in range(1_100_000)}
+    call("PUT", "/releases/1/languages/de/messages", {"messages": tiny}, 422)
     assert len(call("GET", "/releases/1/pages")["pages"]) == len(pages)
 
 
