@@ -24,3 +24,27 @@
 6. A team's retake list has just the figures that lack a current picture of its own, with the most
    pages first.
 7. An upload that was acknowledged is never lost, and one that wasn't is saved whole or not at all.
+
+## Other rules that a user would notice
+- Texts are compared byte for byte, and a substitute is judged by its own language's table.
+- A picture is taken to show what its release's table says at the time of its upload. A later
+  correction to that table outdates it.
+- A team has one picture of a figure for each release. Among those that are current, a release
+  prefers its own, then the latest earlier one, then the next later one. Releases are in the order
+  that they were added.
+- A picture is refused unless its figure is in that release's pages, and its messages are in that
+  release's table. It stays if they're dropped later.
+- A textless picture is current in every release.
+- A message's text can't be empty, since that's how gettext marks one as untranslated.
+- Retakes that affect as many pages are in the order of their names.
+- Each language has one team and at most one fallback. Nothing falls back unless it's told to, not
+  even pt-BR on pt.
+- Anyone may sign up, which gives no rights. A coordinator has to join a team to change its pictures.
+- A team's pictures stay when their translator leaves.
+- Languages and releases can't be renamed or removed.
+- A tag has one spelling, as in pt-BR or sr-Latn. A release's or a figure's name has up to 128
+  letters, digits and `._-`, and begins with a letter or a digit. Any other in a path gets 404.
+- Limits: 500 languages and 1,000 releases. A release's pages may take 2 MiB and have 5,000 figures.
+  A table may take 16 MiB and have 50,000 messages, with ids of 512 bytes and texts of 8,192. A
+  picture may take 10 MiB and show 200 messages, whose ids have to fit in a request's 32 KB head. A
+  team may store 16 GiB in 100,000 files.
