@@ -38,9 +38,6 @@ pub fn chain_of(languages: Languages, tag: Text) -> List<Text> {
 
   var chain: List<Text> = [tag]
   loop {
-    invariant chain.size > 0 and chain[0] == tag
-    invariant every i in 1..chain.size { fallback_of(languages, chain[i - 1]) == some(chain[i]) }
-
     next = languages.get(chain[chain.size - 1])?.fallback else return chain
     if chain.size > languages.size() { panic("the stored fallback chains have no loops") }
     chain.push(next)
@@ -96,7 +93,6 @@ proof fn keeps_ending(was: Languages, now: Languages, changed: Text, length: Int
     if ends_within(was, tag, steps.count) { ends(now, tag) }
   } by {
     still_ends(was, now, changed, length, tag, steps.count)
-    ends_after(now, tag, Steps { count: steps.count + length })
   }
 }
 

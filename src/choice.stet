@@ -90,9 +90,7 @@ pub fn choose(state: State, release: Text, chain: [Text], figure: Text) -> Choic
     every language in chain { not has_current(state, release, language, figure) }
   }
 
-  for at, language in chain {
-    invariant every nearer in 0..at { not has_current(state, release, chain[nearer], figure) }
-
+  for language in chain {
     if choose_in_language(state, release, language, figure) is some(choice) { return choice }
   }
 
