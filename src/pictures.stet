@@ -3,7 +3,6 @@
 import error
 import json { Json }
 import server/attachments
-import server/blobs
 import server/http { Anyone, Request, Response, SignedIn }
 import server/rules
 import server/verbs { Verbs }
@@ -167,16 +166,14 @@ fn download(
 pub fn send(request: Request, edit out: http.Stream, look_up: fn() -> Choice fails error.Error) {
   var chosen = look_up()
   loop {
-    head = http.user_file(chosen.picture.media_type, [])
-      .header("content-language", chosen.language)
-      .header("cache-control", "no-cache")
-    blob = chosen.picture.file.blob
-    blobs.send_with_if_range(request, database.upload_folder(), blob, head, edit out) catch e {
+    http.add_response_header("content-language", chosen.language)
+    (file, media_type) = (chosen.picture.file, chosen.picture.media_type)
+    attachments.show(request, database.upload_folder(), file, media_type, edit out) catch e {
       // A file is deleted as soon as it's replaced, which may be between the lookup and opening it.
       has_begun = out.status() != 0
       if e.status != 503 or has_begun { fail e }
       latest = look_up()
-      if latest.picture.file == chosen.picture.file { fail e }
+      if latest.picture.file == file { fail e }
       chosen = latest
       continue
     }
