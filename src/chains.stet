@@ -44,9 +44,8 @@ pub fn chain_of(languages: Languages, tag: Text) -> List<Text> {
   }
 }
 
-// Adds a language that has no fallback.
+// Adds a language that has no fallback. Panics if its tag is taken.
 pub fn add(edit languages: Languages, tag: Text, name: Title) {
-  require not languages.has(tag)
   claim if has_no_loops(old languages) { has_no_loops(languages) }
 
   spec was = languages
@@ -56,7 +55,6 @@ pub fn add(edit languages: Languages, tag: Text, name: Title) {
 
 // Fails, and changes nothing, if the fallback's own chain leads back to `tag`.
 pub fn set_fallback(edit languages: Languages, tag: Text, fallback: Text?) {
-  require languages.has(tag)
   claim if has_no_loops(old languages) { has_no_loops(languages) }
   claim if succeeds { fallback_of(languages, tag) == fallback }
   claim languages.differs_only_at(old languages, tag) or identical(languages, old languages)
@@ -67,7 +65,8 @@ pub fn set_fallback(edit languages: Languages, tag: Text, fallback: Text?) {
   }
 
   spec was = languages
-  _ = languages.update(tag, language => { language.fallback = fallback })
+  exists = languages.update(tag, language => { language.fallback = fallback })
+  if not exists { panic("the caller has found this language") }
   proof if fallback is some(next) { chain_ends(languages, next, rest, 0) }
   proof keeps_ending(was, languages, tag, rest.size + 1)
 }

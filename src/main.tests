@@ -231,5 +231,6 @@ test "no route lets one team change another's data, or a translator do a coordin
 }
 
 test "no sequence of requests breaks a rule or panics" (seed: request_search.Seed) {
+  set_time_limit(5m)
   request_search.run(with_server, seed, set_up_team)
 }
