@@ -1,0 +1,265 @@
+// Compares the real server with a plain model of NOTES.md, over drawn sequences of changes. The
+// model shares no code with the server, and keeps nothing that it can work out again.
+import codec
+import json { Json }
+import sha256
+import server/scenarios { TestClient, anonymous, kill, start }
+import ./main
+import ./scenes {
+  add_language, add_release, log_in, png, put_picture, set_fallback, set_messages, set_pages,
+}
+
+with scenarios
+
+// Some names begin with others, and the releases aren't added in the order of their names.
+table Release | title: Str {
+  first       | "9"
+  second      | "10"
+  third       | "1"
+}
+
+table Language | tag: Str {
+  brazilian    | "pt-BR"
+  portuguese   | "pt"
+  spanish      | "es"
+}
+
+type Figure = dock | menu | menu_bar  // in the order of their names
+type Page = files | intro | wifi      // likewise
+type Message = open | save
+type Wording = usual | reworded
+
+type Step =
+  | take_picture(Release, Language, Figure, List<Message>)
+  | remove_nth_picture(u8)
+  | upload_table(Release, Language, open: Wording?, save: Wording?)
+  | upload_pages(Release, List<(Page, Figure)>)
+  | fall_back(Language, Language?)
+  | restart
+
+data Shot {
+  release: Release,
+  language: Language,
+  figure: Figure,
+  shows: List<(Message, Wording)>,
+  content: Text,
+}
+
+data Model {
+  fallbacks: Map<Language, Language> = Map(),
+  uses: Map<Release, List<(Page, Figure)>> = Map(),
+  tables: Map<(Release, Language), List<(Message, Wording)>> = Map(),
+  shots: List<Shot> = [],
+}
+
+fn Model.chain(self, language: Language) -> List<Language> {
+  next = @fallbacks.get(language) else return [language]
+  [language] + @chain(next)
+}
+
+fn Model.pages_with(self, release: Release, figure: Figure) -> List<Page> {
+  Page.all.filter(page => @uses[release].has((page, figure)))
+}
+
+fn Model.figures(self, release: Release) -> List<Figure> {
+  Figure.all.filter(figure => not @pages_with(release, figure).is_empty())
+}
+
+// A release prefers its own picture, then the latest earlier one, then the next later one.
+table preferred(release: Release) -> [Release; 3] {
+  :first  => [:first, :second, :third]
+  :second => [:second, :first, :third]
+  :third  => [:third, :second, :first]
+}
+
+fn Model.best(self, release: Release, language: Language, figure: Figure) -> Shot? {
+  for source in @chain(language) {
+    for taken_in in preferred(release) {
+      for shot in @shots {
+        is_current = shot.shows.all(shown => @tables[(release, source)].has(shown))
+        if shot.is_at(taken_in, source, figure) and is_current { return shot }
+      }
+    }
+  }
+
+  none
+}
+
+fn Shot.is_at(self, release: Release, language: Language, figure: Figure) -> Bool {
+  (@release, @language, @figure) == (release, language, figure)
+}
+
+fn edition(release: Release, language: Language) -> Text {
+  "/releases/{release.title}/languages/{language.tag}"
+}
+
+// Takes a step on both the server and the model, and checks whether the server accepted it.
+fn Model.take_step(edit self, admin: TestClient, step: Step, content: Str) {
+  match step {
+    :take_picture(release, language, figure, named) => {
+      query = named.map(id => "message={id.name}").join("&")
+      path = "{edition(release, language)}/pictures/{figure.name}"
+      status = put_picture(admin, "{path}?{query}&textless={named.is_empty()}", content).status()
+      shows = @tables[(release, language)].filter(((id, _)) => named.has(id))
+      if not @figures(release).has(figure) {
+        expect status == 404
+      } else if named.any(id => not shows.any(shown => shown.0 == id)) {
+        expect status == 422
+      } else {
+        is_new = not @shots.any(shot => shot.is_at(release, language, figure))
+        expect status == if is_new { 201 } else { 200 }
+        @shots.retain(shot => not shot.is_at(release, language, figure))
+        @shots.push(Shot { release, language, figure, shows, content })
+      }
+    }
+    :remove_nth_picture(n) => if not @shots.is_empty() {
+      shot = @shots.remove(Int(n) % @shots.size)
+      path = "{edition(shot.release, shot.language)}/pictures/{shot.figure.name}"
+      expect admin.delete(path).status() == 204
+    }
+    :upload_table(release, language, open, save) => {
+      rows = [(Message.open, open), (Message.save, save)].filter_map(((id, text)) => (id, try text))
+      body = json.encode(Map.of(rows, ((id, text)) => ("{id.name}", "{text.name}")))
+      expect set_messages(admin, release.title, language.tag, body).status() == 204
+      @tables[(release, language)] = rows
+    }
+    :upload_pages(release, uses) => {
+      var pages = Map<Text, List<Text>>()
+      for (page, figure) in uses { pages.get_or_insert(page.name, []).push(figure.name) }
+      expect set_pages(admin, release.title, json.encode(pages)).status() == 204
+      @uses[release] = uses
+    }
+    :fall_back(language, some(next)) => {
+      would_loop = @chain(next).has(language)
+      expect set_fallback(admin, language.tag, next.tag).status()
+        == if would_loop { 409 } else { 200 }
+      if not would_loop { @fallbacks[language] = next }
+    }
+    :fall_back(language, none) => {
+      expect admin.delete("/languages/{language.tag}/fallback").status() == 200
+      _ = @fallbacks.swap_remove(language)
+    }
+    :restart => {
+      kill()
+      start([])
+    }
+  }
+}
+
+fn Model.check_manifest(self, release: Release, language: Language) {
+  manifest = anonymous().get("{edition(release, language)}/manifest")
+  expect manifest.json_at("chain") == json.encode(@chain(language).map(each => "{each.tag}"))
+  expect manifest.int_at("figures.size") == @figures(release).size
+  for at, figure in @figures(release) {
+    expect manifest.text_at("figures.{at}.figure") == figure.name
+    label = "figures.{at}.picture"
+    shot = @best(release, language, figure) else {
+      expect manifest.json_at(label) == "null"
+      continue
+    }
+
+    expect manifest.text_at("{label}.language") == shot.language.tag
+    expect manifest.json_at("{label}.is_substitute") == "{shot.language != language}"
+    expect manifest.text_at("{label}.taken_in") == shot.release.title
+    expect manifest.text_at("{label}.sha256") == codec.hex(sha256.sha256(png(shot.content)))
+    file = anonymous().get(manifest.text_at("{label}.url"))
+    expect file.bytes() == png(shot.content)
+    expect file.header("content-language") == shot.language.tag
+  }
+}
+
+fn Model.check_download(self, release: Release, language: Language, figure: Figure) {
+  reply = anonymous().get("{edition(release, language)}/figures/{figure.name}")
+  if not @figures(release).has(figure) {
+    expect reply.text_at("error") == "unknown_figure"
+  } else if @best(release, language, figure) is some(shot) {
+    expect reply.bytes() == png(shot.content)
+    expect reply.header("content-language") == shot.language.tag
+  } else {
+    expect reply.text_at("error") == "no_current_picture"
+  }
+}
+
+data Retake {
+  figure: Text,
+  pages_affected: Int,
+  pages: List<Text>,
+  reason: Text,
+  substitute: Text?,
+}
+
+Retake is Json { writes_null = true }
+
+fn Model.retake(self, release: Release, language: Language, figure: Figure) -> Retake? {
+  shown_in = @best(release, language, figure)?.language
+  if shown_in == language { return none }
+  pages = @pages_with(release, figure).map(page => "{page.name}")
+  was_taken = @shots.any(shot => shot.language == language and shot.figure == figure)
+  has_table = not @tables[(release, language)].is_empty()
+  Retake {
+    figure: figure.name,
+    pages_affected: pages.size,
+    pages,
+    reason: if not was_taken { "never_taken" } else if has_table { "outdated" } else { "no_table" },
+    substitute: shown_in.map(source => "{source.tag}"),
+  }
+}
+
+fn Model.check_retakes(self, release: Release, language: Language) {
+  retakes = @figures(release).filter_map(figure => @retake(release, language, figure))
+  ranked = [3, 2, 1].flat_map(count => retakes.filter(retake => retake.pages_affected == count))
+  expect anonymous().get("{edition(release, language)}/retakes").json_at("retakes")
+    == json.encode(ranked)
+}
+
+fn Model.check(self, release: Release, language: Language) {
+  @check_manifest(release, language)
+  @check_retakes(release, language)
+  for figure in Figure.all { @check_download(release, language, figure) }
+}
+
+// Every edition begins with all the figures and messages, so that most pictures are accepted.
+fn Model.new(admin: TestClient) -> Model {
+  var model = Model {}
+  for language in Language.all {
+    add_language(admin, language.tag)
+    expect admin.put("/languages/{language.tag}/team/admin", "").status() == 204
+  }
+
+  model.take_step(admin, :fall_back(:brazilian, :portuguese), "")
+  model.take_step(admin, :fall_back(:portuguese, :spanish), "")
+  for release in Release.all {
+    add_release(admin, release.title, `{}`)
+    model.take_step(admin, :upload_pages(release, Figure.all.map(each => (Page.intro, each))), "")
+    for language in Language.all {
+      model.take_step(admin, :upload_table(release, language, :usual, :usual), "")
+    }
+  }
+
+  model
+}
+
+// Drawn steps alone seldom give one figure several pictures, so a run starts with a few.
+type Opening = [(Release, Language, Figure, Message); 8]
+type Steps = List<Step> where it.size <= 12
+
+test "manifests, downloads and retake lists agree with a plain model" (
+  opening: Opening,
+  steps: Steps,
+) {
+  set_time_limit(2m)
+  scenarios.run(main.main, settings: scenes.admin_settings, () => {
+    admin = log_in("admin")
+    var model = Model(admin)
+    for at, (release, language, figure, id) in opening {
+      model.take_step(admin, :take_picture(release, language, figure, [id]), "opening {at}")
+    }
+
+    for at, step in steps {
+      model.take_step(admin, step, "step {at}")
+      for release in Release.all {
+        for language in Language.all { model.check(release, language) }
+      }
+    }
+  })
+}
