@@ -1,6 +1,7 @@
 import codec
 import sha256
-import server/scenarios { anonymous }
+import tasks
+import server/scenarios { Reply, anonymous }
 import ./scenes { png, set_fallback, set_messages, with_project }
 
 with scenarios
@@ -121,5 +122,64 @@ test "a manifest's address never gives the picture that replaced it" {
     path = "/releases/1/languages/ca/pictures/dock?message=save"
     expect scenes.put_picture(project.translator, path, "retaken").status() == 200
     expect anonymous().get(url).text_at("error") == "replaced"
+  })
+}
+
+// Returns the replies to downloads of the Catalan menu for release 2, made while `change` runs. In
+// some orders, the file that a download has chosen is deleted before it's opened.
+fn downloads_during(change: concurrent fn() -> Reply) -> List<Reply> {
+  replies = simulate(only: [:slow], () => tasks.map_index(12, i => {
+    if i == 0 { return change() }
+    scenarios.wait(1ms * (i - 1))
+    anonymous().get("/releases/2/languages/ca/figures/menu")
+  }))
+
+  expect replies[0].status() is 200 | 204
+  replies[1..]
+}
+
+test "a download that loses its picture to a removal or a retake labels the substitute" {
+  with_project(project => {
+    for language in ["ca", "es"] { project.take_picture("1", language, "menu", "message=open") }
+    project.reword("1", "ca", "open")  // so that a retake there isn't current in release 2
+    path = "/releases/1/languages/ca/pictures/menu"
+    is_removal = each(true, false)
+    downloads = downloads_during(() => {
+      if is_removal { return project.translator.delete(path) }
+      scenes.put_picture(project.translator, "{path}?message=open", "retaken")
+    })
+
+    for reply in downloads {
+      label = reply.header("content-language")
+      expect reply.status() == 200 and reply.bytes() == png("{label} menu 1")
+    }
+
+    expect catalan_gets("2", "es", "es menu 1")
+  })
+}
+
+test "a download that loses the last current picture says that there's none" {
+  with_project(project => {
+    project.take_picture("1", "ca", "menu", "message=open")
+    path = "/releases/1/languages/ca/pictures/menu"
+    for reply in downloads_during(() => project.translator.delete(path)) {
+      if reply.status() == 200 {
+        expect reply.bytes() == png("ca menu 1") and reply.header("content-language") == "ca"
+      } else {
+        expect reply.text_at("error") == "no_current_picture"
+      }
+    }
+  })
+}
+
+test "a builder's cached copy is relabeled when the same bytes now come from another language" {
+  with_project(project => {
+    path = "/releases/1/languages/ca/figures/menu"
+    project.take_picture("1", "ca", "menu", "message=open")
+    spanish = "/releases/1/languages/es/pictures/menu?message=open"
+    expect scenes.put_picture(project.translator, spanish, "ca menu 1").status() == 201
+    cached = anonymous().with_header("if-none-match", anonymous().get(path).header("etag"))
+    project.reword("1", "ca", "open")
+    expect cached.get(path).header("content-language") == "es"
   })
 }

@@ -102,6 +102,7 @@ test "a download that races with replacements gets one whole picture" {
 
     expect replies.all(reply => reply.status() == 200)
     expect [png("first"), png("Ann's"), png("Eva's")].has(replies[2].bytes())
+    expect replies[2].header("content-language") == "de"
     expect [png("Ann's"), png("Eva's")].has(anonymous().get(menu).bytes())
   })
 }

@@ -31,7 +31,7 @@ def start():
     return server
 
 
-def call(method, path, body=None, status=200):
+def send(method, path, body=None, status=200):
     headers = {"authorization": f"Bearer {token}"} if token and method != "GET" else {}
     if isinstance(body, dict):
         body, headers["content-type"] = json.dumps(body), "application/json"
@@ -44,6 +44,11 @@ def call(method, path, body=None, status=200):
     if (took := time.monotonic() - began) > 0.2:
         print(f"{took:5.1f} s  {method} {path[:60]}", flush=True)
     assert reply.status == status, (method, path[:80], reply.status, content[:200])
+    return reply, content
+
+
+def call(method, path, body=None, status=200):
+    reply, content = send(method, path, body, status)
     return json.loads(content) if "json" in reply.getheader("content-type", "") else content
 
 
@@ -102,6 +107,28 @@ def race_downloads_with_replacements():
         writer.result()
 
 
+def race_downloads_with_removals():
+    """While the German picture comes and goes, each download is labeled as what it really is."""
+    path = "/releases/1/languages/de/pictures/f2"
+    files = {language: PNG + f"{language} 2".encode() for language in ["de", "en"]}
+
+    def remove_and_restore():
+        for _ in range(100):
+            call("DELETE", path, status=204)
+            call("PUT", f"{path}?{showing(2)}", files["de"], 201)
+
+    with ThreadPoolExecutor(7) as pool:
+        writer = pool.submit(remove_and_restore)
+
+        def read(address):
+            while not writer.done():
+                reply, content = send("GET", address)
+                assert content == files[reply.getheader("content-language")]
+
+        list(pool.map(read, ["/releases/1/languages/de/figures/f2"] * 6))
+        writer.result()
+
+
 def check_results(largest):
     for release, language in [("1", "de"), ("2", "en")]:
         figures = call("GET", f"/releases/{release}/languages/de/manifest")["figures"]
@@ -127,6 +154,7 @@ try:
     load_catalog()
     load_pictures()
     race_downloads_with_replacements()
+    race_downloads_with_removals()
     largest = PNG + os.urandom(PICTURE_BYTES - len(PNG))
     call("PUT", f"/releases/1/languages/en/pictures/f0?{showing(0)}", largest)
     call("PUT", "/releases/2/languages/de/messages", table("reworded"), 204)
