@@ -2,7 +2,7 @@
 import tasks
 import server/access_test { Customer }
 import server/request_search
-import server/scenarios { Reply, anonymous, day, kill, start, wait }
+import server/scenarios { Reply, anonymous, day, kill, power_loss, start, wait }
 import ./scenes {
   add_language, add_release, add_translator, log_in, png, put_picture, set_fallback, set_messages,
   set_pages, sign_up,
@@ -177,6 +177,52 @@ test "whatever fails, an upload is saved whole or not at all, and is kept once a
       expect messages == `{"open":"ca open","quit":"ca quit","save":"ca save"}`
       expect replies[1].end is not :status(204)
     }
+  })
+}
+
+test "whatever fails, an upload of pages is saved whole or not at all, and is kept once acknowledged" {
+  set_time_limit(5m)
+  with_server(() => {
+    admin = log_in("admin")
+
+    // The upload drops a figure, keeps one, moves one and adds one.
+    earlier = `{"intro":["dock","menu"],"wifi":["saver"]}`
+    later = `{"wifi":["applet"],"intro":["menu"],"files":["saver"]}`
+    for name in ["4", "46"] { add_release(admin, name, earlier) }
+    reply = simulate(() => set_pages(admin, "4", later))
+
+    saved = anonymous().get("/releases/4/pages").json_at("pages")
+    if saved != later { expect saved == earlier and reply.end is not :status(204) }
+
+    // A failed sync can leave bytes that only seem to be saved, until the power fails.
+    add_language(admin, "de")
+    power_loss()
+    start([])
+    expect anonymous().get("/releases/4/pages").json_at("pages") == saved
+    expect anonymous().get("/releases/46/pages").json_at("pages") == earlier
+  })
+}
+
+test "uploads at the same time are never mixed, and a reader never sees half of one" {
+  with_server(() => {
+    admin = log_in("admin")
+    pages = [`{"a":["dock"]}`, `{"b":["menu","saver"]}`, `{"c":["applet","menu"]}`]
+    tables = [`{"a":"0"}`, `{"a":"1","b":"1"}`, `{"b":"2","c":"2"}`]
+    add_language(admin, "de")
+    add_release(admin, "46", pages[0])
+    expect set_messages(admin, "46", "de", tables[0]).status() == 204
+
+    (path, field, versions) = each(
+      ("/releases/46/pages", "pages", pages),
+      ("/releases/46/languages/de/messages", "messages", tables),
+    )
+    replies = simulate(only: [], () => tasks.map_index(3, i => {
+      if i == 0 { anonymous().get(path) } else { admin.put(path, "\{\"{field}\":{versions[i]}}") }
+    }))
+
+    expect replies.map(reply => reply.status()) == [200, 204, 204]
+    expect versions.any(version => version == replies[0].json_at(field))
+    expect versions[1..].any(version => version == anonymous().get(path).json_at(field))
   })
 }
 
