@@ -34,6 +34,8 @@
   that they were added.
 - A picture is refused unless its figure is in that release's pages, and its messages are in that
   release's table. It stays if they're dropped later.
+- A picture's upload is refused if its query has any parameter but `message` and `textless`, since a
+  misspelled one would lose a message.
 - A textless picture is current in every release.
 - A message's text can't be empty, since that's how gettext marks one as untranslated.
 - Retakes that affect as many pages are in the order of their names.

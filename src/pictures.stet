@@ -2,6 +2,7 @@
 // the figure that it's for.
 import error
 import json { Json }
+import url
 import server/attachments
 import server/http { Anyone, Request, Response, SignedIn }
 import server/rules
@@ -45,6 +46,18 @@ fn Visible.ids(self) -> List<MessageId> {
   ids
 }
 
+// The library skips a parameter that it doesn't know. Here that would lose a message, and the
+// picture would stay current after that message had changed.
+fn refuse_unknown_parameters(request: Request) {
+  (_, query) = request.target().cut('?')
+  if url.parse_query(query else "").any(param => param.name is not "message" | "textless") {
+    fail error.bad_request(
+      "The only parameters are `message` and `textless`.",
+      code: "unknown_parameter",
+    )
+  }
+}
+
 // Returns what these messages say now, which is taken to be what the picture shows. Returns none if
 // the table lacks one of them.
 fn wording_of(state: State, release: Text, language: Text, ids: [MessageId]) -> List<Message>? {
@@ -86,6 +99,7 @@ fn upload(
   figure: Name,
   visible: Visible,
 ) {
+  refuse_unknown_parameters(request)
   ids = visible.ids()
   attachments.receive_only(
     [:png, :jpeg, :gif, :webp],

@@ -90,6 +90,47 @@ test "an upload needs a known figure, known messages and a real picture" {
   })
 }
 
+test "a misspelled parameter is refused, since the message that it names would be lost" {
+  with_german_team((_, ann) => {
+    query = each("message=open&mesage=save", "textless=true&messages=open", "message=open&%20quit")
+    expect put_picture(ann, "{menu}?{query}", "x").text_at("error") == "unknown_parameter"
+    expect anonymous().get(menu).status() == 404
+  })
+}
+
+test "each message that a picture names can outdate it, however alike their ids are" {
+  with_german_team((admin, ann) => {
+    ids: List<Text> = [
+      "a",
+      "A",
+      " a",
+      "a\0",
+      "a b",
+      "a+b",
+      "a%20b",
+      "a,b",
+      "a&b=c",
+      "é",
+      "e\u{301}",
+    ]
+    usual = Map.of(ids, id => (id, "usual"))
+    expect set_messages(admin, "46", "de", json.encode(usual)).status() == 204
+    query = ids.map(id => "message={id.percent_encode()}").join("&")
+    expect put_picture(ann, "{menu}?{query}", "x").int_at("wording.size") == ids.size
+
+    chosen = "/releases/46/languages/de/figures/menu"
+    for id in ids {
+      var reworded = copy usual, dropped = copy usual
+      reworded[id] = "reworded"
+      _ = dropped.swap_remove(id)
+      for (messages, status) in [(reworded, 404), (usual, 200), (dropped, 404)] {
+        expect set_messages(admin, "46", "de", json.encode(messages)).status() == 204
+        expect anonymous().get(chosen).status() == status
+      }
+    }
+  })
+}
+
 test "a download that races with replacements gets one whole picture" {
   with_german_team((admin, ann) => {
     eva = add_translator(admin, "de", "eva")
