@@ -52,6 +52,10 @@ pub fn State.require_release(self, release: Str) {
 }
 
 // An edition is one release in one language.
+pub spec fn State.has_edition(self, release: Text, language: Text) -> Bool {
+  @releases.has(release) and @languages.has(language)
+}
+
 pub fn State.require_edition(self, release: Str, language: Str) {
   @require_release(release)
   @require_language(language)

@@ -30,16 +30,47 @@ fn replace_table(
   }
 
   database.write(request, caller, (state, _) => {
+    claim succeeds == (old state).has_edition(release, language)
+    claim if succeeds { has_table(state, release, language, new) }
+
     state.require_edition(release, language)
     save_table(edit state, release, language, new)
     http.empty(204)
   })
 }
 
+// Whether the edition has these messages, with these texts, and no others.
+spec fn has_table(state: State, release: Text, language: Text, new: NewTable) -> Bool {
+  every id: Text {
+    state.messages.row((release, language, id)) == new.messages.get(id)
+  }
+}
+
 // A corrected table is mostly the same as the last one, so this writes only what differs.
 fn save_table(edit state: State, release: Text, language: Text, new: NewTable) {
+  claim has_table(state, release, language, new)
+  claim every key: (Text, Text, Text) {
+    (key.0, key.1) == (release, language)
+      or state.messages.row(key) == (old state).messages.row(key)
+  }
+
+  claim identical(state, State { ..old state, messages: state.messages })
+
   var unchanged = Set<Text>(), dropped = List<Text>()
   for row in state.messages.all().under((release, language)) {
+    invariant every id in dropped { not new.messages.has(id) }
+    invariant every id: Text {
+      if unchanged.has(id) {
+        new.messages.has(id) and state.messages.row((release, language, id)) == new.messages.get(id)
+      }
+    }
+
+    invariant every id: Text {
+      if state.messages.row((release, language, id)) is not none and not new.messages.has(id) {
+        dropped.has(id) or _rest.rows_left().get((release, language, id)) is not none
+      }
+    }
+
     (_, _, id) = row.key()
     text = new.messages.get(id)
     if text is none { dropped.push(id) } else if text == row.value() { unchanged.add(id) }
@@ -47,7 +78,19 @@ fn save_table(edit state: State, release: Text, language: Text, new: NewTable) {
 
   for id in dropped { state.messages.remove((release, language, id)) }
 
+  prove every id: Text {
+    if unchanged.has(id) or not new.messages.has(id) {
+      state.messages.row((release, language, id)) == new.messages.get(id)
+    }
+  }
+
   for id, text in new.messages {
+    invariant every other: Text {
+      if unchanged.has(other) or not _rest.has(other) {
+        state.messages.row((release, language, other)) == new.messages.get(other)
+      }
+    }
+
     if not unchanged.has(id) { state.messages.put((release, language, id), text) }
   }
 }
