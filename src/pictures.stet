@@ -31,6 +31,11 @@ data Visible is http.Query { message: List<MessageId> = [], textless: Bool = fal
 
 // A picture with no messages never goes out of date, so that mustn't be what forgetting them means.
 fn Visible.ids(self) -> List<MessageId> {
+  claim succeeds == (@message.is_empty() == @textless and Set.of(@message).size <= 200)
+  claim if succeeds {
+    every id: MessageId { result.has(id) == @message.has(id) }
+  }
+
   if @message.is_empty() != @textless {
     fail error.bad_request(
       "Send either a `message` for each one that's visible, or textless=true.",
@@ -58,9 +63,14 @@ fn refuse_unknown_parameters(request: Request) {
   }
 }
 
+spec fn has_messages(state: State, release: Text, language: Text, ids: [MessageId]) -> Bool {
+  every id in ids { state.messages.row((release, language, id)) is not none }
+}
+
 // Returns what these messages say now, which is taken to be what the picture shows. Returns none if
 // the table lacks one of them.
 fn wording_of(state: State, release: Text, language: Text, ids: [MessageId]) -> List<Message>? {
+  claim (result is not none) == has_messages(state, release, language, ids)
   claim if result is some(wording) {
     wording.size == ids.size
       and state.has_wording(release, language, wording)
@@ -99,6 +109,11 @@ fn upload(
   figure: Name,
   visible: Visible,
 ) {
+  claim before save(_, saved_release, saved_language, saved_figure, saved_ids, _, _) {
+    (saved_release, saved_language, saved_figure) == (release, language, figure)
+      and every id: MessageId { saved_ids.has(id) == visible.message.has(id) }
+  }
+
   refuse_unknown_parameters(request)
   ids = visible.ids()
   attachments.receive_only(
@@ -116,16 +131,47 @@ fn upload(
       language  // The file counts against the team's quota.
     },
     (state, tx, file, file_type) => {
+      claim if succeeds {
+        save(file: file, media_type: file_type.media_type) returned _
+      }
+
       // The library has just run the test above, but a proof of the rules can't see that.
       access.require_translator(state, tx, language)
-      key = (language, figure, release)
-      status: u16 = if state.pictures.has(key) { 200 } else { 201 }
-      wording = wording_of(state, release, language, ids)
-        else return refuse_unknown(state, release, language, ids)
-      state.pictures.put(key, Picture { wording, file, media_type: file_type.media_type })
-      http.json_of(status, Uploaded { sha256: file.sha256, wording })
+      save(edit state, release, language, figure, ids, file, file_type.media_type)
     },
   )
+}
+
+// Stores the picture, unless the release's table lacks one of its messages.
+fn save(
+  edit state: State,
+  release: Text,
+  language: Text,
+  figure: Text,
+  ids: [MessageId],
+  file: attachments.File,
+  media_type: Text,
+) -> Response {
+  claim if has_messages(old state, release, language, ids) {
+    result.status is 200 | 201
+      and state.pictures.row((language, figure, release)) is some(picture)
+      and picture.file == file
+      and picture.media_type == media_type
+      and picture.wording.size == ids.size
+      and (every i in 0..ids.size { picture.wording[i].id == ids[i] })
+      and state.has_wording(release, language, picture.wording)
+      and state.pictures.differs_only_at((old state).pictures, (language, figure, release))
+      and identical(state, State { ..old state, pictures: state.pictures })
+  } else {
+    result.status == 422 and identical(state, old state)
+  }
+
+  key = (language, figure, release)
+  status: u16 = if state.pictures.has(key) { 200 } else { 201 }
+  wording = wording_of(state, release, language, ids)
+    else return refuse_unknown(state, release, language, ids)
+  state.pictures.put(key, Picture { wording, file, media_type })
+  http.json_of(status, Uploaded { sha256: file.sha256, wording })
 }
 
 fn remove(
@@ -136,6 +182,11 @@ fn remove(
   figure: Name,
 ) -> Response {
   database.write(request, caller, (state, tx) => {
+    claim if succeeds {
+      state.pictures.row((language, figure, release)) is none
+        and state.pictures.differs_only_at((old state).pictures, (language, figure, release))
+    }
+
     state.require_edition(release, language)
     access.require_translator(state, tx, language)
     _ = find(state, release, language, figure)
