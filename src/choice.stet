@@ -18,6 +18,33 @@ pub spec fn Choice.is_right_for(self, state: State, release: Text, figure: Text)
     and state.has_wording(release, @language, @picture.wording)
 }
 
+spec fn position_of(state: State, release: Text) -> Int {
+  state.releases.row(release)?.position else 0
+}
+
+// Whether the release would rather have a picture that was taken in `a` than one from `b`. It wants
+// its own, then earlier releases' from the newest, then later ones' from the oldest.
+spec fn prefers(state: State, release: Text, a: Text, b: Text) -> Bool {
+  (own, first, second) = (position_of(state, release), position_of(state, a), position_of(state, b))
+  if first <= own { second > own or second < first } else { second > first }
+}
+
+// Whether no current picture that this language has of the figure is preferred to `taken_in`'s.
+pub spec fn is_preferred(
+  state: State,
+  release: Text,
+  language: Text,
+  figure: Text,
+  taken_in: Text,
+) -> Bool {
+  every other: Text {
+    if state.pictures.row((language, figure, other)) is some(picture)
+        and state.has_wording(release, language, picture.wording) {
+      not prefers(state, release, other, taken_in)
+    }
+  }
+}
+
 pub fn is_current(state: State, release: Text, language: Text, picture: Picture) -> Bool {
   claim result == state.has_wording(release, language, picture.wording)
 
@@ -29,6 +56,8 @@ pub fn is_current(state: State, release: Text, language: Text, picture: Picture)
 }
 
 fn position(state: State, release: Text) -> Size {
+  claim result == position_of(state, release)
+
   state.releases.get(release)?.position else panic("a release is never removed")
 }
 
@@ -43,6 +72,12 @@ pub fn candidates(state: State, release: Text, language: Text, figure: Text) -> 
   claim every taken_in: Text {
     if state.pictures.row((language, figure, taken_in)) is not none {
       any choice in result { choice.taken_in == taken_in }
+    }
+  }
+
+  claim every j in 0..result.size {
+    every i in 0..j {
+      not prefers(state, release, result[j].taken_in, result[i].taken_in)
     }
   }
 
@@ -61,6 +96,10 @@ pub fn choose_in_language(state: State, release: Text, language: Text, figure: T
   claim (result is not none) == has_current(state, release, language, figure)
   claim if result is some(choice) {
     choice.language == language and choice.is_right_for(state, release, figure)
+  }
+
+  claim if result is some(choice) {
+    is_preferred(state, release, language, figure, choice.taken_in)
   }
 
   choices = candidates(state, release, language, figure)
@@ -84,6 +123,10 @@ pub fn choose(state: State, release: Text, chain: [Text], figure: Text) -> Choic
       chain[at] == choice.language
         and every nearer in 0..at { not has_current(state, release, chain[nearer], figure) }
     }
+  }
+
+  claim if result is some(choice) {
+    is_preferred(state, release, choice.language, figure, choice.taken_in)
   }
 
   claim if result is none {

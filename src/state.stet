@@ -74,6 +74,16 @@ pub spec fn State.has_wording(self, release: Text, language: Text, wording: [Mes
   }
 }
 
+// Whether each release has a position of its own, and the next one is still free.
+pub spec fn State.has_ordered_releases(self) -> Bool {
+  every name: Text, other: Text {
+    if @releases.row(name) is some(release) {
+      release.position < @releases.size()
+        and (other == name or @releases.row(other)?.position != release.position)
+    }
+  }
+}
+
 // Takes a removed member off their teams, whose pictures stay. The library calls it as that member.
 pub fn State.remove_member(edit self, edit tx: Tx, _member_id: Str) {
   for language in @languages.all().keys() { @seats.remove((language, tx.user_id)) }
@@ -108,9 +118,15 @@ pub State is saved_state.Stored {
     kept_own_team = tx.keeps_rule("only a language's team changes its pictures", only_own_team)
     proved require kept_own_team
 
-    // A new server has no loops, and no route can make one.
+    // Pictures are ranked by their releases' positions, so a release has to stay where it is.
+    releases_stay = releases.all_old_rows(before.releases, _ => false)
+    kept_releases_stay = tx.keeps_rule("a release is never moved or removed", releases_stay)
+    proved require kept_releases_stay
+
+    // A new server has no loops and no ties between releases, and no route can make either.
     if not tx.skips_proof {
       proved require if chains.has_no_loops(before.languages) { chains.has_no_loops(languages) }
+      proved require if before.has_ordered_releases() { after.has_ordered_releases() }
     }
   }
 }
@@ -120,3 +136,5 @@ pub proof fn new_state_has_no_loops() {
 
   chains.no_fallbacks_make_no_loops(State {}.languages)
 }
+
+pub proof fn new_state_has_ordered_releases() { claim State {}.has_ordered_releases() }

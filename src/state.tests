@@ -9,6 +9,7 @@ fn picture(contents: Str) -> Picture {
 fn sample() -> State {
   var state = State {}
   for tag in ["de", "fr"] { state.languages.put(tag, Language { name: tag }) }
+  state.releases.put("46", Release { position: 0 })
   state.seats.put(("de", "ann"), Seat {})
   state.seats.put(("fr", "bo"), Seat {})
   state.pictures.put(("de", "menu", "46"), picture("old"))
@@ -36,6 +37,11 @@ test "only a coordinator changes the catalog" {
   expect only_coordinators_may(state => state.releases.put("48", Release { position: 2 }))
   expect only_coordinators_may(state => state.figures.put(("46", "dock"), Figure { pages: ["a"] }))
   expect only_coordinators_may(state => state.messages.put(("46", "de", "ok"), "Gut"))
+}
+
+test "not even a coordinator moves or removes a release" {
+  expect not is_allowed("cora", state => state.releases.put("46", Release { position: 1 }))
+  expect not is_allowed("cora", state => state.releases.remove("46"))
 }
 
 test "only a coordinator chooses a team, though a member may leave" {
