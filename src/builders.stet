@@ -34,13 +34,21 @@ data Label is Json {
   url: Text,
 }
 
-// Whether the entry names a stored, current picture by its real language, or rightly has none.
+// Whether the url names the labeled picture: its release, language, figure and hash.
+spec fn Label.is_addressed_right(self, figure: Text) -> Bool {
+  @url == "/releases/{@taken_in}/languages/{@language}/pictures/{figure}?sha256={@sha256}"
+}
+
+// Whether the entry names the best current picture by its real language, or rightly has none.
 spec fn Entry.is_honest(self, state: State, release: Text, language: Text, chain: [Text]) -> Bool {
   label = @picture
     else return every tag in chain { not choice.has_current(state, release, tag, @figure) }
   state.pictures.row((label.language, @figure, label.taken_in)) is some(picture)
     and picture.file.sha256 == label.sha256
+    and picture.media_type == label.media_type
+    and label.is_addressed_right(@figure)
     and state.has_wording(release, label.language, picture.wording)
+    and choice.is_preferred(state, release, label.language, @figure, label.taken_in)
     and label.is_substitute == (label.language != language)
     and any at in 0..chain.size {
       chain[at] == label.language and every nearer in 0..at {
@@ -65,12 +73,19 @@ fn entry(state: State, release: Text, language: Text, chain: [Text], figure: Tex
   Entry { figure, picture: label }
 }
 
+// Whether it's for this edition, and has an honest entry for each of the release's figures, once.
+spec fn Manifest.is_honest(self, state: State, release: Text, language: Text) -> Bool {
+  (@release, @language) == (release, language)
+    and chains.is_chain(state.languages, language, @chain)
+    and @figures.all_distinct(listed => listed.figure)
+    and (every listed in @figures { listed.is_honest(state, release, language, @chain) })
+    and every figure: Text {
+      state.figures.has((release, figure)) == any listed in @figures { listed.figure == figure }
+    }
+}
+
 fn manifest(state: State, release: Text, language: Text) -> Manifest {
-  claim chains.is_chain(state.languages, language, result.chain)
-  claim every listed in result.figures { listed.is_honest(state, release, language, result.chain) }
-  claim every figure: Text {
-    state.figures.has((release, figure)) == any listed in result.figures { listed.figure == figure }
-  }
+  claim result.is_honest(state, release, language)
 
   chain = chains.chain_of(state.languages, language)
   keys = state.figures.all().under(release).keys()
@@ -89,6 +104,9 @@ fn manifest(state: State, release: Text, language: Text) -> Manifest {
 
 fn show_manifest(_: Anyone, request: Request, release: Name, language: Tag) -> Manifest {
   database.read(request, state => {
+    claim succeeds == state.has_edition(release, language)
+    claim if succeeds { result.is_honest(state, release, language) }
+
     state.require_edition(release, language)
     manifest(state, release, language)
   })
