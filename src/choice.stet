@@ -12,6 +12,22 @@ pub spec fn has_current(state: State, release: Text, language: Text, figure: Tex
   }
 }
 
+// Whether `source` is the first language of the chain that has a current picture of the figure.
+// It's none if there's no such language.
+pub spec fn is_nearest(
+  state: State,
+  release: Text,
+  chain: [Text],
+  figure: Text,
+  source: Text?,
+) -> Bool {
+  language = source else return every tag in chain { not has_current(state, release, tag, figure) }
+  has_current(state, release, language, figure) and any at in 0..chain.size {
+    chain[at] == language
+      and every nearer in 0..at { not has_current(state, release, chain[nearer], figure) }
+  }
+}
+
 // Whether this is what the team of its language stored for the figure, and is current.
 pub spec fn Choice.is_right_for(self, state: State, release: Text, figure: Text) -> Bool {
   state.pictures.row((@language, figure, @taken_in)) == some(@picture)

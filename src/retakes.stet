@@ -33,9 +33,27 @@ Retake is Json { writes_null = true }
 
 data RetakeList is Json { retakes: List<Retake> }
 
+spec fn Reason.is_true(self, state: State, release: Text, language: Text, figure: Text) -> Bool {
+  was_taken = any taken_in: Text { state.pictures.row((language, figure, taken_in)) is not none }
+  has_table = any id: Text { state.messages.row((release, language, id)) is not none }
+  match self {
+    :never_taken => not was_taken
+    :no_table => was_taken and not has_table
+    :outdated => was_taken and has_table
+  }
+}
+
 fn reason_for(state: State, release: Text, language: Text, figure: Text) -> Reason {
-  if state.pictures.all().under((language, figure)).limit(1).count() == 0 { return :never_taken }
-  if state.messages.all().under((release, language)).limit(1).count() == 0 { return :no_table }
+  claim result.is_true(state, release, language, figure)
+
+  taken = state.pictures.all().under((language, figure)).limit(1).keys()
+  if taken.is_empty() { return :never_taken }
+  prove state.pictures.row((language, figure, taken[0].2)) is not none
+
+  messages = state.messages.all().under((release, language)).limit(1).keys()
+  if messages.is_empty() { return :no_table }
+  prove state.messages.row((release, language, messages[0].2)) is not none
+
   :outdated
 }
 
@@ -50,7 +68,11 @@ fn retake_for(
 ) -> Retake? {
   claim (result is none) == choice.has_current(state, release, language, figure)
   claim if result is some(retake) {
-    retake.figure == figure and retake.pages_affected == pages.size
+    retake.figure == figure
+      and retake.pages_affected == pages.size
+      and retake.pages == pages
+      and retake.reason.is_true(state, release, language, figure)
+      and choice.is_nearest(state, release, fallbacks, figure, retake.substitute)
   }
 
   if choice.choose_in_language(state, release, language, figure) is not none { return none }
@@ -63,29 +85,54 @@ fn retake_for(
   }
 }
 
-spec fn Retake.is_needed(self, state: State, release: Text, language: Text) -> Bool {
+// Whether the team has to take this picture, and all that it says of that is true.
+spec fn Retake.is_right(self, state: State, release: Text, language: Text, chain: [Text]) -> Bool {
   state.figures.row((release, @figure)) is some(figure)
     and @pages_affected == figure.pages.size
+    and @pages == figure.pages
     and not choice.has_current(state, release, language, @figure)
+    and @reason.is_true(state, release, language, @figure)
+    and choice.is_nearest(state, release, chain[1..], @figure, @substitute)
 }
 
-// Figures that affect as many pages stay in the order of their names.
-fn ranked_retakes(state: State, release: Text, language: Text) -> List<Retake> {
-  claim every retake in result { retake.is_needed(state, release, language) }
-  claim every figure: Text {
-    if state.figures.has((release, figure))
-        and not choice.has_current(state, release, language, figure) {
-      any retake in result { retake.figure == figure }
-    }
-  }
+// The most pages come first, and ties are in the order of their names.
+spec fn Retake.outranks(self, other: Retake) -> Bool {
+  @pages_affected > other.pages_affected
+    or (@pages_affected == other.pages_affected and @figure < other.figure)
+}
 
-  claim every i in 1..result.size { result[i - 1].pages_affected >= result[i].pages_affected }
+// Whether these are just the edition's retakes, each once, and in order.
+spec fn is_retake_list(retakes: [Retake], state: State, release: Text, language: Text) -> Bool {
+  (any chain: List<Text> {
+    chains.is_chain(state.languages, language, chain)
+      and every retake in retakes { retake.is_right(state, release, language, chain) }
+  })
+    and (every figure: Text {
+      if state.figures.has((release, figure))
+          and not choice.has_current(state, release, language, figure) {
+        any retake in retakes { retake.figure == figure }
+      }
+    })
+    and retakes.all_distinct(retake => retake.figure)
+    and every i in 1..retakes.size { retakes[i - 1].outranks(retakes[i]) }
+}
+
+fn ranked_retakes(state: State, release: Text, language: Text) -> List<Retake> {
+  claim is_retake_list(result, state, release, language)
 
   chain = chains.chain_of(state.languages, language)
   rows = state.figures.all().under(release).to_list()
   var retakes = List<Retake>()
   for at, ((_, name), figure) in rows {
-    invariant every retake in retakes { retake.is_needed(state, release, language) }
+    invariant every retake in retakes { retake.is_right(state, release, language, chain) }
+    invariant every retake in retakes {
+      every i in at..rows.size { retake.figure < rows[i].0.1 }
+    }
+
+    invariant every j in 0..retakes.size {
+      every i in 0..j { retakes[i].figure < retakes[j].figure }
+    }
+
     invariant every i in 0..at {
       choice.has_current(state, release, language, rows[i].0.1)
         or any retake in retakes { retake.figure == rows[i].0.1 }
@@ -97,11 +144,17 @@ fn ranked_retakes(state: State, release: Text, language: Text) -> List<Retake> {
   }
 
   retakes.sort_by(retake => -retake.pages_affected)
+  prove every retake in retakes { retake.is_right(state, release, language, chain) }
+  prove retakes.all_distinct(retake => retake.figure)
+  prove every i in 1..retakes.size { retakes[i - 1].outranks(retakes[i]) }
   retakes
 }
 
 fn list(_: Anyone, request: Request, release: Name, language: Tag) -> RetakeList {
   database.read(request, state => {
+    claim succeeds == state.has_edition(release, language)
+    claim if succeeds { is_retake_list(result.retakes, state, release, language) }
+
     state.require_edition(release, language)
     RetakeList { retakes: ranked_retakes(state, release, language) }
   })
