@@ -4,7 +4,7 @@ import json { Json }
 import server/http { Anyone, Request }
 import server/verbs { Verbs }
 import ./chains
-import ./choice
+import ./choice { Choice }
 import ./names { Name, Tag }
 import ./pictures
 import ./state { database, State }
@@ -112,6 +112,26 @@ fn show_manifest(_: Anyone, request: Request, release: Name, language: Tag) -> M
   })
 }
 
+// Whether this is what a download of the figure should give, where none is a refusal.
+spec fn is_right_download(
+  download: Choice?,
+  state: State,
+  release: Text,
+  language: Text,
+  figure: Text,
+) -> Bool {
+  if not state.has_edition(release, language) or not state.figures.has((release, figure)) {
+    return download is none
+  }
+
+  any chain: List<Text> {
+    chains.is_chain(state.languages, language, chain) and match download {
+      some(chosen) => chosen.is_best(state, release, chain, figure)
+      none => choice.is_nearest(state, release, chain, figure, none)
+    }
+  }
+}
+
 fn download_chosen(
   _: Anyone,
   edit out: http.Stream,
@@ -120,7 +140,10 @@ fn download_chosen(
   language: Tag,
   figure: Name,
 ) {
-  pictures.send(request, edit out, () => database.read(request, state => {
+  pictures.send(request, edit out, state => {
+    claim if succeeds { is_right_download(result, state, release, language, figure) }
+    claim if fails { is_right_download(none, state, release, language, figure) }
+
     state.require_edition(release, language)
     state.require_figure(release, figure)
     choice.choose(state, release, chains.chain_of(state.languages, language), figure)
@@ -129,5 +152,5 @@ fn download_chosen(
         "No language in the chain has a current picture.",
         code: "no_current_picture",
       )
-  }))
+  })
 }

@@ -61,6 +61,13 @@ pub spec fn is_preferred(
   }
 }
 
+// Whether this is the picture that a manual with this chain should get.
+pub spec fn Choice.is_best(self, state: State, release: Text, chain: [Text], figure: Text) -> Bool {
+  @is_right_for(state, release, figure)
+    and is_nearest(state, release, chain, figure, @language)
+    and is_preferred(state, release, @language, figure, @taken_in)
+}
+
 pub fn is_current(state: State, release: Text, language: Text, picture: Picture) -> Bool {
   claim result == state.has_wording(release, language, picture.wording)
 

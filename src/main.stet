@@ -22,6 +22,10 @@ import ./builders
 import ./retakes
 import ./state { database }
 
+// No route sends an attachment without the label that `pictures.send` gives it.
+claim never uses attachments.show except [pictures.send]
+claim never uses attachments.send
+
 // A file's owner is its language's team.
 const store_options = saved_state.Options {
   files: attachments.Options { max_bytes_per_owner: 16 << 30 },

@@ -5,7 +5,9 @@ import json { Json }
 import url
 import server/attachments
 import server/http { Anyone, Request, Response, SignedIn }
+import server/marks
 import server/rules
+import server/saved_state { Database }
 import server/verbs { Verbs }
 import ./access
 import ./choice { Choice }
@@ -217,29 +219,50 @@ fn download(
   figure: Name,
   expected: Expected,
 ) {
-  send(request, edit out, () => database.read(request, state => {
+  send(request, edit out, state => {
+    claim succeeds
+      == (state.pictures.row((language, figure, release)) is some(stored)
+        and (expected.sha256 is none or expected.sha256 == stored.file.sha256))
+    claim if succeeds {
+      result.language == language
+        and state.pictures.row((language, figure, release)) == some(result.picture)
+    }
+
     picture = find(state, release, language, figure)
     if expected.sha256 is some(sha256) and sha256 != picture.file.sha256 {
       fail error.conflict("That picture has been replaced.", code: "replaced")
     }
 
     Choice { language, taken_in: release, picture }
-  }))
+  })
 }
 
 // Sends the picture that `look_up` finds, labeled with the language that it's in.
-pub fn send(request: Request, edit out: http.Stream, look_up: fn() -> Choice fails error.Error) {
-  var chosen = look_up()
+pub fn send(
+  request: Request,
+  edit out: http.Stream,
+  look_up: pure fn(State) -> Choice fails error.Error allowing marks.Rows,
+) {
+  claim before attachments.show(_, _, file, media_type, _) {
+    last Database<State>.read<Choice>(_, _, _) returned chosen
+      and (file, media_type) == (chosen.picture.file, chosen.picture.media_type)
+      and last http.add_response_header("content-language", chosen.language) returned _
+  }
+
+  claim if succeeds { attachments.show returned _ }
+
+  var last_try: (attachments.File, error.Error)? = none
   loop {
-    http.add_response_header("content-language", chosen.language)
+    chosen = database.read(request, look_up)
     (file, media_type) = (chosen.picture.file, chosen.picture.media_type)
+    if last_try is some((tried, e)) and tried == file { fail e }
+
+    http.add_response_header("content-language", chosen.language)
     attachments.show(request, database.upload_folder(), file, media_type, edit out) catch e {
       // A file is deleted as soon as it's replaced, which may be between the lookup and opening it.
       has_begun = out.status() != 0
       if e.status != 503 or has_begun { fail e }
-      latest = look_up()
-      if latest.picture.file == file { fail e }
-      chosen = latest
+      last_try = (file, e)
       continue
     }
 

@@ -1,3 +1,4 @@
+import io
 import tasks
 import server/scenarios { TestClient, anonymous }
 import ./main
@@ -145,5 +146,19 @@ test "a download that races with replacements gets one whole picture" {
     expect [png("first"), png("Ann's"), png("Eva's")].has(replies[2].bytes())
     expect replies[2].header("content-language") == "de"
     expect [png("Ann's"), png("Eva's")].has(anonymous().get(menu).bytes())
+  })
+}
+
+test "a download whose file is really lost fails, and isn't tried forever" {
+  with_german_team((_, ann) => {
+    expect put_picture(ann, "{menu}?message=open", "lost").status() == 201
+    for name in io.list_names("data/blobs") {
+      path = "data/blobs/{name}"
+      if scenarios.read_file_bytes(path) is some(stored) and stored.starts_with(png("lost")) {
+        scenarios.remove_file(path)
+      }
+    }
+
+    expect anonymous().get(menu).status() == 503
   })
 }
