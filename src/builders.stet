@@ -154,3 +154,26 @@ fn download_chosen(
       )
   })
 }
+
+// While nothing changes, a figure's download is the very picture that the manifest lists, and it's
+// refused just when the manifest lists none.
+pub proof fn download_agrees_with_manifest(
+  state: State,
+  listing: Manifest,
+  listed: Entry,
+  download: Choice?,
+) {
+  require state.has_ordered_releases(), state.has_dated_pictures()
+  require state.has_edition(listing.release, listing.language)
+  require listing.is_honest(state, listing.release, listing.language), listing.figures.has(listed)
+  require is_right_download(download, state, listing.release, listing.language, listed.figure)
+  claim download?.language == listed.picture?.language
+  claim download?.taken_in == listed.picture?.taken_in
+  claim download?.picture.file.sha256 == listed.picture?.sha256
+
+  prove every chain: List<Text> {
+    if chains.is_chain(state.languages, listing.language, chain) { chain == listing.chain }
+  } by {
+    chains.has_one_chain(state.languages, listing.language, chain, listing.chain)
+  }
+}

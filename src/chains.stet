@@ -71,6 +71,14 @@ pub fn set_fallback(edit languages: Languages, tag: Text, fallback: Text?) {
   proof keeps_ending(was, languages, tag, rest.size + 1)
 }
 
+pub proof fn has_one_chain(languages: Languages, tag: Text, a: [Text], b: [Text]) {
+  require is_chain(languages, tag, a), is_chain(languages, tag, b)
+  claim a == b
+  decreases a.size
+
+  if a.size > 1 and b.size > 1 { has_one_chain(languages, a[1], a[1..], b[1..]) }
+}
+
 proof fn chain_ends(languages: Languages, tag: Text, chain: [Text], at: Int) {
   require is_chain(languages, tag, chain), 0 <= at < chain.size
   claim ends_within(languages, chain[at], chain.size - at)

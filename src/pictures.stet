@@ -137,7 +137,8 @@ fn upload(
         save(file: file, media_type: file_type.media_type) returned _
       }
 
-      // The library has just run the test above, but a proof of the rules can't see that.
+      // The library has just run the tests above, but a proof of the rules can't see that.
+      state.require_release(release)
       access.require_translator(state, tx, language)
       save(edit state, release, language, figure, ids, file, file_type.media_type)
     },

@@ -84,6 +84,13 @@ pub spec fn State.has_ordered_releases(self) -> Bool {
   }
 }
 
+// Whether each picture was taken in a release that exists.
+pub spec fn State.has_dated_pictures(self) -> Bool {
+  every key: (Text, Text, Text) {
+    @pictures.row(key) is none or @releases.row(key.2) is not none
+  }
+}
+
 // Takes a removed member off their teams, whose pictures stay. The library calls it as that member.
 pub fn State.remove_member(edit self, edit tx: Tx, _member_id: Str) {
   for language in @languages.all().keys() { @seats.remove((language, tx.user_id)) }
@@ -123,10 +130,11 @@ pub State is saved_state.Stored {
     kept_releases_stay = tx.keeps_rule("a release is never moved or removed", releases_stay)
     proved require kept_releases_stay
 
-    // A new server has no loops and no ties between releases, and no route can make either.
+    // Each of these is true of a new server, and no route can make it false.
     if not tx.skips_proof {
       proved require if chains.has_no_loops(before.languages) { chains.has_no_loops(languages) }
       proved require if before.has_ordered_releases() { after.has_ordered_releases() }
+      proved require if before.has_dated_pictures() { after.has_dated_pictures() }
     }
   }
 }
