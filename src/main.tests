@@ -53,6 +53,25 @@ test "only an administrator appoints and dismisses coordinators" {
   })
 }
 
+test "a coordinator who is dismissed during an upload saves nothing" {
+  with_server(() => {
+    (admin, cora) = (log_in("admin"), sign_up("cora"))
+    add_release(admin, "46", `{}`)
+    expect admin.put("/coordinators/cora", "").status() == 204
+    statuses = tasks.map_index(2, i => {
+      if i == 0 {
+        return set_pages(cora.with_slow_body(10s), "46", `{"intro":["menu"]}`).status()
+      }
+
+      wait(5s)
+      admin.delete("/coordinators/cora").status()
+    })
+
+    // The store finds that the request's sign-in is out of date, which it answers with 401.
+    expect statuses == [401, 204] and anonymous().get("/releases/46/pages").json_at("pages") == `{}`
+  })
+}
+
 test "a team has those whom a coordinator added, until they're removed or leave" {
   with_server(() => {
     admin = log_in("admin")

@@ -110,13 +110,16 @@ pub State is saved_state.Stored {
       and releases.all_changes(before.releases, (_, _, _) => false)
       and figures.all_changes(before.figures, (_, _, _) => false)
       and messages.all_changes(before.messages, (_, _, _) => false)
-    tx.guard_rule("only a coordinator changes the catalog", is_coordinator or keeps_catalog)
+    kept_catalog =
+      tx.keeps_rule("only a coordinator changes the catalog", is_coordinator or keeps_catalog)
+    proved require kept_catalog
 
     only_leaves = seats.all_changes(
       before.seats,
       ((_, member), _, seat) => member == tx.user_id and seat is none,
     )
-    tx.guard_rule("only a coordinator chooses a team", is_coordinator or only_leaves)
+    kept_seats = tx.keeps_rule("only a coordinator chooses a team", is_coordinator or only_leaves)
+    proved require kept_seats
 
     only_own_team = pictures.all_changes(
       before.pictures,
