@@ -132,6 +132,37 @@ test "each message that a picture names can outdate it, however alike their ids 
   })
 }
 
+// main.tests races these two uploads under faults, but its runs are too long to try every fault.
+test "under each fault, a lone picture or table is saved whole or not at all" {
+  set_time_limit(5m)
+  with_german_team((admin, ann) => {
+    expect put_picture(ann, "{menu}?message=open", "first").status() == 201
+    path = "/releases/46/languages/de/messages"
+    is_picture = each(true, false)
+    reply = simulate(() => {
+      if is_picture { return put_picture(ann, "{menu}?textless=true", "second") }
+      set_messages(admin, "46", "de", `{"help":"Hilfe","open":"Auf"}`)
+    })
+
+    // A failed sync can leave bytes that only seem to be saved, until the power fails.
+    add_language(admin, "es")
+    scenarios.power_loss()
+    scenarios.start([])
+
+    review = anonymous().get("/releases/46/languages/de/figures/menu/review")
+    picture = (anonymous().get(menu).bytes(), review.int_at("pictures.0.messages.size"))
+    if not is_picture or picture != (png("second"), 0) {
+      expect picture == (png("first"), 1) and reply.end is not :status(200)
+    }
+
+    messages = anonymous().get(path).json_at("messages")
+    if is_picture or messages != `{"help":"Hilfe","open":"Auf"}` {
+      expect messages == `{"Save & quit":"Fertig","open":"Öffnen"}`
+        and reply.end is not :status(204)
+    }
+  })
+}
+
 test "a download that races with replacements gets one whole picture" {
   with_german_team((admin, ann) => {
     eva = add_translator(admin, "de", "eva")
