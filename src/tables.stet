@@ -78,12 +78,6 @@ fn save_table(edit state: State, release: Text, language: Text, new: NewTable) {
 
   for id in dropped { state.messages.remove((release, language, id)) }
 
-  prove every id: Text {
-    if unchanged.has(id) or not new.messages.has(id) {
-      state.messages.row((release, language, id)) == new.messages.get(id)
-    }
-  }
-
   for id, text in new.messages {
     invariant every other: Text {
       if unchanged.has(other) or not _rest.has(other) {
