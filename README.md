@@ -57,7 +57,7 @@ curl $api/releases/47/languages/ca/retakes
 | `POST /releases` | a coordinator | `{"name"}`. Add them oldest first |
 | `PUT /releases/:release/pages` | a coordinator | `{"pages": {page: [figure]}}` replaces all the pages |
 | `PUT …/messages` | a coordinator | `{"messages": {id: text}}` replaces the whole table |
-| `PUT …/pictures/:figure` | the team | A PNG, JPEG, GIF or WebP, with `?message=ID` for each visible message, or `?textless=true` |
+| `PUT …/pictures/:figure` | the team | A PNG, JPEG, GIF or WebP, with `?message=ID` for each visible message, or `?textless=true`. Any other parameter gets 400 |
 | `DELETE …/pictures/:figure` | the team | Removes the picture that was taken in that release |
 | `GET /languages`, `/releases`, `/releases/:release/pages` | anyone | What was uploaded, and each language's `chain` |
 | `GET …/messages` | anyone | 1,000 at a time. Pass `next` as `?from=` |
@@ -70,30 +70,66 @@ curl $api/releases/47/languages/ca/retakes
 
 ## What's proved
 
-These take the store and sign-in on trust.
+The numbers are those of the rules in NOTES.md.
 
-- The picture that's chosen for a manifest or a figure's download is a stored picture of that
-  figure, and every message recorded with it has the same text in the requested release.
-- It comes from the first language along the chain that has such a picture. A figure goes without
-  only if none does.
-- A manifest has the release's figures and no others, and names each picture's real language and
-  whether it's a substitute.
-- No sequence of requests can make a fallback chain loop.
-- No route lets anyone outside a language's team add, replace or remove its pictures.
-- A retake list has just the release's figures that lack a current picture in that language, in
-  falling order of their stored page counts.
+What's stored, which rule 1 rests on:
+- An uploaded table is stored exactly: each message with its text, and no row of the table before
+  it. Saving it changes no other table.
+- A release's stored figures are just those that its uploaded pages show, each with just those
+  pages, once. Saving them changes no other release.
+- A picture is saved with every message that its translator named and no other, each with the text
+  that its release's table has then. If the table lacks one, nothing is saved.
 
-## What's only tested, or checked as it runs
+What's served:
+- (1, 2) A download of a figure chooses a stored picture of it, and every message recorded with that
+  has the same text in the requested release. It comes from the first language along the whole chain
+  that has such a picture. Among that language's, it's the release's own, then the latest earlier
+  one, then the next later one. The lookup for a known figure fails only if no language has one.
+- (1, 2, 3) A manifest lists each of the release's figures once, and no others, and chooses in the
+  same way. Each label has its picture's real language, release, type and hash, says whether it's a
+  substitute, and has a `url` that names that picture and hash.
+- While nothing changes, a figure's download chooses the very picture that the manifest lists, and
+  finds none just when the manifest has none.
+- A download by a `url` finds the picture that it names, if and only if that still has the hash.
+- (3) A download's file and `Content-Language` come from the same lookup, even when a replaced file
+  has to be looked up again.
+- (6) A retake list has each of the release's figures that lacks a current picture in that language,
+  once, and no others, by falling count of pages and then by name. Each has its figure's `pages`,
+  the right `reason`, and as its `substitute` the nearest language that has a current picture.
 
-- Checked at every change: only coordinators alter languages, teams, releases, pages and tables,
-  though a member who leaves gives up their own seats.
-- Tested: that uploads are read and stored as sent, including a picture's messages and the count of
-  a figure's pages; that a download has the chosen bytes and `Content-Language`; which of a
-  language's current pictures is preferred; that a fallback is accepted unless it would loop; who
-  appoints coordinators; a retake's reason, substitute and ties; and reviews.
-- Tested under crashes, power loss and a full disk: an upload of a picture or a table is saved whole
-  or not at all, and is kept once acknowledged.
-- Not checked at all: that a picture really shows the messages that its translator named.
+For every route:
+- (4) No sequence of requests can make a fallback chain loop.
+- (5) Nobody outside a language's team can add, replace or remove its pictures. Only coordinators
+  alter languages, teams, releases, pages and tables, though a member who leaves gives up their own
+  seats. These are checked at every change too.
+- A release is never moved or removed, no two have the same place in the order, and each picture's
+  release exists.
+
+### Where the proofs stop
+- They take the store and sign-in on trust, and that the server's library runs the function that a
+  route gives it and hands back that function's result.
+- They begin with a request that has been parsed, and end with a change to the store, a record to
+  send as JSON, or a file to send. They're about the functions that save and look up. That a route
+  does nothing more to what those save or find is only tested.
+- They're about requests that finish, and don't rule out a panic or a limit.
+- The rules on loops and on releases are proved from an empty store. Nothing checks data that was
+  written some other way.
+
+## What's only tested
+
+- That requests are routed and parsed as sent, that replies have the chosen bytes and the right
+  JSON, and that a label's `url` leads to its route. src/model.tests compares every manifest,
+  download and retake list with a plain model, over drawn sequences of uploads, corrections,
+  removals, changes of fallback and restarts.
+- (7) Under crashes, power loss and a full disk, an upload of a picture, a table or pages is saved
+  whole or not at all, and is kept once acknowledged.
+- Races: a download with a replacement or a removal that moves it to another language, uploads with
+  each other, and an upload with its sender's dismissal.
+- That an upload with a misspelled parameter is refused; that a team's valid upload gets as far as
+  being saved; that a fallback is accepted unless it would loop; who appoints coordinators; the
+  order of a manifest's figures and of a retake's pages; and reviews.
+
+Not checked at all: that a picture really shows the messages that its translator named.
 
 test/largest.py sends the largest requests to the built server. On four cores, a table of 50,000
 messages is saved in about a second, and a manifest of 5,000 pictures with 200 messages each takes
