@@ -88,6 +88,17 @@ test "a team has those whom a coordinator added, until they're removed or leave"
   })
 }
 
+test "a member who signed up with an e-mail address can join a team, and coordinate" {
+  with_server(() => {
+    admin = log_in("admin")
+    add_language(admin, "de")
+    ann = add_translator(admin, "de", "ann@example.org")
+    expect admin.get("/languages/de/team").json_at("translators") == `["ann@example.org"]`
+    expect admin.put("/coordinators/ann@example.org", "").status() == 204
+    add_language(ann, "fr")
+  })
+}
+
 test "a chain follows each fallback, and can't be closed into a loop" {
   with_server(() => {
     admin = log_in("admin")
