@@ -11,6 +11,9 @@
 - **What are "pages affected"?** The distinct pages of that release's manual that use the figure.
   Pages in other languages that borrow the picture aren't counted.
 - **Who may read?** Anyone, since the manual is public. That includes releases that aren't out yet.
+- **May a member's name be an e-mail address?** Yes, but no name is verified, so it doesn't show who
+  signed up. A coordinator should hear from a volunteer that the account is theirs before adding it.
+  The other choices are to refuse such names, or to confirm them by mail.
 
 ## Rules that must always hold
 1. A manual never gets a picture with outdated wording: every message that it shows has the same

@@ -17,8 +17,10 @@ pub fn add_routes(edit router: http.Router<Text>) {
   router.write("DELETE /languages/:language/team/:name", remove_translator)
 }
 
+// `by_name` skips a name with an @ until it's confirmed as an address, which never happens here,
+// since the service sends no mail. Like any name, it only says which account is meant.
 fn member_id(tx: Tx, name: Str) -> Text {
-  member = tx.members.by_name(name)
+  member = tx.members.any_by_name(name)
     else fail error.new(404, "Nobody has that name.", code: "unknown_member")
   member.id
 }
