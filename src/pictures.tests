@@ -43,6 +43,18 @@ test "a translator adds, replaces and removes a picture" {
   })
 }
 
+test "removing a picture by its url doesn't remove the one that replaced it" {
+  with_german_team((admin, ann) => {
+    expect put_picture(ann, "{menu}?message=open", "Ann's").status() == 201
+    review = anonymous().get("/releases/46/languages/de/figures/menu/review")
+    eva = add_translator(admin, "de", "eva")
+    expect put_picture(eva, "{menu}?message=open", "Eva's").status() == 200
+
+    expect ann.delete(review.text_at("pictures.0.url")).status() == 409
+    expect anonymous().get(menu).bytes() == png("Eva's")
+  })
+}
+
 test "nobody outside the team can replace or remove its picture" {
   with_german_team((admin, ann) => {
     expect put_picture(ann, "{menu}?message=open", "ours").status() == 201
