@@ -177,14 +177,34 @@ fn save(
   http.json_of(status, Uploaded { sha256: file.sha256, wording })
 }
 
+// The hash in a picture's url. Without one, an address means whichever picture is there now.
+data Expected is http.Query { sha256: Text? }
+
+// Whether there's a picture at this address.
+spec fn Expected.is_stored(
+  self,
+  state: State,
+  release: Text,
+  language: Text,
+  figure: Text,
+) -> Bool {
+  state.pictures.row((language, figure, release)) is some(stored)
+    and (@sha256 is none or @sha256 == stored.file.sha256)
+}
+
 fn remove(
   caller: SignedIn<Text>,
   request: Request,
   release: Name,
   language: Tag,
   figure: Name,
+  expected: Expected,
 ) -> Response {
   database.write(request, caller, (state, tx) => {
+    claim succeeds
+      == ((old state).has_edition(release, language)
+        and (old state).seats.row((language, tx.user_id)) is not none
+        and expected.is_stored(old state, release, language, figure))
     claim if succeeds {
       state.pictures.row((language, figure, release)) is none
         and state.pictures.differs_only_at((old state).pictures, (language, figure, release))
@@ -192,13 +212,18 @@ fn remove(
 
     state.require_edition(release, language)
     access.require_translator(state, tx, language)
-    _ = find(state, release, language, figure)
+    _ = find(state, release, language, figure, expected)
     state.pictures.remove((language, figure, release))
     http.empty(204)
   })
 }
 
-fn find(state: State, release: Text, language: Text, figure: Text) -> Picture {
+fn find(state: State, release: Text, language: Text, figure: Text, expected: Expected) -> Picture {
+  claim succeeds == expected.is_stored(state, release, language, figure)
+  claim if succeeds {
+    state.pictures.row((language, figure, release)) == some(result)
+  }
+
   state.pictures.get((language, figure, release))
     else fail error.new(404, "There's no such picture.", code: "unknown_picture")
 }
@@ -208,8 +233,6 @@ pub fn url_of(choice: Choice, figure: Str) -> Text {
   edition = "/releases/{choice.taken_in}/languages/{choice.language}"
   "{edition}/pictures/{figure}?sha256={choice.picture.file.sha256}"
 }
-
-data Expected is http.Query { sha256: Text? }
 
 fn download(
   _: Anyone,
@@ -221,15 +244,13 @@ fn download(
   expected: Expected,
 ) {
   send(request, edit out, state => {
-    claim succeeds
-      == (state.pictures.row((language, figure, release)) is some(stored)
-        and (expected.sha256 is none or expected.sha256 == stored.file.sha256))
+    claim succeeds == expected.is_stored(state, release, language, figure)
     claim if succeeds {
       result.language == language
         and state.pictures.row((language, figure, release)) == some(result.picture)
     }
 
-    picture = find(state, release, language, figure)
+    picture = find(state, release, language, figure, expected)
     if expected.sha256 is some(sha256) and sha256 != picture.file.sha256 {
       fail error.conflict("That picture has been replaced.", code: "replaced")
     }

@@ -53,7 +53,7 @@ pub fn State.require_release(self, release: Str) {
 
 // An edition is one release in one language.
 pub spec fn State.has_edition(self, release: Text, language: Text) -> Bool {
-  @releases.has(release) and @languages.has(language)
+  @releases.row(release) is not none and @languages.row(language) is not none
 }
 
 pub fn State.require_edition(self, release: Str, language: Str) {
