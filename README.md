@@ -58,7 +58,7 @@ curl $api/releases/47/languages/ca/retakes
 | `PUT /releases/:release/pages` | a coordinator | `{"pages": {page: [figure]}}` replaces all the pages |
 | `PUT …/messages` | a coordinator | `{"messages": {id: text}}` replaces the whole table |
 | `PUT …/pictures/:figure` | the team | A PNG, JPEG, GIF or WebP, with `?message=ID` for each visible message, or `?textless=true`. Any other parameter gets 400 |
-| `DELETE …/pictures/:figure` | the team | Removes the picture that was taken in that release |
+| `DELETE …/pictures/:figure` | the team | Removes the picture that was taken in that release. With `?sha256=`, 409 once it's replaced |
 | `GET /languages`, `/releases`, `/releases/:release/pages` | anyone | What was uploaded, and each language's `chain` |
 | `GET …/messages` | anyone | 1,000 at a time. Pass `next` as `?from=` |
 | `GET …/manifest` | anyone | Each figure's chosen `picture` or null, with its `language`, `is_substitute`, `sha256` and `url` |
@@ -90,7 +90,8 @@ What's served:
   substitute, and has a `url` that names that picture and hash.
 - While nothing changes, a figure's download chooses the very picture that the manifest lists, and
   finds none just when the manifest has none.
-- A download by a `url` finds the picture that it names, if and only if that still has the hash.
+- A download by a `url` finds the picture that it names, if and only if that still has the hash. So
+  does a removal by someone on its team, which removes no other picture.
 - (3) A download's file and `Content-Language` come from the same lookup, even when a replaced file
   has to be looked up again.
 - (6) A retake list has each of the release's figures that lacks a current picture in that language,

@@ -178,7 +178,8 @@ fn save(
 }
 
 // The hash in a picture's url. Without one, an address means whichever picture is there now.
-data Expected is http.Query { sha256: Text? }
+data Expected { sha256: Text? }
+Expected is http.Query { null_is_none = false }  // An empty hash matches no picture.
 
 // Whether there's a picture at this address.
 spec fn Expected.is_stored(
@@ -224,8 +225,13 @@ fn find(state: State, release: Text, language: Text, figure: Text, expected: Exp
     state.pictures.row((language, figure, release)) == some(result)
   }
 
-  state.pictures.get((language, figure, release))
+  picture = state.pictures.get((language, figure, release))
     else fail error.new(404, "There's no such picture.", code: "unknown_picture")
+  if expected.sha256 is some(sha256) and sha256 != picture.file.sha256 {
+    fail error.conflict("That picture has been replaced.", code: "replaced")
+  }
+
+  picture
 }
 
 // Returns an address that gives this picture, and is refused once it has been replaced.
@@ -251,10 +257,6 @@ fn download(
     }
 
     picture = find(state, release, language, figure, expected)
-    if expected.sha256 is some(sha256) and sha256 != picture.file.sha256 {
-      fail error.conflict("That picture has been replaced.", code: "replaced")
-    }
-
     Choice { language, taken_in: release, picture }
   })
 }

@@ -51,7 +51,12 @@ test "removing a picture by its url doesn't remove the one that replaced it" {
     expect put_picture(eva, "{menu}?message=open", "Eva's").status() == 200
 
     expect ann.delete(review.text_at("pictures.0.url")).status() == 409
+    expect ann.delete("{menu}?sha256=").status() == 409
     expect anonymous().get(menu).bytes() == png("Eva's")
+
+    latest = anonymous().get("/releases/46/languages/de/figures/menu/review")
+    expect ann.delete(latest.text_at("pictures.0.url")).status() == 204
+    expect anonymous().get(menu).status() == 404
   })
 }
 
