@@ -28,6 +28,15 @@ test "a coordinator adds a language once, and it survives a crash" {
   })
 }
 
+test "a language can't be added again with its subtags in another order" {
+  with_server(() => {
+    admin = log_in("admin")
+    add_language(admin, "sr-Latn-RS")
+    expect admin.post("/languages", `{"tag":"sr-RS-Latn","name":"Again"}`).status() == 400
+    expect anonymous().get("/languages").int_at("languages.size") == 1
+  })
+}
+
 test "an old session needs the password to delete the account" {
   with_server(() => {
     ann = sign_up("ann")
