@@ -1,4 +1,5 @@
 // These tests run the real server on a simulated network, disk and clock.
+import json
 import tasks
 import server/access_test { Customer }
 import server/request_search
@@ -34,6 +35,22 @@ test "a language can't be added again with its subtags in another order" {
     add_language(admin, "sr-Latn-RS")
     expect admin.post("/languages", `{"tag":"sr-RS-Latn","name":"Again"}`).status() == 400
     expect anonymous().get("/languages").int_at("languages.size") == 1
+  })
+}
+
+test "of all the ways to arrange and repeat a tag's subtags, only the standard ones are accepted" {
+  with_server(() => {
+    admin = log_in("admin")
+    standard = ["", "-Latn"].flat_map(script => ["", "-ES", "-419"].flat_map(region => {
+      ["", "-valencia"].map(variant => "ca{script}{region}{variant}")
+    }))
+
+    subtags = ["", "-Latn", "-ES", "-419", "-valencia"]
+    tags = subtags.flat_map(a => subtags.flat_map(b => subtags.map(c => "ca{a}{b}{c}")))
+    for tag in Set.of(tags) {
+      reply = admin.post("/languages", json.object().put("tag", tag).put("name", "Català").finish())
+      expect (tag, reply.status()) == (tag, if standard.has(tag) { 201 } else { 400 })
+    }
   })
 }
 
