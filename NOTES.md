@@ -47,8 +47,10 @@
 - Anyone may sign up, which gives no rights. A coordinator has to join a team to change its pictures.
 - A team's pictures stay when their translator leaves.
 - Languages and releases can't be renamed or removed.
-- A tag has one spelling, as in pt-BR or sr-Latn. A release's or a figure's name has up to 128
-  letters, digits and `._-`, and begins with a letter or a digit. Any other in a path gets 404.
+- A tag has one spelling, as in pt-BR or sr-Latn. A new language's has its script, region and
+  variants in that order, as in sr-Latn-RS, and none twice. Tags aren't looked up in a registry.
+- A release's or a figure's name has up to 128 letters, digits and `._-`, and begins with a letter
+  or a digit. Any other name or tag in a path gets 404.
 - Limits: 500 languages and 1,000 releases. A release's pages may take 2 MiB and have 5,000 figures.
   A table may take 16 MiB and have 50,000 messages, with ids of 512 bytes and texts of 8,192. A
   picture may take 10 MiB and show 200 messages, whose ids have to fit in a request's 32 KB head. A

@@ -4,7 +4,7 @@ import json { Json }
 import server/http { Anyone, Created, Reply, Request, Response, Staff }
 import server/verbs { Verbs }
 import ./chains
-import ./names { Tag, Title }
+import ./names { NewTag, Tag, Title }
 import ./state { database, State }
 
 const max_languages = 500
@@ -30,7 +30,7 @@ fn list(_: Anyone, request: Request) -> LanguageList {
   })
 }
 
-data NewLanguage is Json { tag: Tag, name: Title, fallback: Tag? }
+data NewLanguage is Json { tag: NewTag, name: Title, fallback: Tag? }
 
 fn create(caller: Staff<Text>, request: Request, new: NewLanguage) -> Response {
   database.write(request, caller, (state, _) => {

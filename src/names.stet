@@ -4,6 +4,11 @@
 // spelling is accepted, so pt_BR and pt-br can't become second copies of pt-BR.
 pub type Tag = Text where is_tag(it), "must be a language tag such as de, pt-BR or sr-Latn"
 
+// Nor can sr-RS-Latn become a second copy of sr-Latn-RS. Only a new language's tag is held to this,
+// so that any that's already stored can still be reached.
+pub type NewTag = Tag
+  where is_in_order(it), "must have its script, region and variants in that order, and none twice"
+
 // What people call a language.
 pub type Title = Text where 1 <= it.size <= 200
 
@@ -28,7 +33,7 @@ fn is_name(text: [u8]) -> Bool {
 fn is_tag(text: Str) -> Bool {
   if text.size > 35 { return false }
   for at, subtag in text.split('-').list() {
-    is_valid = if at == 0 { is_primary_subtag(subtag) } else { is_later_subtag(subtag) }
+    is_valid = if at == 0 { is_primary_subtag(subtag) } else { kind_of(subtag) is not none }
     if not is_valid { return false }
   }
 
@@ -39,22 +44,35 @@ fn is_primary_subtag(subtag: [u8]) -> Bool {
   2 <= subtag.size <= 3 and subtag.all(c => c is 'a'..='z')
 }
 
+type SubtagKind = script | region | variant  // in the order that a tag has them
+
 // A region is two capitals or three digits, a script is a capitalized word of four letters, and a
 // variant is in lower case.
-fn is_later_subtag(subtag: [u8]) -> Bool {
+fn kind_of(subtag: [u8]) -> SubtagKind? {
   match subtag.size {
-    2 => subtag.all(c => c is 'A'..='Z')
-    3 => subtag.all(c => c.is_digit())
-    4 if subtag[0] is 'A'..='Z' => subtag[1..].all(c => c is 'a'..='z')
-    4 => subtag.all(c => c.is_digit())
-    5..=8 => subtag.all(c => c is 'a'..='z' | '0'..='9')
-    else => false
+    2 if subtag.all(c => c is 'A'..='Z') => :region
+    3 if subtag.all(c => c.is_digit()) => :region
+    4 if subtag[0] is 'A'..='Z' and subtag[1..].all(c => c is 'a'..='z') => :script
+    4 if subtag.all(c => c.is_digit()) => :variant
+    5..=8 if subtag.all(c => c is 'a'..='z' | '0'..='9') => :variant
+    else => none
   }
+}
+
+fn is_in_order(tag: Str) -> Bool {
+  subtags = tag.split('-').list()
+  kinds = subtags.filter_map(subtag => kind_of(subtag))
+  kinds.map(kind => Int(kind)).is_sorted()
+    and kinds.count(kind => kind is :script) <= 1
+    and kinds.count(kind => kind is :region) <= 1
+    and Set.of(subtags).size == subtags.size
 }
 
 test "a tag has one spelling" {
   expect is_tag(each("de", "ast", "pt-BR", "es-419", "zh-Hant-TW", "ca-valencia", "de-1996"))
   expect not is_tag(each("", "d", "DE", "pt_BR", "pt-br", "sr-latn", "de-", "-de", "de\r\n", "dé"))
+  expect is_in_order(each("sl-rozaj-biske", "de-CH-1996"))
+  expect not is_in_order(each("sr-Latn-Cyrl", "de-1996-CH", "sl-rozaj-biske-rozaj"))
 }
 
 test "a name can't leave a builder's folder, or pass for an option" {
