@@ -81,6 +81,27 @@ def load_catalog():
     assert len(call("GET", "/releases/1/pages")["pages"]) == len(pages)
 
 
+def replace_heaviest_table():
+    """Each row's key holds its release, language and id, and a new id also removes an old row."""
+    release, language = "r" * 128, "abc-Latn-419-aaaaaaaa-bbbbbbb-ccccc"
+    call("POST", "/releases", {"name": release}, 201)
+    call("POST", "/languages", {"tag": language, "name": "The longest tag"}, 201)
+    path = f"/releases/{release}/languages/{language}/messages"
+    for word in ["old", "new"]:
+        messages = {f"{word}-{n:05}".ljust(326, "x"): "x" for n in range(MESSAGES)}  # nearly 16 MiB
+        call("PUT", path, {"messages": messages}, 204)
+        assert read_table(path) == messages
+
+
+def read_table(path):
+    saved, cursor = {}, ""
+    while cursor is not None:
+        page = call("GET", f"{path}?from={cursor}")
+        saved |= page["messages"]
+        cursor = page.get("next")
+    return saved
+
+
 def load_pictures():
     def take(language, figure):
         path = f"/releases/1/languages/{language}/pictures/f{figure}?{showing(figure)}"
@@ -138,13 +159,7 @@ def check_results(largest):
     retakes = call("GET", "/releases/2/languages/de/retakes")["retakes"]
     assert len(retakes) == FIGURES and retakes[0]["pages_affected"] == 41
     assert call("GET", "/releases/2/languages/de/figures/f0") == largest
-
-    saved, cursor = {}, ""
-    while cursor is not None:
-        page = call("GET", f"/releases/2/languages/de/messages?from={cursor}")
-        saved |= page["messages"]
-        cursor = page.get("next")
-    assert saved == table("reworded")["messages"]
+    assert read_table("/releases/2/languages/de/messages") == table("reworded")["messages"]
 
 
 token = None
@@ -152,6 +167,7 @@ server = start()
 try:
     token = call("POST", "/login", {"name": "admin", "password": "a long password"})["token"]
     load_catalog()
+    replace_heaviest_table()
     load_pictures()
     race_downloads_with_replacements()
     race_downloads_with_removals()
