@@ -11,7 +11,7 @@ const page_size = 1_000
 
 pub fn add_routes(edit router: http.Router<Text>) {
   router.read("GET /releases/:release/languages/:language/messages", list)
-  router.with(http.Options { max_body: 16 << 20, cpu: 10s }, group => {
+  router.with(http.Options { max_body: 16 << 20, cpu: 10s, memory: 512 << 20 }, group => {
     group.write("PUT /releases/:release/languages/:language/messages", replace_table)
   })
 }
