@@ -149,3 +149,5 @@ pub proof fn new_state_has_no_loops() {
 }
 
 pub proof fn new_state_has_ordered_releases() { claim State {}.has_ordered_releases() }
+
+pub proof fn new_state_has_dated_pictures() { claim State {}.has_dated_pictures() }
