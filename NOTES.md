@@ -1,6 +1,21 @@
 # Notes
 
 ## Open questions about the spec
+- **May an old file be uploaded again after its wording has changed?** Yes, and it then counts as
+  showing the new wording, so it's served and leaves the retake list. That restores a good picture
+  after a table's typo is mended, but a script that uploads a whole folder again would pass off
+  every outdated one. The other choice is to refuse such a file unless the translator insists.
+- **Does a retake supersede the pictures before it?** No. Once a retake is outdated, an earlier
+  picture that's textless or shows fewer messages is served again, and no retake is listed, though
+  the screen may have gained a button since. The other choice is to judge only the latest picture.
+- **Should a manifest's `url` stop working when a table is corrected?** It doesn't, so a build gets
+  just what its manifest listed. A builder who keeps a manifest can get outdated wording from it.
+- **Should a damaged picture be refused?** Only its first bytes are looked at, so a file that was cut
+  short before its upload replaces a good one, and is served.
+- **Should an upload be able to say which picture it replaces?** It can't. `If-Match` and
+  `If-None-Match` are ignored on every change, so of two teammates' uploads the later one wins.
+- **May the last administrator delete their account?** Yes. Nobody can then appoint or dismiss a
+  coordinator until the operator adds another, as README.md says.
 - **What if nothing along the chain is current?** Nothing is served, and the figure is reported as
   missing. The other reading is to serve an outdated picture with a warning.
 - **May a picture be carried backward?** Yes, as a language's last choice. Its wording has to match
@@ -30,8 +45,8 @@
 
 ## Other rules that a user would notice
 - Texts are compared byte for byte, and a substitute is judged by its own language's table.
-- A picture is taken to show what its release's table says at the time of its upload. A later
-  correction to that table outdates it.
+- A picture is taken to show what its release's table says when its upload ends. A later
+  correction to that table outdates it, but one during the upload doesn't.
 - A team has one picture of a figure for each release. Among those that are current, a release
   prefers its own, then the latest earlier one, then the next later one. Releases are in the order
   that they were added.
@@ -45,7 +60,10 @@
 - Each language has one team and at most one fallback. Nothing falls back unless it's told to, not
   even pt-BR on pt.
 - Anyone may sign up, which gives no rights. A coordinator has to join a team to change its pictures.
+  One who is dismissed stays on their teams until they're removed.
 - A team's pictures stay when their translator leaves.
+- A page that shows no figure isn't kept.
+- A download's error may have a `Content-Language`, which means nothing there.
 - Languages and releases can't be renamed or removed.
 - A tag has one spelling, as in pt-BR or sr-Latn. A new language's has its script, region and
   variants in that order, as in sr-Latn-RS, and none twice. Tags aren't looked up in a registry.
@@ -55,3 +73,5 @@
   A table may take 16 MiB and have 50,000 messages, with ids of 512 bytes and texts of 8,192. A
   picture may take 10 MiB and show 200 messages, whose ids have to fit in a request's 32 KB head. A
   team may store 16 GiB in 100,000 files.
+- Not every limit can be reached at once. If a figure's pictures show 200 texts of 8,192 bytes each,
+  its download and review fail by 50 releases, and its language's manifest and retakes by 100.

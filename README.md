@@ -13,7 +13,8 @@ has the same text.
     ADMIN_NAME=admin ADMIN_PASSWORD='a long password' tmp/main
 
 It listens on `HOST` and `PORT` (127.0.0.1:8080), and keeps its data in `DATA` (data/). The first
-start makes the administrator, who is also a coordinator. With any PNG as menu.png:
+start makes the administrator, who is also a coordinator. If that account is lost or deleted, start
+the server with an `ADMIN_NAME` that hasn't been used. With any PNG as menu.png:
 
 ```sh
 api=http://127.0.0.1:8080
@@ -60,7 +61,7 @@ curl $api/releases/47/languages/ca/retakes
 | `PUT …/pictures/:figure` | the team | A PNG, JPEG, GIF or WebP, with `?message=ID` for each visible message, or `?textless=true`. Any other parameter gets 400 |
 | `DELETE …/pictures/:figure` | the team | Removes the picture that was taken in that release. With `?sha256=`, 409 once it's replaced |
 | `GET /languages`, `/releases`, `/releases/:release/pages` | anyone | What was uploaded, and each language's `chain` |
-| `GET …/messages` | anyone | 1,000 at a time. Pass `next` as `?from=` |
+| `GET …/messages` | anyone | Up to 1,000 at a time. Pass `next` as `?from=` |
 | `GET …/manifest` | anyone | Each figure's chosen `picture` or null, with its `language`, `is_substitute`, `sha256` and `url` |
 | `GET …/figures/:figure` | anyone | The chosen file, with its real `Content-Language`, or 404 `no_current_picture` |
 | `GET …/retakes` | anyone | The figures to take, most `pages_affected` first, with a `reason`: `never_taken`, `outdated` or `no_table` |
@@ -84,14 +85,15 @@ What's served:
 - (1, 2) A download of a figure chooses a stored picture of it, and every message recorded with that
   has the same text in the requested release. It comes from the first language along the whole chain
   that has such a picture. Among that language's, it's the release's own, then the latest earlier
-  one, then the next later one. The lookup for a known figure fails only if no language has one.
+  one, then the next later one. The lookup for a known figure fails only if the chain has none.
 - (1, 2, 3) A manifest lists each of the release's figures once, and no others, and chooses in the
   same way. Each label has its picture's real language, release, type and hash, says whether it's a
   substitute, and has a `url` that names that picture and hash.
 - While nothing changes, a figure's download chooses the very picture that the manifest lists, and
   finds none just when the manifest has none.
-- A download by a `url` finds the picture that it names, if and only if that still has the hash. So
-  does a removal by someone on its team, which removes no other picture.
+- A download by a `url` finds the picture that it names, if and only if that still has the hash. It
+  may no longer be current.
+- A team's removal by a `url` succeeds just when the picture still has the hash, and removes no other.
 - (3) A download's file and `Content-Language` come from the same lookup, even when a replaced file
   has to be looked up again.
 - (6) A retake list has each of the release's figures that lacks a current picture in that language,
@@ -127,10 +129,12 @@ For every route:
 - Races: a download with a replacement or a removal that moves it to another language, uploads with
   each other, and an upload with its sender's dismissal.
 - That an upload with a misspelled parameter is refused; that a team's valid upload gets as far as
-  being saved; that a fallback is accepted unless it would loop; who appoints coordinators; the
-  order of a manifest's figures and of a retake's pages; and reviews.
+  being saved; that a fallback is accepted unless it would loop; who appoints coordinators; that a
+  team gets and loses the member whom a coordinator named; which tags are accepted; the order of a
+  manifest's figures and of a retake's pages; and reviews.
 
-Not checked at all: that a picture really shows the messages that its translator named.
+Not checked at all: that a picture really shows the messages that its translator named, or shows them
+as its release's table words them. So an outdated file that's uploaded again counts as current.
 
 test/largest.py sends the largest requests to the built server. On four cores, a table of 50,000
 messages is saved in about a second, and a manifest of 5,000 pictures with 200 messages each takes
