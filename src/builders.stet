@@ -47,7 +47,7 @@ spec fn Entry.is_honest(self, state: State, release: Text, language: Text, chain
     and picture.file.sha256 == label.sha256
     and picture.media_type == label.media_type
     and label.is_addressed_right(@figure)
-    and state.has_wording(release, label.language, picture.wording)
+    and choice.is_current_at(state, release, label.language, @figure, label.taken_in)
     and choice.is_preferred(state, release, label.language, @figure, label.taken_in)
     and label.is_substitute == (label.language != language)
     and any at in 0..chain.size {

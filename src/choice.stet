@@ -4,12 +4,45 @@ import ./state { Picture, State }
 // A picture, with the language that it's really in and the release that it was taken in.
 pub data Choice { language: Text, taken_in: Text, picture: Picture }
 
-// Whether this language has a picture of the figure whose wording is current in the release.
+spec fn shows(picture: Picture, id: Text) -> Bool {
+  any shown in picture.wording { shown.id == id }
+}
+
+// Whether, in this release, the team's picture from `later` supersedes its one from `taken_in`. It
+// needn't be current to show that the screen has gained a message.
+pub spec fn supersedes(
+  state: State,
+  release: Text,
+  language: Text,
+  figure: Text,
+  later: Text,
+  taken_in: Text,
+) -> Bool {
+  position_of(state, taken_in) < position_of(state, later) <= position_of(state, release)
+    and state.pictures.row((language, figure, taken_in)) is some(picture)
+    and state.pictures.row((language, figure, later)) is some(retake)
+    and any shown in retake.wording { not shows(picture, shown.id) }
+}
+
+// Whether the team has a picture from `taken_in` that has this release's wording, and that nothing
+// supersedes.
+pub spec fn is_current_at(
+  state: State,
+  release: Text,
+  language: Text,
+  figure: Text,
+  taken_in: Text,
+) -> Bool {
+  state.pictures.row((language, figure, taken_in)) is some(picture)
+    and state.has_wording(release, language, picture.wording)
+    and every later: Text {
+      not supersedes(state, release, language, figure, later, taken_in)
+    }
+}
+
+// Whether this language has a picture of the figure that's current in the release.
 pub spec fn has_current(state: State, release: Text, language: Text, figure: Text) -> Bool {
-  any taken_in: Text {
-    state.pictures.row((language, figure, taken_in)) is some(picture)
-      and state.has_wording(release, language, picture.wording)
-  }
+  any taken_in: Text { is_current_at(state, release, language, figure, taken_in) }
 }
 
 // Whether `source` is the first language of the chain that has a current picture of the figure.
@@ -31,7 +64,7 @@ pub spec fn is_nearest(
 // Whether this is what the team of its language stored for the figure, and is current.
 pub spec fn Choice.is_right_for(self, state: State, release: Text, figure: Text) -> Bool {
   state.pictures.row((@language, figure, @taken_in)) == some(@picture)
-    and state.has_wording(release, @language, @picture.wording)
+    and is_current_at(state, release, @language, figure, @taken_in)
 }
 
 spec fn position_of(state: State, release: Text) -> Int {
@@ -54,8 +87,7 @@ pub spec fn is_preferred(
   taken_in: Text,
 ) -> Bool {
   every other: Text {
-    if state.pictures.row((language, figure, other)) is some(picture)
-        and state.has_wording(release, language, picture.wording) {
+    if is_current_at(state, release, language, figure, other) {
       not prefers(state, release, other, taken_in)
     }
   }

@@ -72,12 +72,27 @@ table preferred(release: Release) -> [Release; 3] {
   :third  => [:third, :second, :first]
 }
 
+// Returns the latest release, up to this one, whose later picture shows a message that `shot`
+// lacks.
+fn Model.superseded_by(self, release: Release, shot: Shot) -> Release? {
+  Release.all.last_where(later => {
+    Int(shot.release) < Int(later) <= Int(release) and @shots.any(other => {
+      other.is_at(later, shot.language, shot.figure)
+        and Message.all.any(id => other.has(id) and not shot.has(id))
+    })
+  })
+}
+
+fn Model.is_current(self, release: Release, shot: Shot) -> Bool {
+  shot.shows.all(shown => @tables[(release, shot.language)].has(shown))
+    and @superseded_by(release, shot) is none
+}
+
 fn Model.best(self, release: Release, language: Language, figure: Figure) -> Shot? {
   for source in @chain(language) {
     for taken_in in preferred(release) {
       for shot in @shots {
-        is_current = shot.shows.all(shown => @tables[(release, source)].has(shown))
-        if shot.is_at(taken_in, source, figure) and is_current { return shot }
+        if shot.is_at(taken_in, source, figure) and @is_current(release, shot) { return shot }
       }
     }
   }
@@ -88,6 +103,8 @@ fn Model.best(self, release: Release, language: Language, figure: Figure) -> Sho
 fn Shot.is_at(self, release: Release, language: Language, figure: Figure) -> Bool {
   (@release, @language, @figure) == (release, language, figure)
 }
+
+fn Shot.has(self, id: Message) -> Bool { @shows.any(shown => shown.0 == id) }
 
 fn edition(release: Release, language: Language) -> Text {
   "/releases/{release.title}/languages/{language.tag}"
@@ -212,6 +229,21 @@ fn Model.check_retakes(self, release: Release, language: Language) {
     == json.encode(ranked)
 }
 
+fn Model.check_review(self, release: Release, language: Language, figure: Figure) {
+  reply = anonymous().get("{edition(release, language)}/figures/{figure.name}/review")
+  shots = preferred(release).flat_map(taken_in => {
+    @shots.filter(shot => shot.is_at(taken_in, language, figure))
+  })
+
+  expect reply.int_at("pictures.size") == shots.size
+  for at, shot in shots {
+    expect reply.text_at("pictures.{at}.taken_in") == shot.release.title
+    expect reply.json_at("pictures.{at}.is_current") == "{@is_current(release, shot)}"
+    expect reply.json_at("pictures.{at}.superseded_by")
+      == (@superseded_by(release, shot).map(later => json.quote(later.title)) else "null")
+  }
+}
+
 fn Model.check(self, release: Release, language: Language) {
   @check_manifest(release, language)
   @check_retakes(release, language)
@@ -260,6 +292,40 @@ test "manifests, downloads and retake lists agree with a plain model" (
       for release in Release.all {
         for language in Language.all { model.check(release, language) }
       }
+    }
+  })
+}
+
+// A picture is only superseded when several releases have one of its figure, which is rare above.
+type Event =
+  | picture(Release, open: Bool, save: Bool)
+  | rewording(Release, open: Wording, save: Wording)
+  | removal(u8)
+
+fn Event.step(self) -> Step {
+  match self {
+    :picture(release, open, save) => {
+      named = Message.all.filter(id => if id is :open { open } else { save })
+      :take_picture(release, :portuguese, :menu, named)
+    }
+    :rewording(release, open, save) => :upload_table(release, :portuguese, open, save)
+    :removal(n) => :remove_nth_picture(n)
+  }
+}
+
+test "one figure agrees with the model, however it's retaken and reworded" (events: [Event; 12]) {
+  set_time_limit(2m)
+  scenarios.run(main.main, settings: scenes.admin_settings, () => {
+    admin = log_in("admin")
+    var model = Model(admin)
+    for at, event in events {
+      model.take_step(admin, event.step(), "event {at}")
+      for release in Release.all { model.check(release, :portuguese) }
+    }
+
+    for release in Release.all {
+      model.check(release, :brazilian)
+      model.check_review(release, :portuguese, :menu)
     }
   })
 }
