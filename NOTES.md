@@ -5,9 +5,6 @@
   showing the new wording, so it's served and leaves the retake list. That restores a good picture
   after a table's typo is mended, but a script that uploads a whole folder again would pass off
   every outdated one. The other choice is to refuse such a file unless the translator insists.
-- **Does a retake supersede the pictures before it?** No. Once a retake is outdated, an earlier
-  picture that's textless or shows fewer messages is served again, and no retake is listed, though
-  the screen may have gained a button since. The other choice is to judge only the latest picture.
 - **Should a manifest's `url` stop working when a table is corrected?** It doesn't, so a build gets
   just what its manifest listed. A builder who keeps a manifest can get outdated wording from it.
 - **Should a damaged picture be refused?** Only its first bytes are looked at, so a file that was cut
@@ -32,7 +29,7 @@
 
 ## Rules that must always hold
 1. A manual never gets a picture with outdated wording: every message that it shows has the same
-   text in the requested release.
+   text in the requested release. Nor does it get a superseded one.
 2. A manual gets the best picture there is: its own language's if one is current, and otherwise
    that of the nearest language along its chain.
 3. A substitute is always labeled with its real language.
@@ -40,7 +37,7 @@
 5. Only a language's team can add, replace or remove its pictures, and only coordinators can change
    anything else.
 6. A team's retake list has just the figures that lack a current picture of its own, with the most
-   pages first.
+   pages first. So a figure whose own pictures are all outdated or superseded is on it.
 7. An upload that was acknowledged is never lost, and one that wasn't is saved whole or not at all.
 
 ## Other rules that a user would notice
@@ -54,7 +51,10 @@
   release's table. It stays if they're dropped later.
 - A picture's upload is refused if its query has any parameter but `message` and `textless`, since a
   misspelled one would lose a message.
-- A textless picture is current in every release.
+- A textless picture is current in every release where it isn't superseded.
+- A picture supersedes another even if it's outdated or superseded itself, until it's removed or
+  replaced. One that shows the same messages, or fewer, supersedes nothing. Only ids are compared.
+- A superseded picture's retake has the `reason` that an outdated one's would.
 - A message's text can't be empty, since that's how gettext marks one as untranslated.
 - Retakes that affect as many pages are in the order of their names.
 - Each language has one team and at most one fallback. Nothing falls back unless it's told to, not

@@ -5,7 +5,8 @@ and serves the best current one along each language's fallback chain.
 
 A *figure* is a place for a screenshot in the manual. A *picture* is one team's screenshot of a
 figure, taken in one release. It's *current* in any release where each message that it shows still
-has the same text.
+has the same text, unless it's *superseded* there. It's superseded if the team has a picture of the
+figure from a later release, up to the requested one, that shows a message which it doesn't.
 
 ## Running it
 
@@ -65,7 +66,7 @@ curl $api/releases/47/languages/ca/retakes
 | `GET …/manifest` | anyone | Each figure's chosen `picture` or null, with its `language`, `is_substitute`, `sha256` and `url` |
 | `GET …/figures/:figure` | anyone | The chosen file, with its real `Content-Language`, or 404 `no_current_picture` |
 | `GET …/retakes` | anyone | The figures to take, most `pages_affected` first, with a `reason`: `never_taken`, `outdated` or `no_table` |
-| `GET …/figures/:figure/review` | anyone | The team's pictures of a figure, with what each shows beside what the release says |
+| `GET …/figures/:figure/review` | anyone | The team's pictures of a figure, with what each shows beside what the release says. `superseded_by` is the latest release whose picture supersedes it, or null |
 | `GET …/pictures/:figure` | anyone | The very file that was taken in that release, current or not. With `?sha256=`, 409 once it's replaced |
 | `GET /healthz` | anyone | Whether the server is ready |
 
@@ -82,10 +83,11 @@ What's stored, which rule 1 rests on:
   that its release's table has then. If the table lacks one, nothing is saved.
 
 What's served:
-- (1, 2) A download of a figure chooses a stored picture of it, and every message recorded with that
-  has the same text in the requested release. It comes from the first language along the whole chain
-  that has such a picture. Among that language's, it's the release's own, then the latest earlier
-  one, then the next later one. The lookup for a known figure fails only if the chain has none.
+- (1, 2) A download of a figure chooses a stored picture of it that isn't superseded, and every
+  message recorded with that has the same text in the requested release. It comes from the first
+  language along the whole chain that has such a picture. Among that language's, it's the release's
+  own, then the latest earlier one, then the next later one. The lookup for a known figure fails
+  only if the chain has none.
 - (1, 2, 3) A manifest lists each of the release's figures once, and no others, and chooses in the
   same way. Each label has its picture's real language, release, type and hash, says whether it's a
   substitute, and has a `url` that names that picture and hash.
@@ -123,7 +125,7 @@ For every route:
 - That requests are routed and parsed as sent, that replies have the chosen bytes and the right
   JSON, and that a label's `url` leads to its route. src/model.tests compares every manifest,
   download and retake list with a plain model, over drawn sequences of uploads, corrections,
-  removals, changes of fallback and restarts.
+  removals, changes of fallback and restarts. It compares reviews over drawn histories of one figure.
 - (7) Under crashes, power loss and a full disk, an upload of a picture, a table or pages is saved
   whole or not at all, and is kept once acknowledged.
 - Races: a download with a replacement or a removal that moves it to another language, uploads with

@@ -74,13 +74,19 @@ test "a release prefers its own picture, then the latest earlier one, then the n
     expect catalan_gets("1", "ca", "ca menu 3")
     project.take_picture("2", "ca", "menu", "message=open")
     expect catalan_gets("1", "ca", "ca menu 2")
-    project.take_picture("1", "ca", "menu", "message=save")
+    project.take_picture("1", "ca", "menu", "message=open&message=save")
     for release in ["1", "2", "3"] { expect catalan_gets(release, "ca", "ca menu {release}") }
 
-    project.reword("2", "ca", "open")
-    expect catalan_gets("2", "ca", "ca menu 1")
     expect project.translator.delete("/releases/3/languages/ca/pictures/menu").status() == 204
     expect catalan_gets("3", "ca", "ca menu 2")
+
+    // Release 2 is retaken under a rewording that's then reverted, which outdates just its own.
+    project.take_picture("3", "ca", "menu", "textless=true")
+    project.reword("2", "ca", "open")
+    path = "/releases/2/languages/ca/pictures/menu?message=open"
+    expect scenes.put_picture(project.translator, path, "retaken").status() == 200
+    project.reword("2", "ca", "")
+    expect catalan_gets("2", "ca", "ca menu 1")
   })
 }
 

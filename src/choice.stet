@@ -1,11 +1,16 @@
 // Which picture a manual gets.
+import ./sightings
 import ./state { Picture, State }
 
 // A picture, with the language that it's really in and the release that it was taken in.
 pub data Choice { language: Text, taken_in: Text, picture: Picture }
 
-spec fn shows(picture: Picture, id: Text) -> Bool {
+pub spec fn shows(picture: Picture, id: Text) -> Bool {
   any shown in picture.wording { shown.id == id }
+}
+
+pub spec fn shows_more(picture: Picture, than: Picture) -> Bool {
+  any shown in picture.wording { not shows(than, shown.id) }
 }
 
 // Whether, in this release, the team's picture from `later` supersedes its one from `taken_in`. It
@@ -21,7 +26,7 @@ pub spec fn supersedes(
   position_of(state, taken_in) < position_of(state, later) <= position_of(state, release)
     and state.pictures.row((language, figure, taken_in)) is some(picture)
     and state.pictures.row((language, figure, later)) is some(retake)
-    and any shown in retake.wording { not shows(picture, shown.id) }
+    and shows_more(retake, picture)
 }
 
 // Whether the team has a picture from `taken_in` that has this release's wording, and that nothing
@@ -100,51 +105,142 @@ pub spec fn Choice.is_best(self, state: State, release: Text, chain: [Text], fig
     and is_preferred(state, release, @language, figure, @taken_in)
 }
 
-pub fn is_current(state: State, release: Text, language: Text, picture: Picture) -> Bool {
-  claim result == state.has_wording(release, language, picture.wording)
-
-  for shown in picture.wording {
-    if state.messages.get((release, language, shown.id)) != some(shown.text) { return false }
-  }
-
-  true
-}
-
 fn position(state: State, release: Text) -> Size {
   claim result == position_of(state, release)
 
   state.releases.get(release)?.position else panic("a release is never removed")
 }
 
-// Returns a language's pictures of a figure, whether or not they're current, in the order that the
-// release prefers them: its own, then earlier releases' from the newest, then later ones'.
-pub fn candidates(state: State, release: Text, language: Text, figure: Text) -> List<Choice> {
-  claim every choice in result {
+// Whether these are just the language's pictures of the figure, with the preferred ones first.
+spec fn is_ranking(
+  choices: [Choice],
+  state: State,
+  release: Text,
+  language: Text,
+  figure: Text,
+) -> Bool {
+  (every choice in choices {
     choice.language == language
       and state.pictures.row((language, figure, choice.taken_in)) == some(choice.picture)
-  }
-
-  claim every taken_in: Text {
-    if state.pictures.row((language, figure, taken_in)) is not none {
-      any choice in result { choice.taken_in == taken_in }
+  })
+    and (every taken_in: Text {
+      if state.pictures.row((language, figure, taken_in)) is not none {
+        any choice in choices { choice.taken_in == taken_in }
+      }
+    })
+    and every j in 0..choices.size {
+      every i in 0..j {
+        not prefers(state, release, choices[j].taken_in, choices[i].taken_in)
+      }
     }
-  }
+}
 
-  claim every j in 0..result.size {
-    every i in 0..j {
-      not prefers(state, release, result[j].taken_in, result[i].taken_in)
-    }
-  }
+// Returns a language's pictures of a figure, whether or not they're current, in the order that the
+// release prefers them: its own, then earlier releases' from the newest, then later ones'.
+fn ranked_pictures(state: State, release: Text, language: Text, figure: Text) -> List<Choice> {
+  claim is_ranking(result, state, release, language, figure)
 
   wanted = position(state, release)
   rows = state.pictures.all().under((language, figure)).to_list()
-  var choices = rows.map((((_, _, taken_in), picture)) => Choice { language, taken_in, picture })
+  var choices = List<Choice>()
+  for ((_, _, taken_in), picture) in take rows {  // `map` would copy each picture.
+    choices.push(Choice { language, taken_in, picture })
+  }
+
   choices.sort_by(choice => {
     taken = position(state, choice.taken_in)
     (taken > wanted, (taken - wanted).abs())
   })
 
   choices
+}
+
+// Whether `latest` is the latest release whose picture supersedes the one from `taken_in`. It's
+// none if no picture does.
+pub spec fn is_superseded_by(
+  state: State,
+  release: Text,
+  language: Text,
+  figure: Text,
+  taken_in: Text,
+  latest: Text?,
+) -> Bool {
+  (if latest is some(later) {
+    supersedes(state, release, language, figure, later, taken_in)
+  })
+    and every other: Text {
+      if supersedes(state, release, language, figure, other, taken_in) {
+        latest is some(later) and position_of(state, other) <= position_of(state, later)
+      }
+    }
+}
+
+pub data Candidate { choice: Choice, superseded_by: Text? }
+
+// Returns the pictures of `ranked_pictures`, each with the latest release that supersedes it.
+pub fn candidates(state: State, release: Text, language: Text, figure: Text) -> List<Candidate> {
+  claim every candidate in result {
+    candidate.choice.language == language
+      and state.pictures.row((language, figure, candidate.choice.taken_in))
+        == some(candidate.choice.picture)
+      and is_superseded_by(
+        state, release, language, figure, candidate.choice.taken_in, candidate.superseded_by,
+      )
+  }
+
+  claim every taken_in: Text {
+    if state.pictures.row((language, figure, taken_in)) is not none {
+      any candidate in result { candidate.choice.taken_in == taken_in }
+    }
+  }
+
+  claim every j in 0..result.size {
+    every i in 0..j {
+      not prefers(state, release, result[j].choice.taken_in, result[i].choice.taken_in)
+    }
+  }
+
+  ranked = ranked_pictures(state, release, language, figure)
+  latest = superseders(state, release, language, figure, ranked)
+  var found = List<Candidate>()
+  for at, choice in take ranked { found.push(Candidate { choice, superseded_by: latest[at] }) }
+  found
+}
+
+// Only a picture that's ranked ahead of another can supersede it, and the latest is ranked first.
+fn superseders(
+  state: State,
+  release: Text,
+  language: Text,
+  figure: Text,
+  ranked: [Choice],
+) -> List<Text?> {
+  proved require is_ranking(ranked, state, release, language, figure)
+  claim result.size == ranked.size
+  claim every at in 0..ranked.size {
+    is_superseded_by(state, release, language, figure, ranked[at].taken_in, result[at])
+  }
+
+  firsts = sightings.first_with_more(ranked)
+  List.filled_by(ranked.size, at => {
+    other = ranked[try firsts[at]].taken_in
+    if position(state, other) > position(state, ranked[at].taken_in) { some(other) } else { none }
+  })
+}
+
+pub fn Candidate.is_current(self, state: State, release: Text) -> Bool {
+  claim result
+    == (@superseded_by is none
+      and state.has_wording(release, @choice.language, @choice.picture.wording))
+
+  if @superseded_by is not none { return false }
+  for shown in @choice.picture.wording {
+    if state.messages.get((release, @choice.language, shown.id)) != some(shown.text) {
+      return false
+    }
+  }
+
+  true
 }
 
 pub fn choose_in_language(state: State, release: Text, language: Text, figure: Text) -> Choice? {
@@ -157,13 +253,13 @@ pub fn choose_in_language(state: State, release: Text, language: Text, figure: T
     is_preferred(state, release, language, figure, choice.taken_in)
   }
 
-  choices = candidates(state, release, language, figure)
-  for at, choice in choices {
+  found = candidates(state, release, language, figure)
+  for at, candidate in found {
     invariant every i in 0..at {
-      not state.has_wording(release, language, choices[i].picture.wording)
+      not is_current_at(state, release, language, figure, found[i].choice.taken_in)
     }
 
-    if is_current(state, release, language, choice.picture) { return choice }
+    if candidate.is_current(state, release) { return candidate.choice }
   }
 
   none

@@ -164,7 +164,16 @@ fn list(_: Anyone, request: Request, release: Name, language: Tag) -> RetakeList
 data Comparison { id: Text, shown: Text, now: Text?, is_same: Bool }
 Comparison is Json { writes_null = true }
 
-data Verdict is Json { taken_in: Text, url: Text, is_current: Bool, messages: List<Comparison> }
+data Verdict {
+  taken_in: Text,
+  url: Text,
+  is_current: Bool,
+  superseded_by: Text?,
+  messages: List<Comparison>,
+}
+
+Verdict is Json { writes_null = true }
+
 data Review is Json { pictures: List<Verdict> }
 
 fn compare(state: State, release: Text, language: Text, picture: Picture) -> List<Comparison> {
@@ -180,10 +189,11 @@ fn review(_: Anyone, request: Request, release: Name, language: Tag, figure: Nam
   database.read(request, state => {
     state.require_edition(release, language)
     verdicts = choice.candidates(state, release, language, figure).map(candidate => Verdict {
-      taken_in: candidate.taken_in,
-      url: pictures.url_of(candidate, figure),
-      is_current: choice.is_current(state, release, language, candidate.picture),
-      messages: compare(state, release, language, candidate.picture),
+      taken_in: candidate.choice.taken_in,
+      url: pictures.url_of(candidate.choice, figure),
+      is_current: candidate.is_current(state, release),
+      superseded_by: candidate.superseded_by,
+      messages: compare(state, release, language, candidate.choice.picture),
     })
 
     Review { pictures: verdicts }
