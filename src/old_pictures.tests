@@ -70,6 +70,40 @@ fn verdicts(figure: Str, release: Str) -> List<Text> {
   })
 }
 
+fn is_refused(reply: Reply) -> Bool {
+  reply.status() == 409 and reply.text_at("error") == "outdated_file"
+}
+
+fn Desktop.send_one_menu_for_every_release(self) {
+  for release in ["45", "46"] {
+    expect @upload("F", "menu", release, "message=open").status() == 201
+  }
+
+  for query in ["message=open", "textless=true"] {
+    expect is_refused(@upload("F", "menu", "47", query))
+  }
+
+  expect @upload("F", "menu", "47", "message=nope").status() == 422
+  expect download("menu", "47").status() == 404 and retake("reason", "menu", "47") == "outdated"
+}
+
+fn Desktop.confirm_the_menu(self) {
+  expect @upload("F", "menu", "47", "message=open&confirm=true").status() == 201
+  expect @upload("F", "menu", "47", "message=open").status() == 200
+  for release in ["46", "47"] {
+    expect is_served("F", "menu", release) and retake("reason", "menu", release) is none
+  }
+}
+
+fn Desktop.send_a_note_again_after_a_correction(self) {
+  expect @upload("F", "note", "46", "message=quit").status() == 201
+  corrected = `{"open":"Abrir","share":"Compartir","save":"Guardar…","quit":"Cerrar"}`
+  expect set_messages(@admin, "46", "es", corrected).status() == 204
+  expect is_refused(@upload("F", "note", "46", "message=quit"))
+  expect review("note", "46").text_at("pictures.0.messages.0.shown") == "Salir"
+  expect @upload("G", "note", "46", "message=quit").status() == 200
+}
+
 fn Desktop.retake_a_bar_that_gained_a_button(self) {
   expect @upload("F", "bar", "45", "textless=true").status() == 201
   expect @upload("G", "bar", "46", "message=share").status() == 201
@@ -90,6 +124,7 @@ fn Desktop.add_an_english_bar(self) {
 }
 
 fn Desktop.withdraw_the_retaken_bar(self) {
+  expect is_refused(@upload("F", "bar", "47", "textless=true"))
   expect @ann.delete("/releases/46/languages/es/pictures/bar").status() == 204
   expect is_served("F", "bar", "47") and retake("reason", "bar", "47") is none
 }
@@ -103,6 +138,9 @@ fn Desktop.retake_a_dock_whose_rewording_is_reverted(self) {
 
 test "over three releases, no old screen passes as current" {
   with_desktop(desktop => {
+    desktop.send_one_menu_for_every_release()
+    desktop.confirm_the_menu()
+    desktop.send_a_note_again_after_a_correction()
     desktop.retake_a_bar_that_gained_a_button()
     desktop.add_an_english_bar()
     desktop.withdraw_the_retaken_bar()
