@@ -29,8 +29,11 @@ type Page = files | intro | wifi      // likewise
 type Message = open | save
 type Wording = usual | reworded
 
+// A fresh file has never been sent. The others may have been, for any figure and language.
+type File = fresh | first_kept | second_kept
+
 type Step =
-  | take_picture(Release, Language, Figure, List<Message>)
+  | take_picture(Release, Language, Figure, List<Message>, File, confirm: Bool)
   | remove_nth_picture(u8)
   | upload_table(Release, Language, open: Wording?, save: Wording?)
   | upload_pages(Release, List<(Page, Figure)>)
@@ -111,10 +114,16 @@ fn edition(release: Release, language: Language) -> Text {
 }
 
 // Takes a step on both the server and the model, and checks whether the server accepted it.
-fn Model.take_step(edit self, admin: TestClient, step: Step, content: Str) {
+fn Model.take_step(edit self, admin: TestClient, step: Step, fresh_content: Str) {
   match step {
-    :take_picture(release, language, figure, named) => {
+    :take_picture(release, language, figure, named, file, confirm) => {
+      content = if file is :fresh { fresh_content } else { file.name }
+      copies = @shots.filter(
+        shot => (shot.language, shot.figure, shot.content) == (language, figure, content)
+      )
+      is_outdated = not copies.is_empty() and not copies.any(shot => @is_current(release, shot))
       query = named.map(id => "message={id.name}").join("&")
+        + if confirm { "&confirm=true" } else { "" }
       path = "{edition(release, language)}/pictures/{figure.name}"
       status = put_picture(admin, "{path}?{query}&textless={named.is_empty()}", content).status()
       shows = @tables[(release, language)].filter(((id, _)) => named.has(id))
@@ -122,6 +131,8 @@ fn Model.take_step(edit self, admin: TestClient, step: Step, content: Str) {
         expect status == 404
       } else if named.any(id => not shows.any(shown => shown.0 == id)) {
         expect status == 422
+      } else if is_outdated and not confirm {
+        expect status == 409
       } else {
         is_new = not @shots.any(shot => shot.is_at(release, language, figure))
         expect status == if is_new { 201 } else { 200 }
@@ -284,7 +295,11 @@ test "manifests, downloads and retake lists agree with a plain model" (
     admin = log_in("admin")
     var model = Model(admin)
     for at, (release, language, figure, id) in opening {
-      model.take_step(admin, :take_picture(release, language, figure, [id]), "opening {at}")
+      model.take_step(
+        admin,
+        :take_picture(release, language, figure, [id], :fresh, false),
+        "opening {at}",
+      )
     }
 
     for at, step in steps {
@@ -296,36 +311,38 @@ test "manifests, downloads and retake lists agree with a plain model" (
   })
 }
 
-// A picture is only superseded when several releases have one of its figure, which is rare above.
+// A picture is only superseded, or sent again, if its figure has a history, which is rare above.
 type Event =
-  | picture(Release, open: Bool, save: Bool)
+  | picture(Release, open: Bool, save: Bool, File, confirm: Bool)
   | rewording(Release, open: Wording, save: Wording)
   | removal(u8)
 
 fn Event.step(self) -> Step {
   match self {
-    :picture(release, open, save) => {
+    :picture(release, open, save, file, confirm) => {
       named = Message.all.filter(id => if id is :open { open } else { save })
-      :take_picture(release, :portuguese, :menu, named)
+      :take_picture(release, :portuguese, :menu, named, file, confirm)
     }
     :rewording(release, open, save) => :upload_table(release, :portuguese, open, save)
     :removal(n) => :remove_nth_picture(n)
   }
 }
 
-test "one figure agrees with the model, however it's retaken and reworded" (events: [Event; 12]) {
+test "one figure agrees with the model, however it's retaken, sent again and reworded" (
+  events: [Event; 60],
+) {
   set_time_limit(2m)
   scenarios.run(main.main, settings: scenes.admin_settings, () => {
     admin = log_in("admin")
     var model = Model(admin)
     for at, event in events {
       model.take_step(admin, event.step(), "event {at}")
-      for release in Release.all { model.check(release, :portuguese) }
+      for release in Release.all {
+        model.check(release, :portuguese)
+        model.check_review(release, :portuguese, :menu)
+      }
     }
 
-    for release in Release.all {
-      model.check(release, :brazilian)
-      model.check_review(release, :portuguese, :menu)
-    }
+    for release in Release.all { model.check(release, :brazilian) }
   })
 }

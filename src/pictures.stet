@@ -28,8 +28,13 @@ pub fn add_routes(edit router: http.Router<Text>) {
   )
 }
 
-// The messages that are visible in a picture, as in ?message=ok&message=cancel.
-data Visible is http.Query { message: List<MessageId> = [], textless: Bool = false }
+// The messages that are visible in a picture, as in ?message=ok&message=cancel. With `confirm`, the
+// translator says that the file shows this release, even if it's stored as outdated.
+data Visible is http.Query {
+  message: List<MessageId> = [],
+  textless: Bool = false,
+  confirm: Bool = false,
+}
 
 // A picture with no messages never goes out of date, so that mustn't be what forgetting them means.
 fn Visible.ids(self) -> List<MessageId> {
@@ -57,9 +62,10 @@ fn Visible.ids(self) -> List<MessageId> {
 // picture would stay current after that message had changed.
 fn refuse_unknown_parameters(request: Request) {
   (_, query) = request.target().cut('?')
-  if url.parse_query(query else "").any(param => param.name is not "message" | "textless") {
+  if url.parse_query(query else "")
+      .any(param => param.name is not "message" | "textless" | "confirm") {
     fail error.bad_request(
-      "The only parameters are `message` and `textless`.",
+      "The only parameters are `message`, `textless` and `confirm`.",
       code: "unknown_parameter",
     )
   }
@@ -67,6 +73,26 @@ fn refuse_unknown_parameters(request: Request) {
 
 spec fn has_messages(state: State, release: Text, language: Text, ids: [MessageId]) -> Bool {
   every id in ids { state.messages.row((release, language, id)) is not none }
+}
+
+// Whether the team has these bytes stored for the figure, from any release.
+spec fn has_copy(state: State, language: Text, figure: Text, sha256: Text) -> Bool {
+  any taken_in: Text {
+    state.pictures.row((language, figure, taken_in))?.file.sha256 == sha256
+  }
+}
+
+spec fn has_current_copy(
+  state: State,
+  release: Text,
+  language: Text,
+  figure: Text,
+  sha256: Text,
+) -> Bool {
+  any taken_in: Text {
+    state.pictures.row((language, figure, taken_in))?.file.sha256 == sha256
+      and choice.is_current_at(state, release, language, figure, taken_in)
+  }
 }
 
 // Returns what these messages say now, which is taken to be what the picture shows. Returns none if
@@ -111,7 +137,7 @@ fn upload(
   figure: Name,
   visible: Visible,
 ) {
-  claim before save(_, saved_release, saved_language, saved_figure, saved_ids, _, _) {
+  claim before save(_, saved_release, saved_language, saved_figure, saved_ids, _, _, _) {
     (saved_release, saved_language, saved_figure) == (release, language, figure)
       and every id: MessageId { saved_ids.has(id) == visible.message.has(id) }
   }
@@ -137,10 +163,17 @@ fn upload(
         save(file: file, media_type: file_type.media_type) returned _
       }
 
+      // Unless it's confirmed, sending a stored file again never makes it current here.
+      claim if not visible.confirm
+          and has_copy(old state, language, figure, file.sha256)
+          and has_current_copy(state, release, language, figure, file.sha256) {
+        has_current_copy(old state, release, language, figure, file.sha256)
+      }
+
       // The library has just run the tests above, but a proof of the rules can't see that.
       state.require_release(release)
       access.require_translator(state, tx, language)
-      save(edit state, release, language, figure, ids, file, file_type.media_type)
+      save(edit state, release, language, figure, ids, file, file_type.media_type, visible.confirm)
     },
   )
 }
@@ -154,6 +187,7 @@ fn save(
   ids: [MessageId],
   file: attachments.File,
   media_type: Text,
+  _is_confirmed: Bool,
 ) -> Response {
   claim if has_messages(old state, release, language, ids) {
     result.status is 200 | 201
