@@ -1,10 +1,6 @@
 # Notes
 
 ## Open questions about the spec
-- **May an old file be uploaded again after its wording has changed?** Yes, and it then counts as
-  showing the new wording, so it's served and leaves the retake list. That restores a good picture
-  after a table's typo is mended, but a script that uploads a whole folder again would pass off
-  every outdated one. The other choice is to refuse such a file unless the translator insists.
 - **Should a manifest's `url` stop working when a table is corrected?** It doesn't, so a build gets
   just what its manifest listed. A builder who keeps a manifest can get outdated wording from it.
 - **Should a damaged picture be refused?** Only its first bytes are looked at, so a file that was cut
@@ -39,6 +35,8 @@
 6. A team's retake list has just the figures that lack a current picture of its own, with the most
    pages first. So a figure whose own pictures are all outdated or superseded is on it.
 7. An upload that was acknowledged is never lost, and one that wasn't is saved whole or not at all.
+8. Unless the translator confirms it, sending a stored file again never makes it current in that
+   upload's release, where it wasn't before.
 
 ## Other rules that a user would notice
 - Texts are compared byte for byte, and a substitute is judged by its own language's table.
@@ -49,8 +47,10 @@
   that they were added.
 - A picture is refused unless its figure is in that release's pages, and its messages are in that
   release's table. It stays if they're dropped later.
-- A picture's upload is refused if its query has any parameter but `message` and `textless`, since a
-  misspelled one would lose a message.
+- A picture's upload is refused if its query has any parameter but `message`, `textless` and
+  `confirm`, since a misspelled one would lose a message.
+- Every other refusal of an upload comes before `outdated_file`, and `confirm` gets past only that
+  one. It takes the values that `textless` does, and is harmless where it isn't needed.
 - A textless picture is current in every release where it isn't superseded.
 - A picture supersedes another even if it's outdated or superseded itself, until it's removed or
   replaced. One that shows the same messages, or fewer, supersedes nothing. Only ids are compared.

@@ -59,7 +59,7 @@ curl $api/releases/47/languages/ca/retakes
 | `POST /releases` | a coordinator | `{"name"}`. Add them oldest first |
 | `PUT /releases/:release/pages` | a coordinator | `{"pages": {page: [figure]}}` replaces all the pages |
 | `PUT …/messages` | a coordinator | `{"messages": {id: text}}` replaces the whole table |
-| `PUT …/pictures/:figure` | the team | A PNG, JPEG, GIF or WebP, with `?message=ID` for each visible message, or `?textless=true`. Any other parameter gets 400 |
+| `PUT …/pictures/:figure` | the team | A PNG, JPEG, GIF or WebP, with `?message=ID` for each visible message, or `?textless=true`. An outdated file gets 409 without `confirm=true` (below). Any other parameter gets 400 |
 | `DELETE …/pictures/:figure` | the team | Removes the picture that was taken in that release. With `?sha256=`, 409 once it's replaced |
 | `GET /languages`, `/releases`, `/releases/:release/pages` | anyone | What was uploaded, and each language's `chain` |
 | `GET …/messages` | anyone | Up to 1,000 at a time. Pass `next` as `?from=` |
@@ -69,6 +69,17 @@ curl $api/releases/47/languages/ca/retakes
 | `GET …/figures/:figure/review` | anyone | The team's pictures of a figure, with what each shows beside what the release says. `superseded_by` is the latest release whose picture supersedes it, or null |
 | `GET …/pictures/:figure` | anyone | The very file that was taken in that release, current or not. With `?sha256=`, 409 once it's replaced |
 | `GET /healthz` | anyone | Whether the server is ready |
+
+### Sending a file again
+
+An upload gets 409 `outdated_file`, and nothing is saved, if the team already has those very bytes
+for that figure, from any release, and no such copy is current in the upload's release. The picture
+that it would replace counts as a copy, and the messages that it names make no difference. The
+figure's review says why. If the old file is right, as when a table's typo was mended, send it with
+`confirm=true`.
+
+The service can't read a picture. So a file isn't recognized once it's re-encoded, or no longer
+stored, or sent for another figure or language.
 
 ## What's proved
 
@@ -81,6 +92,9 @@ What's stored, which rule 1 rests on:
   pages, once. Saving them changes no other release.
 - A picture is saved with every message that its translator named and no other, each with the text
   that its release's table has then. If the table lacks one, nothing is saved.
+- (8) Unless it's confirmed, a file whose hash the team has stored for the figure is never made
+  current in the upload's release, where it wasn't before. It gets 409 and changes nothing just when
+  its messages are known and no copy is current there.
 
 What's served:
 - (1, 2) A download of a figure chooses a stored picture of it that isn't superseded, and every
@@ -124,19 +138,21 @@ For every route:
 
 - That requests are routed and parsed as sent, that replies have the chosen bytes and the right
   JSON, and that a label's `url` leads to its route. src/model.tests compares every manifest,
-  download and retake list with a plain model, over drawn sequences of uploads, corrections,
-  removals, changes of fallback and restarts. It compares reviews over drawn histories of one figure.
+  download and retake list with a plain model, over drawn sequences of uploads, files sent again,
+  corrections, removals, changes of fallback and restarts. It compares reviews over drawn histories
+  of one figure.
 - (7) Under crashes, power loss and a full disk, an upload of a picture, a table or pages is saved
   whole or not at all, and is kept once acknowledged.
 - Races: a download with a replacement or a removal that moves it to another language, uploads with
-  each other, and an upload with its sender's dismissal.
+  each other, and an upload with its sender's dismissal or a table's correction.
 - That an upload with a misspelled parameter is refused; that a team's valid upload gets as far as
   being saved; that a fallback is accepted unless it would loop; who appoints coordinators; that a
   team gets and loses the member whom a coordinator named; which tags are accepted; the order of a
   manifest's figures and of a retake's pages; and reviews.
 
 Not checked at all: that a picture really shows the messages that its translator named, or shows them
-as its release's table words them. So an outdated file that's uploaded again counts as current.
+as its release's table words them. So an outdated file counts as current if it's confirmed, or isn't
+recognized.
 
 test/largest.py sends the largest requests to the built server. On four cores, a table of 50,000
 messages is saved in about a second, and a manifest of 5,000 pictures with 200 messages each takes

@@ -302,7 +302,7 @@ fn set_up_team(name: Str) -> Customer {
   expect admin.delete("/coordinators/{name}-deputy").status() == 204
 
   edition = "/releases/{release}/languages/{language}"
-  for picture in ["menu?message=open", "dock?textless=true"] {
+  for picture in ["menu?message=open&confirm=true", "dock?textless=true"] {
     expect put_picture(translator, "{edition}/pictures/{picture}", name).status() == 201
   }
 

@@ -1,4 +1,6 @@
 // An old screen mustn't pass as current, and so drop off its team's retake list.
+import io
+import tasks
 import server/scenarios { Reply, TestClient, anonymous }
 import ./main
 import ./scenes { add_language, add_release, log_in, png, put_picture, set_fallback, set_messages }
@@ -145,5 +147,99 @@ test "over three releases, no old screen passes as current" {
     desktop.add_an_english_bar()
     desktop.withdraw_the_retaken_bar()
     desktop.retake_a_dock_whose_rewording_is_reverted()
+  })
+}
+
+// Runs a scene in which F is stored for the menu of 46, and is outdated in 47.
+fn with_outdated_menu(scene: fn(Desktop)) {
+  with_desktop(desktop => {
+    expect desktop.upload("F", "menu", "46", "message=open").status() == 201
+    scene(desktop)
+  })
+}
+
+test "a refusal says where to look and how to confirm, and keeps nothing" {
+  with_outdated_menu(desktop => {
+    files = io.list_names("data/blobs")
+    refusal = desktop.upload("F", "menu", "47", "message=save")
+    expect is_refused(refusal)
+    expect refusal.text_at("message").contains(" /releases/47/languages/es/figures/menu/review ")
+    expect refusal.text_at("message").contains("confirm=true")
+    expect verdicts("menu", "47") == [`"46" false null`] and is_served("F", "menu", "46")
+    expect scenarios.becomes_true(1m, () => io.list_names("data/blobs") == files)
+  })
+}
+
+test "confirm takes the values that textless does, and is harmless where it isn't needed" {
+  with_outdated_menu(desktop => {
+    value = each("true", "false", "1", "0", "on", "off", "yes", "TRUE", "")
+    textless = desktop.upload("G", "note", "47", "textless={value}")
+    confirmed = desktop.upload("F", "menu", "47", "message=open&confirm={value}")
+    if textless.status() == 400 and textless.text_at("error") == "messages_needed" {
+      expect is_refused(confirmed)  // The value means false.
+    } else {
+      expect textless.status() is 201 | 400 and confirmed.status() == textless.status()
+    }
+
+    expect desktop.upload("H", "dock", "47", "message=open&confirm=true").status() == 201
+  })
+}
+
+test "an outdated file is refused last, and confirming it gets past no other refusal" {
+  with_outdated_menu(desktop => {
+    confirm = "confirm={each(false, true)}"
+    for (query, error) in [
+      ("message=nope", "unknown_message"),
+      ("textless=false", "messages_needed"),
+      ("message=open&mesage=save", "unknown_parameter"),
+    ] {
+      expect desktop.upload("F", "menu", "47", "{query}&{confirm}").text_at("error") == error
+    }
+
+    path = "/releases/47/languages/es/pictures/menu?message=open&{confirm}"
+    expect put_picture(desktop.admin, path, "F").text_at("error") == "not_on_team"
+    expect scenes.set_pages(desktop.admin, "47", `{}`).status() == 204
+    expect put_picture(desktop.ann, path, "F").text_at("error") == "unknown_figure"
+  })
+}
+
+test "a file isn't recognized for another figure or language, or once it's no longer stored" {
+  with_outdated_menu(desktop => {
+    expect desktop.upload("F", "note", "47", "message=open").status() == 201
+    english = "/releases/47/languages/en/pictures/menu?textless=true"
+    expect put_picture(desktop.ann, english, "F").status() == 201
+    expect is_refused(desktop.upload("F", "menu", "47", "message=open"))
+    expect desktop.upload("G", "menu", "46", "message=open").status() == 200
+    expect desktop.upload("F", "menu", "47", "message=open").status() == 201
+  })
+}
+
+test "a stored file that's outdated while it's being sent again is refused" {
+  with_outdated_menu(desktop => {
+    path = "/releases/46/languages/es/pictures/menu?message=open"
+    statuses = tasks.map_index(2, i => {
+      if i == 0 {
+        return put_picture(desktop.ann.with_slow_body(10s), path, "F").status()
+      }
+
+      scenarios.wait(2s)
+      set_messages(desktop.admin, "46", "es", `{"open":"Abre"}`).status()
+    })
+
+    expect statuses == [409, 204] and retake("reason", "menu", "46") == "outdated"
+  })
+}
+
+test "when one file is sent at once for two releases that word it differently, one is refused" {
+  with_desktop(desktop => {
+    releases = ["46", "47"]
+    statuses = simulate(only: [], () => {
+      tasks.map_index(2, i => desktop.upload("F", "menu", releases[i], "message=open").status())
+    })
+
+    expect statuses.sorted() == [201, 409]
+    for i, release in releases {
+      expect (retake("reason", "menu", release) is none) == (statuses[i] == 201)
+    }
   })
 }

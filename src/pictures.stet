@@ -95,6 +95,45 @@ spec fn has_current_copy(
   }
 }
 
+// Whether the team has these bytes stored for the figure, but no copy is current in the release.
+fn is_outdated_file(
+  state: State,
+  release: Text,
+  language: Text,
+  figure: Text,
+  sha256: Text,
+) -> Bool {
+  claim result
+    == (has_copy(state, language, figure, sha256)
+      and not has_current_copy(state, release, language, figure, sha256))
+
+  var is_stored = false
+  candidates = choice.candidates(state, release, language, figure)
+  for at, candidate in candidates {
+    invariant is_stored == any i in 0..at { candidates[i].choice.picture.file.sha256 == sha256 }
+    invariant every i in 0..at {
+      candidates[i].choice.picture.file.sha256 != sha256
+        or not choice.is_current_at(state, release, language, figure, candidates[i].choice.taken_in)
+    }
+
+    if candidate.choice.picture.file.sha256 != sha256 { continue }
+    if candidate.is_current(state, release) { return false }
+    is_stored = true
+  }
+
+  is_stored
+}
+
+// An error in the usual form. An `error.Error` can't have a path in its message.
+data OutdatedFile is Json { error: Text, message: Text }
+
+fn refuse_outdated(release: Text, language: Text, figure: Text) -> Response {
+  review = "/releases/{release}/languages/{language}/figures/{figure}/review"
+  message = "Your team already has this file for the figure, and it isn't current in this release. "
+    + "See {review} for why. If it's right after all, send it again with confirm=true."
+  http.json(409, json.encode(OutdatedFile { error: "outdated_file", message }))
+}
+
 // Returns what these messages say now, which is taken to be what the picture shows. Returns none if
 // the table lacks one of them.
 fn wording_of(state: State, release: Text, language: Text, ids: [MessageId]) -> List<Message>? {
@@ -160,7 +199,7 @@ fn upload(
     },
     (state, tx, file, file_type) => {
       claim if succeeds {
-        save(file: file, media_type: file_type.media_type) returned _
+        save(file: file, media_type: file_type.media_type, is_confirmed: visible.confirm) returned _
       }
 
       // Unless it's confirmed, sending a stored file again never makes it current here.
@@ -178,7 +217,8 @@ fn upload(
   )
 }
 
-// Stores the picture, unless the release's table lacks one of its messages.
+// Stores the picture, unless the release's table lacks one of its messages, or it's an outdated
+// file that the translator hasn't confirmed.
 fn save(
   edit state: State,
   release: Text,
@@ -187,9 +227,15 @@ fn save(
   ids: [MessageId],
   file: attachments.File,
   media_type: Text,
-  _is_confirmed: Bool,
+  is_confirmed: Bool,
 ) -> Response {
-  claim if has_messages(old state, release, language, ids) {
+  claim if not has_messages(old state, release, language, ids) {
+    result.status == 422 and identical(state, old state)
+  } else if not is_confirmed
+      and has_copy(old state, language, figure, file.sha256)
+      and not has_current_copy(old state, release, language, figure, file.sha256) {
+    result.status == 409 and identical(state, old state)
+  } else {
     result.status is 200 | 201
       and state.pictures.row((language, figure, release)) is some(picture)
       and picture.file == file
@@ -199,14 +245,16 @@ fn save(
       and state.has_wording(release, language, picture.wording)
       and state.pictures.differs_only_at((old state).pictures, (language, figure, release))
       and identical(state, State { ..old state, pictures: state.pictures })
-  } else {
-    result.status == 422 and identical(state, old state)
   }
 
   key = (language, figure, release)
   status: u16 = if state.pictures.has(key) { 200 } else { 201 }
   wording = wording_of(state, release, language, ids)
     else return refuse_unknown(state, release, language, ids)
+  if not is_confirmed and is_outdated_file(state, release, language, figure, file.sha256) {
+    return refuse_outdated(release, language, figure)
+  }
+
   state.pictures.put(key, Picture { wording, file, media_type })
   http.json_of(status, Uploaded { sha256: file.sha256, wording })
 }
