@@ -26,10 +26,7 @@ import ./state { database }
 claim never uses attachments.show except [pictures.send]
 claim never uses attachments.send
 
-// A file's owner is its language's team.
-const store_options = saved_state.Options {
-  files: attachments.Options { max_bytes_per_owner: 16 << 30 },
-}
+const store_options = saved_state.Options { files: pictures.team_quota }
 
 fn add_routes(edit router: http.Router<Text>) {
   accounts.add_routes(edit router)

@@ -17,6 +17,9 @@ import ./state { database, Message, Picture, State }
 const max_picture_bytes = 10 << 20
 const max_messages_shown = 200
 
+// A file's owner is its language's team.
+pub const team_quota = attachments.Options { max_bytes_per_owner: 16 << 30 }
+
 pub fn add_routes(edit router: http.Router<Text>) {
   router.stream("GET /releases/:release/languages/:language/pictures/:figure", download)
   router.write("DELETE /releases/:release/languages/:language/pictures/:figure", remove)
@@ -134,6 +137,26 @@ fn refuse_outdated(release: Text, language: Text, figure: Text) -> Response {
   http.json(409, json.encode(OutdatedFile { error: "outdated_file", message }))
 }
 
+// Fails as saving the file would if its team is out of room. The library only tests that for a file
+// that's kept, but every other refusal has to come before an outdated file's.
+fn require_room(
+  state: State,
+  key: (Text, Text, Text),
+  file: attachments.File,
+  bytes_used: Size,
+  quota: attachments.Options,
+) {
+  replaced = state.pictures.get(key)?.file.blob.size
+  growth = file.blob.size - (replaced else 0)
+  if growth > 0 and bytes_used + growth > quota.max_bytes_per_owner {
+    fail error.forbidden(code: "over_quota")
+  }
+
+  if replaced is none and state.pictures.count_under(key.0) >= quota.max_files_per_owner {
+    fail error.new(507, code: "too_many_files")
+  }
+}
+
 // Returns what these messages say now, which is taken to be what the picture shows. Returns none if
 // the table lacks one of them.
 fn wording_of(state: State, release: Text, language: Text, ids: [MessageId]) -> List<Message>? {
@@ -212,7 +235,27 @@ fn upload(
       // The library has just run the tests above, but a proof of the rules can't see that.
       state.require_release(release)
       access.require_translator(state, tx, language)
-      save(edit state, release, language, figure, ids, file, file_type.media_type, visible.confirm)
+      reply = save(
+        edit state,
+        release,
+        language,
+        figure,
+        ids,
+        file,
+        file_type.media_type,
+        visible.confirm,
+      )
+      if reply.status == 409 {
+        require_room(
+          state,
+          (language, figure, release),
+          file,
+          tx.files.bytes_used_by(language),
+          team_quota,
+        )
+      }
+
+      reply
     },
   )
 }
