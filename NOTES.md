@@ -74,4 +74,6 @@
   picture may take 10 MiB and show 200 messages, whose ids have to fit in a request's 32 KB head. A
   team may store 16 GiB in 100,000 files.
 - Not every limit can be reached at once. If a figure's pictures show 200 texts of 8,192 bytes each,
-  its download and review fail by 50 releases, and its language's manifest and retakes by 100.
+  its download and review fail by 50 releases, its language's manifest and retakes by 100, and an
+  upload for it by 200, unless that's confirmed. With ids and texts of about 160 bytes, its download
+  can fail as it nears 1,000 releases.

@@ -23,8 +23,10 @@ pub const team_quota = attachments.Options { max_bytes_per_owner: 16 << 30 }
 pub fn add_routes(edit router: http.Router<Text>) {
   router.stream("GET /releases/:release/languages/:language/pictures/:figure", download)
   router.write("DELETE /releases/:release/languages/:language/pictures/:figure", remove)
+
+  // An upload is compared with its figure's other pictures, of which there may be 1,000.
   router.with(
-    http.Options { max_body: max_picture_bytes, stream_body: true, time_limit: 10m },
+    http.Options { max_body: max_picture_bytes, stream_body: true, time_limit: 10m, cpu: 2s },
     group => {
       group.write_stream("PUT /releases/:release/languages/:language/pictures/:figure", upload)
     },

@@ -13,6 +13,7 @@ from concurrent.futures import ThreadPoolExecutor
 PNG = b"\x89PNG\r\n\x1a\n\0\0\0\rIHDR"
 FIGURES = 5_000
 MESSAGES = 50_000
+RELEASES = 1_000
 SHOWN = 200
 PICTURE_BYTES = 10 << 20
 # How many figures get a picture with the most messages. All 5,000 are too slow for every run.
@@ -150,6 +151,31 @@ def race_downloads_with_removals():
         writer.result()
 
 
+def judge_longest_history():
+    """Each release has one file for a figure, until the last rewords the last message in it."""
+    call("POST", "/languages", {"tag": "es", "name": "Español"}, 201)
+    call("PUT", "/languages/es/team/admin", status=204)
+    ids = [f"m{n}" for n in range(SHOWN)]
+    query = "&".join(f"message={id}" for id in ids)
+    releases = [f"h{n}" for n in range(RELEASES - len(call("GET", "/releases")["releases"]))]
+    for release in releases:
+        edition = f"/releases/{release}/languages/es"
+        messages = {id: "usual" for id in ids} | {ids[-1]: "new" if release == releases[-1] else "usual"}
+        call("POST", "/releases", {"name": release}, 201)
+        call("PUT", f"/releases/{release}/pages", {"pages": {"intro": ["bar"]}}, 204)
+        call("PUT", f"{edition}/messages", {"messages": messages}, 204)
+        if release != releases[-1]:
+            shown = "textless=true" if release == releases[0] else query
+            call("PUT", f"{edition}/pictures/bar?{shown}&confirm=true", PNG, 201)
+
+    assert call("PUT", f"{edition}/pictures/bar?{query}", PNG, 409)["error"] == "outdated_file"
+    assert call("GET", f"{edition}/retakes")["retakes"][0]["reason"] == "outdated"
+    pictures = call("GET", f"{edition}/figures/bar/review")["pictures"]
+    assert [p["superseded_by"] for p in pictures] == [None] * (len(releases) - 2) + [releases[-2]]
+    call("PUT", f"{edition}/pictures/bar?{query}", PNG + b"retaken", 201)
+    assert call("GET", f"{edition}/manifest")["figures"][0]["picture"]["taken_in"] == releases[-1]
+
+
 def check_results(largest):
     for release, language in [("1", "de"), ("2", "en")]:
         figures = call("GET", f"/releases/{release}/languages/de/manifest")["figures"]
@@ -171,6 +197,7 @@ try:
     load_pictures()
     race_downloads_with_replacements()
     race_downloads_with_removals()
+    judge_longest_history()
     largest = PNG + os.urandom(PICTURE_BYTES - len(PNG))
     call("PUT", f"/releases/1/languages/en/pictures/f0?{showing(0)}", largest)
     call("PUT", "/releases/2/languages/de/messages", table("reworded"), 204)
