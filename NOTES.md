@@ -1,27 +1,10 @@
 # Notes
 
 ## Open questions about the spec
-- **Should a manifest's `url` stop working when a table is corrected?** It doesn't, so a build gets
-  just what its manifest listed. A builder who keeps a manifest can get outdated wording from it.
-- **Should a damaged picture be refused?** Only its first bytes are looked at, so a file that was cut
-  short before its upload replaces a good one, and is served.
-- **Should an upload be able to say which picture it replaces?** It can't. `If-Match` and
-  `If-None-Match` are ignored on every change, so of two teammates' uploads the later one wins.
-- **May the last administrator delete their account?** Yes. Nobody can then appoint or dismiss a
-  coordinator until the operator adds another, as README.md says.
-- **What if nothing along the chain is current?** Nothing is served, and the figure is reported as
-  missing. The other reading is to serve an outdated picture with a warning.
-- **May a picture be carried backward?** Yes, as a language's last choice. Its wording has to match
-  like any other's.
-- **What does an untranslated message show?** The service doesn't guess. A table has to give the
-  text that the desktop displays, even where that's the source text. A message that's missing from a
-  table is never "the same".
-- **What are "pages affected"?** The distinct pages of that release's manual that use the figure.
-  Pages in other languages that borrow the picture aren't counted.
-- **Who may read?** Anyone, since the manual is public. That includes releases that aren't out yet.
-- **May a member's name be an e-mail address?** Yes, but no name is verified, so it doesn't show who
-  signed up. A coordinator should hear from a volunteer that the account is theirs before adding it.
-  The other choices are to refuse such names, or to confirm them by mail.
+- **Should a file that's sent again have to name the messages that it's stored with?** It needn't.
+  While one copy is current the upload is accepted, whatever it names. If it names fewer, as with
+  `textless=true`, the new copy stays current after the others are reworded, and no retake is listed.
+  The other choice is to ask for `confirm` then too.
 
 ## Rules that must always hold
 1. A manual never gets a picture with outdated wording: every message that it shows has the same
@@ -40,11 +23,19 @@
 
 ## Other rules that a user would notice
 - Texts are compared byte for byte, and a substitute is judged by its own language's table.
+- A table has to give the text that the desktop displays, even where that's the source text. A
+  message that's missing from a table is never "the same".
+- When nothing along the chain is current, nothing is served, and the figure is reported as missing.
+- A manifest's `url` keeps giving its file after a table is corrected, so a build gets just what its
+  manifest listed.
 - A picture is taken to show what its release's table says when its upload ends. A later
   correction to that table outdates it, but one during the upload doesn't.
 - A team has one picture of a figure for each release. Among those that are current, a release
   prefers its own, then the latest earlier one, then the next later one. Releases are in the order
-  that they were added.
+  that they were added. So a picture is carried backward, as its language's last choice.
+- Of two teammates' uploads, the later wins. `If-Match` and `If-None-Match` are ignored on every
+  change.
+- Only a picture's first bytes are looked at, so a file that was cut short is accepted and served.
 - A picture is refused unless its figure is in that release's pages, and its messages are in that
   release's table. It stays if they're dropped later.
 - A picture's upload is refused if its query has any parameter but `message`, `textless` and
@@ -56,11 +47,17 @@
   replaced. One that shows the same messages, or fewer, supersedes nothing. Only ids are compared.
 - A superseded picture's retake has the `reason` that an outdated one's would.
 - A message's text can't be empty, since that's how gettext marks one as untranslated.
+- The pages that a retake affects are the distinct pages of that release's manual that use the
+  figure. Pages in other languages that borrow the picture aren't counted.
 - Retakes that affect as many pages are in the order of their names.
 - Each language has one team and at most one fallback. Nothing falls back unless it's told to, not
   even pt-BR on pt.
+- Anyone may read, even about releases that aren't out yet.
 - Anyone may sign up, which gives no rights. A coordinator has to join a team to change its pictures.
   One who is dismissed stays on their teams until they're removed.
+- A member's name may be an e-mail address. No name is verified, so it doesn't show who signed up.
+- The last administrator may delete their account. Nobody can then appoint or dismiss a coordinator
+  until the operator adds another, as README.md says.
 - A team's pictures stay when their translator leaves.
 - A page that shows no figure isn't kept.
 - A download's error may have a `Content-Language`, which means nothing there.

@@ -148,7 +148,8 @@ For every route:
 - That an upload with a misspelled parameter is refused; that a team's valid upload gets as far as
   being saved; that a fallback is accepted unless it would loop; who appoints coordinators; that a
   team gets and loses the member whom a coordinator named; which tags are accepted; the order of a
-  manifest's figures and of a retake's pages; and reviews.
+  manifest's figures and of a retake's pages; that other refusals come before `outdated_file`; and
+  reviews.
 
 Not checked at all: that a picture really shows the messages that its translator named, or shows them
 as its release's table words them. So an outdated file counts as current if it's confirmed, or isn't
