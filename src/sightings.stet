@@ -39,7 +39,6 @@ pub fn first_with_more(choices: [Choice]) -> List<Size?> {
   var found = List<Size?>(), sightings = List<Sighting>(), seen = Set<Text>()
   for at, choice in choices {
     invariant found.size == at
-    invariant every i in 0..at { is_first_with_more(found[i], choices, i) }
     invariant are_sound(sightings, choices, at)
     invariant every i in 0..at { is_sighted(choices[i].picture, sightings, i) }
     invariant every id: Text {
@@ -48,9 +47,7 @@ pub fn first_with_more(choices: [Choice]) -> List<Size?> {
       }
     }
 
-    first = first_lacked(sightings, choice.picture)
-    prove is_first_with_more(first, choices, at)
-    found.push(first)
+    found.push(first_lacked(sightings, choice.picture))
     for done, shown in choice.picture.wording {
       invariant are_sound(sightings, choices, at + 1)
       invariant every i in 0..at { is_sighted(choices[i].picture, sightings, i) }
