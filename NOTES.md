@@ -70,6 +70,8 @@
   A table may take 16 MiB and have 50,000 messages, with ids of 512 bytes and texts of 8,192. A
   picture may take 10 MiB and show 200 messages, whose ids have to fit in a request's 32 KB head. A
   team may store 16 GiB in 100,000 files.
+- When many large manifests, retake lists or reviews are asked for at once, they take turns, and one
+  that isn't done in 30 seconds is refused.
 - Not every limit can be reached at once. If a figure's pictures show 200 texts of 8,192 bytes each,
   its download and review fail by 50 releases, its language's manifest and retakes by 100, and an
   upload for it by 200, unless that's confirmed. With ids and texts of about 160 bytes, its download

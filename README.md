@@ -158,3 +158,4 @@ recognized.
 test/largest.py sends the largest requests to the built server. On four cores, a table of 50,000
 messages is saved in about a second, and a manifest of 5,000 pictures with 200 messages each takes
 about 4 seconds. An upload for a figure that has 1,000 such pictures takes under half a second.
+slow/long_reads.py, which the gate doesn't run, tries reads that end near the usual CPU limit.

@@ -10,8 +10,9 @@ import ./pictures
 import ./state { database, State }
 
 pub fn add_routes(edit router: http.Router<Text>) {
-  // The largest manual takes seconds to check, so this carries on behind other requests.
-  router.with(http.Options { slow: :cut }, group => {
+  // The largest manual takes seconds to check, so this may compute until its time limit. With
+  // `slow` instead, a read that ends just at the usual limit can get 500.
+  router.with(http.Options { cpu: 30s }, group => {
     group.read("GET /releases/:release/languages/:language/manifest", show_manifest)
   })
 

@@ -41,7 +41,7 @@ data Visible is http.Query {
   confirm: Bool = false,
 }
 
-// A picture with no messages never goes out of date, so that mustn't be what forgetting them means.
+// No rewording outdates a picture with no messages, so that mustn't be what forgetting them means.
 fn Visible.ids(self) -> List<MessageId> {
   claim succeeds == (@message.is_empty() == @textless and Set.of(@message).size <= 200)
   claim if succeeds {

@@ -9,12 +9,12 @@ import ./pictures
 import ./state { database, Picture, State }
 
 pub fn add_routes(edit router: http.Router<Text>) {
-  // The largest manual takes seconds to check, so this carries on behind other requests.
-  router.with(http.Options { slow: :cut }, group => {
+  // The largest manual takes seconds to check, so this may compute until its time limit. With
+  // `slow` instead, a read that ends just at the usual limit can get 500.
+  router.with(http.Options { cpu: 30s }, group => {
     group.read("GET /releases/:release/languages/:language/retakes", list)
+    group.read("GET /releases/:release/languages/:language/figures/:figure/review", review)
   })
-
-  router.read("GET /releases/:release/languages/:language/figures/:figure/review", review)
 }
 
 // With `no_table`, the pictures may well be fine, and it's the coordinator who has to act.
