@@ -73,6 +73,5 @@
 - When many large manifests, retake lists or reviews are asked for at once, they take turns, and one
   that isn't done in 30 seconds is refused.
 - Not every limit can be reached at once. If a figure's pictures show 200 texts of 8,192 bytes each,
-  its download and review fail by 50 releases, its language's manifest and retakes by 100, and an
-  upload for it by 200, unless that's confirmed. With ids and texts of about 160 bytes, its download
-  can fail as it nears 1,000 releases.
+  its review fails by 50 releases. By 150, so do its download, its language's manifest and retakes,
+  and an upload for it that isn't confirmed.

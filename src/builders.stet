@@ -16,7 +16,10 @@ pub fn add_routes(edit router: http.Router<Text>) {
     group.read("GET /releases/:release/languages/:language/manifest", show_manifest)
   })
 
-  router.stream("GET /releases/:release/languages/:language/figures/:figure", download_chosen)
+  // A figure may have 1,000 pictures in each language.
+  router.with(http.Options { cpu: 2s }, group => {
+    group.stream("GET /releases/:release/languages/:language/figures/:figure", download_chosen)
+  })
 }
 
 data Manifest is Json { release: Text, language: Text, chain: List<Text>, figures: List<Entry> }

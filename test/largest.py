@@ -169,6 +169,7 @@ def judge_longest_history():
             call("PUT", f"{edition}/pictures/bar?{shown}&confirm=true", PNG, 201)
 
     assert call("PUT", f"{edition}/pictures/bar?{query}", PNG, 409)["error"] == "outdated_file"
+    assert call("GET", f"{edition}/figures/bar", status=404)["error"] == "no_current_picture"
     assert call("GET", f"{edition}/retakes")["retakes"][0]["reason"] == "outdated"
     pictures = call("GET", f"{edition}/figures/bar/review")["pictures"]
     assert [p["superseded_by"] for p in pictures] == [None] * (len(releases) - 2) + [releases[-2]]
