@@ -93,8 +93,8 @@ What's stored, which rule 1 rests on:
 - A picture is saved with every message that its translator named and no other, each with the text
   that its release's table has then. If the table lacks one, nothing is saved.
 - (8) Unless it's confirmed, a file whose hash the team has stored for the figure is never made
-  current in the upload's release, where it wasn't before. It gets 409 and changes nothing just when
-  its messages are known and no copy is current there.
+  current in the upload's release, where it wasn't before. If its messages are known, it's refused
+  just when no copy is current there, and that changes nothing. Quotas are apart from this proof.
 
 What's served:
 - (1, 2) A download of a figure chooses a stored picture of it that isn't superseded, and every
