@@ -1,14 +1,12 @@
 # Notes
 
 ## Open questions about the spec
-- **Should a file that's sent again have to name the messages that it's stored with?** It needn't.
-  While one copy is current the upload is accepted, whatever it names. If it names fewer, as with
-  `textless=true`, the new copy stays current after the others are reworded, and no retake is listed.
-  The other choice is to ask for `confirm` then too.
+None.
 
 ## Rules that must always hold
 1. A manual never gets a picture with outdated wording: every message that it shows has the same
-   text in the requested release. Nor does it get a superseded one.
+   text in the requested release. The one exception is a stopgap, for a builder who asks for it.
+   Nor does a manual get a superseded picture.
 2. A manual gets the best picture there is: its own language's if one is current, and otherwise
    that of the nearest language along its chain.
 3. A substitute is always labeled with its real language.
@@ -20,14 +18,30 @@
 7. An upload that was acknowledged is never lost, and one that wasn't is saved whole or not at all.
 8. Unless the translator confirms it, sending a stored file again never makes it current in that
    upload's release, where it wasn't before.
+9. A stopgap never passes for current. It's never offered in place of a current picture, is always
+   labeled as a stopgap with its real language, and never takes a figure off a retake list.
+10. A barred or superseded picture is never a stopgap, and only coordinators change what's barred.
+11. A figure is left with neither picture nor stopgap only when nothing along its chain is current
+    or qualifies.
 
 ## Other rules that a user would notice
 - Texts are compared byte for byte, and a substitute is judged by its own language's table.
 - A table has to give the text that the desktop displays, even where that's the source text. A
   message that's missing from a table is never "the same".
-- When nothing along the chain is current, nothing is served, and the figure is reported as missing.
-- A manifest's `url` keeps giving its file after a table is corrected, so a build gets just what its
-  manifest listed.
+- When nothing along the chain is current, the figure is reported as missing, and only a stopgap can
+  be served.
+- A picture's changes in a release are the messages that it shows whose text there is different or
+  missing. So in a release that has no table for its language, they all are.
+- A picture qualifies as a stopgap if it was taken in the requested release or earlier, and is neither
+  superseded nor barred there. The first language along the chain that has one supplies it. Among
+  that language's, the fewest changes win, and then the latest release.
+- A release bars a picture if it's no earlier than the picture's and no later than the requested one,
+  and its list has an id that's among the picture's changes both there and in the requested release.
+  Bars only affect stopgaps.
+- A manifest's `url` keeps giving its file after a table is corrected or the picture is barred, so a
+  build gets just what its manifest listed.
+- Only a figure's download with `stopgap=true` has a `Picture-Status`. With `stopgap=false` or by a
+  `url` there's none.
 - A picture is taken to show what its release's table says when its upload ends. A later
   correction to that table outdates it, but one during the upload doesn't.
 - A team has one picture of a figure for each release. Among those that are current, a release
@@ -42,6 +56,8 @@
   `confirm`, since a misspelled one would lose a message.
 - Every other refusal of an upload comes before `outdated_file`, and `confirm` gets past only that
   one. It takes the values that `textless` does, and is harmless where it isn't needed.
+- While one copy of a file is current, it may be sent again with any messages, since that's how a
+  translator corrects the list.
 - A textless picture is current in every release where it isn't superseded.
 - A picture supersedes another even if it's outdated or superseded itself, until it's removed or
   replaced. One that shows the same messages, or fewer, supersedes nothing. Only ids are compared.
@@ -60,7 +76,7 @@
   until the operator adds another, as README.md says.
 - A team's pictures stay when their translator leaves.
 - A page that shows no figure isn't kept.
-- A download's error may have a `Content-Language`, which means nothing there.
+- A download's error may have a `Content-Language` or a `Picture-Status`, which mean nothing there.
 - Languages and releases can't be renamed or removed.
 - A tag has one spelling, as in pt-BR or sr-Latn. A new language's has its script, region and
   variants in that order, as in sr-Latn-RS, and none twice. Tags aren't looked up in a registry.
@@ -69,7 +85,8 @@
 - Limits: 500 languages and 1,000 releases. A release's pages may take 2 MiB and have 5,000 figures.
   A table may take 16 MiB and have 50,000 messages, with ids of 512 bytes and texts of 8,192. A
   picture may take 10 MiB and show 200 messages, whose ids have to fit in a request's 32 KB head. A
-  team may store 16 GiB in 100,000 files.
+  team may store 16 GiB in 100,000 files. A release may bar 1,000 different ids, and like its pages,
+  that list may take 2 MiB as it's sent.
 - When many large manifests, retake lists or reviews are asked for at once, they take turns, and one
   that isn't done in 30 seconds is refused.
 - Not every limit can be reached at once. If a figure's pictures show 200 texts of 8,192 bytes each,
