@@ -17,6 +17,7 @@ import ./languages
 import ./teams
 import ./releases
 import ./tables
+import ./bars
 import ./pictures
 import ./builders
 import ./retakes
@@ -34,6 +35,7 @@ fn add_routes(edit router: http.Router<Text>) {
   teams.add_routes(edit router)
   releases.add_routes(edit router)
   tables.add_routes(edit router)
+  bars.add_routes(edit router)
   pictures.add_routes(edit router)
   builders.add_routes(edit router)
   retakes.add_routes(edit router)

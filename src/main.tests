@@ -264,6 +264,7 @@ test "uploads at the same time are never mixed, and a reader never sees half of 
     admin = log_in("admin")
     pages = [`{"a":["dock"]}`, `{"b":["menu","saver"]}`, `{"c":["applet","menu"]}`]
     tables = [`{"a":"0"}`, `{"a":"1","b":"1"}`, `{"b":"2","c":"2"}`]
+    lists = [`[]`, `["a","b"]`, `["b","c"]`]
     add_language(admin, "de")
     add_release(admin, "46", pages[0])
     expect set_messages(admin, "46", "de", tables[0]).status() == 204
@@ -271,6 +272,7 @@ test "uploads at the same time are never mixed, and a reader never sees half of 
     (path, field, versions) = each(
       ("/releases/46/pages", "pages", pages),
       ("/releases/46/languages/de/messages", "messages", tables),
+      ("/releases/46/barred", "messages", lists),
     )
     replies = simulate(only: [], () => tasks.map_index(3, i => {
       if i == 0 { anonymous().get(path) } else { admin.put(path, "\{\"{field}\":{versions[i]}}") }
@@ -292,6 +294,7 @@ fn set_up_team(name: Str) -> Customer {
   expect set_fallback(admin, language, "{language}-XX").status() == 200
   add_release(admin, release, `{"intro":["menu","dock"]}`)
   expect set_messages(admin, release, language, `{"open":"Open"}`).status() == 204
+  expect scenes.set_barred(admin, release, ["open"]).status() == 204
 
   translator = add_translator(admin, language, name)
   spare = add_translator(admin, language, "{name}-spare")
@@ -315,6 +318,7 @@ fn set_up_team(name: Str) -> Customer {
       "/languages/:language/*",
       "POST /releases",
       "PUT /releases/:release/pages",
+      "PUT /releases/:release/barred",
       "PUT /releases/:release/languages/:language/messages",
     ],
     leavers: [(spare, admin.new_request("DELETE", "/languages/{language}/team/{name}-spare", ""))],

@@ -45,6 +45,10 @@ pub fn set_messages(coordinator: TestClient, release: Str, language: Str, messag
   coordinator.put("/releases/{release}/languages/{language}/messages", "\{\"messages\":{messages}}")
 }
 
+pub fn set_barred(coordinator: TestClient, release: Str, ids: List<Text>) -> Reply {
+  coordinator.put("/releases/{release}/barred", json.object().put("messages", ids).finish())
+}
+
 // Returns a file that begins as a PNG does. `content` tells it from others.
 pub fn png(content: Str) -> List<u8> {
   signature: List<u8> = [

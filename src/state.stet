@@ -22,6 +22,15 @@ pub data Message is Json { id: Text, text: Text }
 // release's table instead would let a correction there pass for a correction of the picture.
 pub data Picture { wording: List<Message>, file: attachments.File, media_type: Text }
 
+// A message that one release lists as misleading in its old wording.
+pub data Bar {}
+
+pub data BarIndexes { message: store.Index<Text> }
+
+pub BarIndexes is store.Indexes<(Text, Text), Bar> {
+  fn add_keys(edit self, key: (Text, Text), _bar: Bar) { @message.add(key.1) }
+}
+
 pub type State {
   pub languages: Languages = store.Table(),
   pub seats: store.Table<(Text, Text), Seat> = store.Table(),      // by language and member id
@@ -33,6 +42,9 @@ pub type State {
 
   // By language, figure and the release that it was taken in.
   pub pictures: store.Table<(Text, Text, Text), Picture, store.OnDisk> = store.Table(),
+
+  // By release and message id.
+  pub bars: store.Table<(Text, Text), Bar, store.InMemory, BarIndexes> = store.Table(),
 }
 
 pub State is store.Tables
@@ -103,13 +115,14 @@ pub State is saved_state.Stored {
   // This runs after every change, whichever route made it. If a rule is broken, nothing is saved.
   fn rules(before: State, after: State, edit tx: Tx) {
     // A new table won't compile until it's listed here.
-    State { languages, seats, releases, figures, messages, pictures } = after
+    State { languages, seats, releases, figures, messages, pictures, bars } = after
     is_coordinator = tx.role >= access.coordinator_role
 
     keeps_catalog = languages.all_changes(before.languages, (_, _, _) => false)
       and releases.all_changes(before.releases, (_, _, _) => false)
       and figures.all_changes(before.figures, (_, _, _) => false)
       and messages.all_changes(before.messages, (_, _, _) => false)
+      and bars.all_changes(before.bars, (_, _, _) => false)
     kept_catalog =
       tx.keeps_rule("only a coordinator changes the catalog", is_coordinator or keeps_catalog)
     proved require kept_catalog

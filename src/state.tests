@@ -13,6 +13,7 @@ fn sample() -> State {
   state.seats.put(("de", "ann"), Seat {})
   state.seats.put(("fr", "bo"), Seat {})
   state.pictures.put(("de", "menu", "46"), picture("old"))
+  state.bars.put(("46", "wipe"), Bar {})
   state
 }
 
@@ -37,6 +38,11 @@ test "only a coordinator changes the catalog" {
   expect only_coordinators_may(state => state.releases.put("48", Release { position: 2 }))
   expect only_coordinators_may(state => state.figures.put(("46", "dock"), Figure { pages: ["a"] }))
   expect only_coordinators_may(state => state.messages.put(("46", "de", "ok"), "Gut"))
+}
+
+test "only a coordinator changes what's barred" {
+  expect only_coordinators_may(state => state.bars.put(("46", "ok"), Bar {}))
+  expect only_coordinators_may(state => state.bars.remove(("46", "wipe")))
 }
 
 test "not even a coordinator moves or removes a release" {
