@@ -105,7 +105,7 @@ pub spec fn Choice.is_best(self, state: State, release: Text, chain: [Text], fig
     and is_preferred(state, release, @language, figure, @taken_in)
 }
 
-fn position(state: State, release: Text) -> Size {
+pub fn position(state: State, release: Text) -> Size {
   claim result == position_of(state, release)
 
   state.releases.get(release)?.position else panic("a release is never removed")

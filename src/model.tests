@@ -37,6 +37,7 @@ type Step =
   | remove_nth_picture(u8)
   | upload_table(Release, Language, open: Wording?, save: Wording?)
   | upload_pages(Release, List<(Page, Figure)>)
+  | bar(Release, List<Message>)
   | fall_back(Language, Language?)
   | restart
 
@@ -52,6 +53,7 @@ data Model {
   fallbacks: Map<Language, Language> = Map(),
   uses: Map<Release, List<(Page, Figure)>> = Map(),
   tables: Map<(Release, Language), List<(Message, Wording)>> = Map(),
+  barred: Map<Release, List<Message>> = Map(),
   shots: List<Shot> = [],
 }
 
@@ -101,6 +103,17 @@ fn Model.best(self, release: Release, language: Language, figure: Figure) -> Sho
   }
 
   none
+}
+
+fn Model.changes(self, release: Release, shot: Shot) -> List<Message> {
+  shot.shows.filter(shown => not @tables[(release, shot.language)].has(shown)).map(shown => shown.0)
+}
+
+fn Model.barred_by(self, release: Release, shot: Shot) -> Release? {
+  Release.all.last_where(by => {
+    Int(shot.release) <= Int(by) <= Int(release)
+      and @barred[by].any(id => @changes(by, shot).has(id) and @changes(release, shot).has(id))
+  })
 }
 
 fn Shot.is_at(self, release: Release, language: Language, figure: Figure) -> Bool {
@@ -156,6 +169,10 @@ fn Model.take_step(edit self, admin: TestClient, step: Step, fresh_content: Str)
       for (page, figure) in uses { pages.get_or_insert(page.name, []).push(figure.name) }
       expect set_pages(admin, release.title, json.encode(pages)).status() == 204
       @uses[release] = uses
+    }
+    :bar(release, ids) => {
+      expect scenes.set_barred(admin, release.title, ids.map(id => "{id.name}")).status() == 204
+      @barred[release] = ids
     }
     :fall_back(language, some(next)) => {
       would_loop = @chain(next).has(language)
@@ -252,6 +269,8 @@ fn Model.check_review(self, release: Release, language: Language, figure: Figure
     expect reply.json_at("pictures.{at}.is_current") == "{@is_current(release, shot)}"
     expect reply.json_at("pictures.{at}.superseded_by")
       == (@superseded_by(release, shot).map(later => json.quote(later.title)) else "null")
+    expect reply.json_at("pictures.{at}.barred_by")
+      == (@barred_by(release, shot).map(by => json.quote(by.title)) else "null")
   }
 }
 
@@ -273,6 +292,7 @@ fn Model.new(admin: TestClient) -> Model {
   model.take_step(admin, :fall_back(:portuguese, :spanish), "")
   for release in Release.all {
     add_release(admin, release.title, `{}`)
+    model.barred[release] = []
     model.take_step(admin, :upload_pages(release, Figure.all.map(each => (Page.intro, each))), "")
     for language in Language.all {
       model.take_step(admin, :upload_table(release, language, :usual, :usual), "")
@@ -315,21 +335,26 @@ test "manifests, downloads and retake lists agree with a plain model" (
 type Event =
   | picture(Release, open: Bool, save: Bool, File, confirm: Bool)
   | rewording(Release, open: Wording, save: Wording)
+  | barring(Release, open: Bool, save: Bool)
   | removal(u8)
+
+fn picked(open: Bool, save: Bool) -> List<Message> {
+  Message.all.filter(id => if id is :open { open } else { save })
+}
 
 fn Event.step(self) -> Step {
   match self {
     :picture(release, open, save, file, confirm) => {
-      named = Message.all.filter(id => if id is :open { open } else { save })
-      :take_picture(release, :portuguese, :menu, named, file, confirm)
+      :take_picture(release, :portuguese, :menu, picked(open, save), file, confirm)
     }
     :rewording(release, open, save) => :upload_table(release, :portuguese, open, save)
+    :barring(release, open, save) => :bar(release, picked(open, save))
     :removal(n) => :remove_nth_picture(n)
   }
 }
 
-test "one figure agrees with the model, however it's retaken, sent again and reworded" (
-  events: [Event; 60],
+test "one figure agrees with the model, however it's retaken, sent again, reworded and barred" (
+  events: [Event; 80],
 ) {
   set_time_limit(2m)
   scenarios.run(main.main, settings: scenes.admin_settings, () => {

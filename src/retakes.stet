@@ -6,6 +6,7 @@ import ./chains
 import ./choice
 import ./names { Name, Tag }
 import ./pictures
+import ./stopgaps { Memo }
 import ./state { database, Picture, State }
 
 pub fn add_routes(edit router: http.Router<Text>) {
@@ -169,6 +170,7 @@ data Verdict {
   url: Text,
   is_current: Bool,
   superseded_by: Text?,
+  barred_by: Text?,
   messages: List<Comparison>,
 }
 
@@ -188,11 +190,13 @@ fn compare(state: State, release: Text, language: Text, picture: Picture) -> Lis
 fn review(_: Anyone, request: Request, release: Name, language: Tag, figure: Name) -> Review {
   database.read(request, state => {
     state.require_edition(release, language)
+    var memo = Memo()
     verdicts = choice.candidates(state, release, language, figure).map(candidate => Verdict {
       taken_in: candidate.choice.taken_in,
       url: pictures.url_of(candidate.choice, figure),
       is_current: candidate.is_current(state, release),
       superseded_by: candidate.superseded_by,
+      barred_by: stopgaps.barred_by(state, edit memo, release, candidate.choice),
       messages: compare(state, release, language, candidate.choice.picture),
     })
 
