@@ -1,5 +1,6 @@
 // The routes for documentation builders.
 import error
+import format
 import json { Json }
 import server/http { Anyone, Request }
 import server/verbs { Verbs }
@@ -8,6 +9,7 @@ import ./choice { Choice }
 import ./names { Name, Tag }
 import ./pictures
 import ./state { database, State }
+import ./stopgaps { Memo }
 
 pub fn add_routes(edit router: http.Router<Text>) {
   // The largest manual takes seconds to check, so this may compute until its time limit. With
@@ -24,7 +26,7 @@ pub fn add_routes(edit router: http.Router<Text>) {
 
 data Manifest is Json { release: Text, language: Text, chain: List<Text>, figures: List<Entry> }
 
-data Entry { figure: Text, picture: Label? }
+data Entry { figure: Text, picture: Label?, stopgap: StopgapLabel? }
 Entry is Json { writes_null = true }
 
 // `url` only ever gives these exact bytes, so a build can't be sent a file that its label doesn't
@@ -37,6 +39,8 @@ data Label is Json {
   sha256: Text,
   url: Text,
 }
+
+data StopgapLabel is Json { label: format.Flat<Label>, changes: List<Text> }
 
 // Whether the url names the labeled picture: its release, language, figure and hash.
 spec fn Label.is_addressed_right(self, figure: Text) -> Bool {
@@ -61,11 +65,8 @@ spec fn Entry.is_honest(self, state: State, release: Text, language: Text, chain
     }
 }
 
-fn entry(state: State, release: Text, language: Text, chain: [Text], figure: Text) -> Entry {
-  claim result.figure == figure and result.is_honest(state, release, language, chain)
-
-  chosen = choice.choose(state, release, chain, figure) else return Entry { figure, picture: none }
-  label = Label {
+fn label_of(chosen: Choice, language: Text, figure: Text) -> Label {
+  Label {
     language: chosen.language,
     is_substitute: chosen.language != language,
     taken_in: chosen.taken_in,
@@ -73,8 +74,26 @@ fn entry(state: State, release: Text, language: Text, chain: [Text], figure: Tex
     sha256: chosen.picture.file.sha256,
     url: pictures.url_of(chosen, figure),
   }
+}
 
-  Entry { figure, picture: label }
+fn entry(
+  state: State,
+  edit memo: Memo,
+  release: Text,
+  language: Text,
+  chain: [Text],
+  figure: Text,
+) -> Entry {
+  claim result.figure == figure and result.is_honest(state, release, language, chain)
+
+  if choice.choose(state, release, chain, figure) is some(chosen) {
+    return Entry { figure, picture: label_of(chosen, language, figure), stopgap: none }
+  }
+
+  stopgap = stopgaps.choose(state, edit memo, release, chain, figure)
+    else return Entry { figure, picture: none, stopgap: none }
+  label = format.Flat { value: label_of(stopgap.choice, language, figure) }
+  Entry { figure, picture: none, stopgap: StopgapLabel { label, changes: stopgap.changes } }
 }
 
 // Whether it's for this edition, and has an honest entry for each of the release's figures, once.
@@ -93,14 +112,14 @@ fn manifest(state: State, release: Text, language: Text) -> Manifest {
 
   chain = chains.chain_of(state.languages, language)
   keys = state.figures.all().under(release).keys()
-  var figures = List<Entry>()
+  var figures = List<Entry>(), memo = Memo()
   for at, (_, figure) in keys {
     invariant figures.size == at
     invariant every i in 0..at {
       figures[i].figure == keys[i].1 and figures[i].is_honest(state, release, language, chain)
     }
 
-    figures.push(entry(state, release, language, chain, figure))
+    figures.push(entry(state, edit memo, release, language, chain, figure))
   }
 
   Manifest { release, language, chain, figures }

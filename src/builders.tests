@@ -99,7 +99,7 @@ test "a manifest labels each figure's picture with its real language" {
 
     reply = anonymous().get("/releases/3/languages/ca/manifest")
     expect reply.json_at("chain") == `["ca","es","en"]` and reply.int_at("figures.size") == 4
-    expect reply.json_at("figures.0") == `{"figure":"applet","picture":null}`
+    expect reply.json_at("figures.0") == `{"figure":"applet","picture":null,"stopgap":null}`
     for (at, figure, language, taken_in) in [(1, "dock", "en", "2"), (2, "menu", "ca", "1")] {
       label = "figures.{at}.picture"
       expect reply.text_at("figures.{at}.figure") == figure

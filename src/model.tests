@@ -3,7 +3,7 @@
 import codec
 import json { Json }
 import sha256
-import server/scenarios { TestClient, anonymous, kill, start }
+import server/scenarios { Reply, TestClient, anonymous, kill, start }
 import ./main
 import ./scenes {
   add_language, add_release, log_in, png, put_picture, set_fallback, set_messages, set_pages,
@@ -26,7 +26,7 @@ table Language | tag: Str {
 
 type Figure = dock | menu | menu_bar  // in the order of their names
 type Page = files | intro | wifi      // likewise
-type Message = open | save
+type Message = open | save            // likewise
 type Wording = usual | reworded
 
 // A fresh file has never been sent. The others may have been, for any figure and language.
@@ -116,6 +116,21 @@ fn Model.barred_by(self, release: Release, shot: Shot) -> Release? {
   })
 }
 
+fn Model.stopgap(self, release: Release, language: Language, figure: Figure) -> Shot? {
+  if @best(release, language, figure) is not none { return none }
+  qualified = @shots.filter(shot => {
+    shot.figure == figure
+      and Int(shot.release) <= Int(release)
+      and @superseded_by(release, shot) is none
+      and @barred_by(release, shot) is none
+  })
+
+  source = try @chain(language).first_where(each => qualified.any(shot => shot.language == each))
+  qualified
+    .filter(shot => shot.language == source)
+    .min_by(shot => (@changes(release, shot).size, -Int(shot.release)))
+}
+
 fn Shot.is_at(self, release: Release, language: Language, figure: Figure) -> Bool {
   (@release, @language, @figure) == (release, language, figure)
 }
@@ -197,20 +212,29 @@ fn Model.check_manifest(self, release: Release, language: Language) {
   expect manifest.int_at("figures.size") == @figures(release).size
   for at, figure in @figures(release) {
     expect manifest.text_at("figures.{at}.figure") == figure.name
-    label = "figures.{at}.picture"
-    shot = @best(release, language, figure) else {
-      expect manifest.json_at(label) == "null"
-      continue
+    check_label(manifest, "figures.{at}.picture", language, @best(release, language, figure))
+    stopgap = @stopgap(release, language, figure)
+    check_label(manifest, "figures.{at}.stopgap", language, stopgap)
+    if stopgap is some(shot) {
+      expect manifest.json_at("figures.{at}.stopgap.changes")
+        == json.encode(@changes(release, shot).map(id => "{id.name}"))
     }
-
-    expect manifest.text_at("{label}.language") == shot.language.tag
-    expect manifest.json_at("{label}.is_substitute") == "{shot.language != language}"
-    expect manifest.text_at("{label}.taken_in") == shot.release.title
-    expect manifest.text_at("{label}.sha256") == codec.hex(sha256.sha256(png(shot.content)))
-    file = anonymous().get(manifest.text_at("{label}.url"))
-    expect file.bytes() == png(shot.content)
-    expect file.header("content-language") == shot.language.tag
   }
+}
+
+fn check_label(manifest: Reply, label: Str, language: Language, expected: Shot?) {
+  shot = expected else {
+    expect manifest.json_at(label) == "null"
+    return
+  }
+
+  expect manifest.text_at("{label}.language") == shot.language.tag
+  expect manifest.json_at("{label}.is_substitute") == "{shot.language != language}"
+  expect manifest.text_at("{label}.taken_in") == shot.release.title
+  expect manifest.text_at("{label}.sha256") == codec.hex(sha256.sha256(png(shot.content)))
+  file = anonymous().get(manifest.text_at("{label}.url"))
+  expect file.bytes() == png(shot.content)
+  expect file.header("content-language") == shot.language.tag
 }
 
 fn Model.check_download(self, release: Release, language: Language, figure: Figure) {

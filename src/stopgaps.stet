@@ -57,3 +57,55 @@ pub fn barred_by(state: State, edit memo: Memo, release: Text, chosen: Choice) -
 
   latest
 }
+
+fn changes_of(state: State, release: Text, chosen: Choice) -> List<Text> {
+  var ids = List<Text>()
+  for shown in chosen.picture.wording {
+    if is_changed(state, release, chosen.language, shown) { ids.push(shown.id) }
+  }
+
+  ids.sort()
+  ids
+}
+
+pub data Stopgap { choice: Choice, changes: List<Text> }
+
+fn choose_in_language(
+  state: State,
+  edit memo: Memo,
+  release: Text,
+  language: Text,
+  figure: Text,
+) -> Stopgap? {
+  var best: Stopgap? = none
+  for candidate in choice.candidates(state, release, language, figure) {
+    is_later = position(state, candidate.choice.taken_in) > position(state, release)
+    if is_later or candidate.superseded_by is not none { continue }
+
+    // The latest release comes first, so it wins a tie.
+    changes = changes_of(state, release, candidate.choice)
+    if best is some(leader) and leader.changes.size <= changes.size { continue }
+    if barred_by(state, edit memo, release, candidate.choice) is none {
+      best = Stopgap { choice: candidate.choice, changes }
+    }
+  }
+
+  best
+}
+
+// Returns the stopgap for a figure that has no current picture along the chain.
+pub fn choose(
+  state: State,
+  edit memo: Memo,
+  release: Text,
+  chain: [Text],
+  figure: Text,
+) -> Stopgap? {
+  for language in chain {
+    if choose_in_language(state, edit memo, release, language, figure) is some(stopgap) {
+      return stopgap
+    }
+  }
+
+  none
+}

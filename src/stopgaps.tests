@@ -1,5 +1,5 @@
 import server/scenarios { anonymous }
-import ./scenes { set_barred, set_messages, with_project }
+import ./scenes { png, set_barred, set_messages, with_project }
 
 with scenarios
 
@@ -25,5 +25,43 @@ test "a release that lists a message only bars a picture whose wording it doesn'
 
     expect set_messages(project.admin, "2", "ca", `{}`).status() == 204
     expect menu_barred_by("3") == `"2"` and menu_barred_by("1") == `"1"`
+  })
+}
+
+test "a stopgap is labeled as a picture is, with its changes, and its url outlasts a bar" {
+  with_project(project => {
+    project.take_picture("1", "es", "applet", "message=save&message=quit&message=open")
+    label = anonymous().get("/releases/2/languages/ca/manifest").json_at("figures.0.picture")
+    expect set_messages(project.admin, "2", "es", `{"quit":"es quit","save":"Guardar"}`).status()
+      == 204
+
+    manifest = anonymous().get("/releases/2/languages/ca/manifest")
+    expect manifest.json_at("figures.0.picture") == "null"
+    expect manifest.json_at("figures.0.stopgap")
+      == label.replace("}", `,"changes":["open","save"]}`)
+
+    expect set_barred(project.admin, "2", ["open"]).status() == 204
+    expect anonymous().get("/releases/2/languages/ca/manifest").json_at("figures.0.stopgap")
+      == "null"
+    expect anonymous().get(manifest.text_at("figures.0.stopgap.url")).bytes() == png("es applet 1")
+  })
+}
+
+test "each language's picture is barred by its own tables" {
+  with_project(project => {
+    for language in ["ca", "es"] {
+      project.take_picture("1", language, "applet", "message=open")
+      project.reword("3", language, "open")
+    }
+
+    project.reword("1", "ca", "open")
+    for release in ["1", "2"] {
+      expect set_barred(project.admin, release, ["open"]).status() == 204
+    }
+
+    expect anonymous()
+        .get("/releases/3/languages/ca/manifest")
+        .text_at("figures.0.stopgap.language")
+      == "es"
   })
 }
