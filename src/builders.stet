@@ -92,7 +92,7 @@ fn entry(
 
   stopgap = stopgaps.choose(state, edit memo, release, chain, figure)
     else return Entry { figure, picture: none, stopgap: none }
-  label = format.Flat { value: label_of(stopgap.choice, language, figure) }
+  label = format.Flat(label_of(stopgap.choice, language, figure))
   Entry { figure, picture: none, stopgap: StopgapLabel { label, changes: stopgap.changes } }
 }
 

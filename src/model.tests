@@ -255,6 +255,7 @@ data Retake {
   pages: List<Text>,
   reason: Text,
   substitute: Text?,
+  stopgap: Text?,
 }
 
 Retake is Json { writes_null = true }
@@ -271,6 +272,7 @@ fn Model.retake(self, release: Release, language: Language, figure: Figure) -> R
     pages,
     reason: if not was_taken { "never_taken" } else if has_table { "outdated" } else { "no_table" },
     substitute: shown_in.map(source => "{source.tag}"),
+    stopgap: @stopgap(release, language, figure).map(shot => "{shot.language.tag}"),
   }
 }
 

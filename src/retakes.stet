@@ -21,13 +21,15 @@ pub fn add_routes(edit router: http.Router<Text>) {
 // With `no_table`, the pictures may well be fine, and it's the coordinator who has to act.
 type Reason = never_taken | outdated | no_table
 
-// `substitute` is the language that readers see meanwhile, if any.
+// `substitute` is the language that readers see meanwhile, if any. Failing that, `stopgap` is the
+// language of the old picture that builders are offered.
 data Retake {
   figure: Text,
   pages_affected: Size,
   pages: List<Text>,
   reason: Reason,
   substitute: Text?,
+  stopgap: Text?,
 }
 
 Retake is Json { writes_null = true }
@@ -61,9 +63,10 @@ fn reason_for(state: State, release: Text, language: Text, figure: Text) -> Reas
 // Returns none if the language has a current picture of its own.
 fn retake_for(
   state: State,
+  edit memo: Memo,
   release: Text,
   language: Text,
-  fallbacks: [Text],
+  chain: [Text],
   figure: Text,
   pages: List<Text>,
 ) -> Retake? {
@@ -73,16 +76,24 @@ fn retake_for(
       and retake.pages_affected == pages.size
       and retake.pages == pages
       and retake.reason.is_true(state, release, language, figure)
-      and choice.is_nearest(state, release, fallbacks, figure, retake.substitute)
+      and choice.is_nearest(state, release, chain[1..], figure, retake.substitute)
   }
 
   if choice.choose_in_language(state, release, language, figure) is not none { return none }
+  substitute = choice.choose(state, release, chain[1..], figure)?.language
+  stopgap = if substitute is none {
+    stopgaps.choose(state, edit memo, release, chain, figure)
+  } else {
+    none
+  }
+
   Retake {
     figure,
     pages_affected: pages.size,
     pages,
     reason: reason_for(state, release, language, figure),
-    substitute: choice.choose(state, release, fallbacks, figure)?.language,
+    substitute,
+    stopgap: stopgap?.choice.language,
   }
 }
 
@@ -123,7 +134,7 @@ fn ranked_retakes(state: State, release: Text, language: Text) -> List<Retake> {
 
   chain = chains.chain_of(state.languages, language)
   rows = state.figures.all().under(release).to_list()
-  var retakes = List<Retake>()
+  var retakes = List<Retake>(), memo = Memo()
   for at, ((_, name), figure) in rows {
     invariant every retake in retakes { retake.is_right(state, release, language, chain) }
     invariant every retake in retakes {
@@ -139,7 +150,7 @@ fn ranked_retakes(state: State, release: Text, language: Text) -> List<Retake> {
         or any retake in retakes { retake.figure == rows[i].0.1 }
     }
 
-    if retake_for(state, release, language, chain[1..], name, figure.pages) is some(retake) {
+    if retake_for(state, edit memo, release, language, chain, name, figure.pages) is some(retake) {
       retakes.push(retake)
     }
   }

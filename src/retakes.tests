@@ -28,9 +28,9 @@ test "a figure stays on the list until its own team has a current picture" {
 
     expect anonymous().get("/releases/2/languages/ca/retakes").json_at("retakes")
       == [
-        `[{"figure":"menu","pages_affected":3,"pages":["files","intro","wifi"],"reason":"outdated","substitute":"en"}`,
-        `{"figure":"saver","pages_affected":2,"pages":["files","wifi"],"reason":"outdated","substitute":null}`,
-        `{"figure":"applet","pages_affected":1,"pages":["wifi"],"reason":"never_taken","substitute":null}]`,
+        `[{"figure":"menu","pages_affected":3,"pages":["files","intro","wifi"],"reason":"outdated","substitute":"en","stopgap":null}`,
+        `{"figure":"saver","pages_affected":2,"pages":["files","wifi"],"reason":"outdated","substitute":null,"stopgap":"ca"}`,
+        `{"figure":"applet","pages_affected":1,"pages":["wifi"],"reason":"never_taken","substitute":null,"stopgap":null}]`,
       ].join(",")
 
     project.take_picture("2", "ca", "menu", "message=open")
