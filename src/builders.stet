@@ -7,7 +7,7 @@ import server/verbs { Verbs }
 import ./chains
 import ./choice { Choice }
 import ./names { Name, Tag }
-import ./pictures
+import ./pictures { Download }
 import ./state { database, State }
 import ./stopgaps { Memo }
 
@@ -155,6 +155,9 @@ spec fn is_right_download(
   }
 }
 
+// With `stopgap`, the builder would rather have old wording than a hole.
+data Wanted is http.Query { stopgap: Bool = false }
+
 fn download_chosen(
   _: Anyone,
   edit out: http.Stream,
@@ -162,19 +165,34 @@ fn download_chosen(
   release: Name,
   language: Tag,
   figure: Name,
+  wanted: Wanted,
 ) {
   pictures.send(request, edit out, state => {
-    claim if succeeds { is_right_download(result, state, release, language, figure) }
+    claim if succeeds {
+      current = if result.status is some(:stopgap) { none } else { some(result.choice) }
+      is_right_download(current, state, release, language, figure)
+    }
+
     claim if fails { is_right_download(none, state, release, language, figure) }
 
     state.require_edition(release, language)
     state.require_figure(release, figure)
-    choice.choose(state, release, chains.chain_of(state.languages, language), figure)
-      else fail error.new(
-        404,
-        "No language in the chain has a current picture.",
-        code: "no_current_picture",
-      )
+    chain = chains.chain_of(state.languages, language)
+    if choice.choose(state, release, chain, figure) is some(chosen) {
+      return Download { choice: chosen, status: if wanted.stopgap { :current } else { none } }
+    }
+
+    var memo = Memo()
+    if wanted.stopgap
+        and stopgaps.choose(state, edit memo, release, chain, figure) is some(stopgap) {
+      return Download { choice: stopgap.choice, status: :stopgap }
+    }
+
+    fail error.new(
+      404,
+      "No language in the chain has a current picture.",
+      code: "no_current_picture",
+    )
   })
 }
 

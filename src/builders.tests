@@ -133,11 +133,11 @@ test "a manifest's address never gives the picture that replaced it" {
 
 // Returns the replies to downloads of the Catalan menu for release 2, made while `change` runs. In
 // some orders, the file that a download has chosen is deleted before it's opened.
-fn downloads_during(change: concurrent fn() -> Reply) -> List<Reply> {
+fn downloads_during(query: Str, change: concurrent fn() -> Reply) -> List<Reply> {
   replies = simulate(only: [:slow], () => tasks.map_index(12, i => {
     if i == 0 { return change() }
     scenarios.wait(1ms * (i - 1))
-    anonymous().get("/releases/2/languages/ca/figures/menu")
+    anonymous().get("/releases/2/languages/ca/figures/menu{query}")
   }))
 
   expect replies[0].status() is 200 | 204
@@ -150,7 +150,7 @@ test "a download that loses its picture to a removal or a retake labels the subs
     project.reword("1", "ca", "open")  // so that a retake there isn't current in release 2
     path = "/releases/1/languages/ca/pictures/menu"
     is_removal = each(true, false)
-    downloads = downloads_during(() => {
+    downloads = downloads_during("", () => {
       if is_removal { return project.translator.delete(path) }
       scenes.put_picture(project.translator, "{path}?message=open", "retaken")
     })
@@ -168,12 +168,25 @@ test "a download that loses the last current picture says that there's none" {
   with_project(project => {
     project.take_picture("1", "ca", "menu", "message=open")
     path = "/releases/1/languages/ca/pictures/menu"
-    for reply in downloads_during(() => project.translator.delete(path)) {
+    for reply in downloads_during("", () => project.translator.delete(path)) {
       if reply.status() == 200 {
         expect reply.bytes() == png("ca menu 1") and reply.header("content-language") == "ca"
       } else {
         expect reply.text_at("error") == "no_current_picture"
       }
+    }
+  })
+}
+
+test "a download that loses its current picture to a removal labels the stopgap" {
+  with_project(project => {
+    for language in ["ca", "es"] { project.take_picture("1", language, "menu", "message=open") }
+    project.reword("2", "es", "open")
+    path = "/releases/1/languages/ca/pictures/menu"
+    for reply in downloads_during("?stopgap=true", () => project.translator.delete(path)) {
+      label = reply.header("content-language")
+      expect reply.status() == 200 and reply.bytes() == png("{label} menu 1")
+      expect reply.header("picture-status") == if label == "ca" { "current" } else { "stopgap" }
     }
   })
 }

@@ -249,6 +249,20 @@ fn Model.check_download(self, release: Release, language: Language, figure: Figu
   }
 }
 
+fn Model.check_stopgap_download(self, release: Release, language: Language, figure: Figure) {
+  reply = anonymous().get("{edition(release, language)}/figures/{figure.name}?stopgap=true")
+  current = @best(release, language, figure)
+  if not @figures(release).has(figure) {
+    expect reply.text_at("error") == "unknown_figure"
+  } else if (current else @stopgap(release, language, figure)) is some(shot) {
+    expect reply.bytes() == png(shot.content)
+    expect reply.header("content-language") == shot.language.tag
+    expect reply.header("picture-status") == if current is none { "stopgap" } else { "current" }
+  } else {
+    expect reply.text_at("error") == "no_current_picture"
+  }
+}
+
 data Retake {
   figure: Text,
   pages_affected: Int,
@@ -303,7 +317,10 @@ fn Model.check_review(self, release: Release, language: Language, figure: Figure
 fn Model.check(self, release: Release, language: Language) {
   @check_manifest(release, language)
   @check_retakes(release, language)
-  for figure in Figure.all { @check_download(release, language, figure) }
+  for figure in Figure.all {
+    @check_download(release, language, figure)
+    @check_stopgap_download(release, language, figure)
+  }
 }
 
 // Every edition begins with all the figures and messages, so that most pictures are accepted.

@@ -379,36 +379,42 @@ fn download(
   send(request, edit out, state => {
     claim succeeds == expected.is_stored(state, release, language, figure)
     claim if succeeds {
-      result.language == language
-        and state.pictures.row((language, figure, release)) == some(result.picture)
+      result.choice.language == language
+        and state.pictures.row((language, figure, release)) == some(result.choice.picture)
     }
 
     picture = find(state, release, language, figure, expected)
-    Choice { language, taken_in: release, picture }
+    Download { choice: Choice { language, taken_in: release, picture }, status: none }
   })
 }
 
-// Sends the picture that `look_up` finds, labeled with the language that it's in.
+pub type Status = current | stopgap
+
+// Only a builder who would take a stopgap is told the status.
+pub data Download { choice: Choice, status: Status? }
+
+// Sends the picture that `look_up` finds, labeled with the language that it's in and any status.
 pub fn send(
   request: Request,
   edit out: http.Stream,
-  look_up: pure fn(State) -> Choice fails error.Error allowing marks.Rows,
+  look_up: pure fn(State) -> Download fails error.Error allowing marks.Rows,
 ) {
   claim before attachments.show(_, _, file, media_type, _) {
-    last Database<State>.read<Choice>(_, _, _) returned chosen
-      and (file, media_type) == (chosen.picture.file, chosen.picture.media_type)
-      and last http.add_response_header("content-language", chosen.language) returned _
+    last Database<State>.read<Download>(_, _, _) returned found
+      and (file, media_type) == (found.choice.picture.file, found.choice.picture.media_type)
+      and last http.add_response_header("content-language", found.choice.language) returned _
   }
 
   claim if succeeds { attachments.show returned _ }
 
   var last_try: (attachments.File, error.Error)? = none
   loop {
-    chosen = database.read(request, look_up)
+    Download { choice: chosen, status } = database.read(request, look_up)
     (file, media_type) = (chosen.picture.file, chosen.picture.media_type)
     if last_try is some((tried, e)) and tried == file { fail e }
 
     http.add_response_header("content-language", chosen.language)
+    if status is some(known) { http.add_response_header("picture-status", known.name) }
     attachments.show(request, database.upload_folder(), file, media_type, edit out) catch e {
       // A file is deleted as soon as it's replaced, which may be between the lookup and opening it.
       has_begun = out.status() != 0

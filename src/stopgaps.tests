@@ -65,3 +65,45 @@ test "each language's picture is barred by its own tables" {
       == "es"
   })
 }
+
+test "stopgap takes the values that textless does, and unless it's true a download is as before" {
+  with_project(project => {
+    project.take_picture("1", "ca", "menu", "message=open")
+    project.reword("2", "ca", "open")
+    value = each("true", "false", "1", "0", "on", "off", "yes", "TRUE", "")
+    path = "/releases/1/languages/ca/pictures/dock?textless={value}"
+    textless = scenes.put_picture(project.translator, path, "dock")
+    current = anonymous().get("/releases/1/languages/ca/figures/menu?stopgap={value}")
+    outdated = anonymous().get("/releases/2/languages/ca/figures/menu?stopgap={value}")
+    if textless.status() == 201 {
+      expect current.header("picture-status") == "current"
+      expect outdated.header("picture-status") == "stopgap"
+    } else if textless.text_at("error") == "messages_needed" {  // The value means false.
+      expect current.status() == 200 and not current.contains("picture-status")
+      expect outdated.text_at("error") == "no_current_picture"
+    } else {
+      expect current.status() == 400 and outdated.status() == 400
+    }
+  })
+}
+
+test "a download still ignores any other query" {
+  with_project(project => {
+    project.take_picture("1", "ca", "menu", "message=open")
+    query = each("", "v=1&v=2", "stopgaps=true", "v=%ff", "%zz", "&=&")
+    reply = anonymous().get("/releases/1/languages/ca/figures/menu?{query}")
+    expect reply.bytes() == png("ca menu 1") and not reply.contains("picture-status")
+  })
+}
+
+test "a builder's cached copy is relabeled once it's only a stopgap, and refused once it's barred" {
+  with_project(project => {
+    project.take_picture("1", "ca", "menu", "message=open")
+    path = "/releases/2/languages/ca/figures/menu?stopgap=true"
+    cached = anonymous().with_header("if-none-match", anonymous().get(path).header("etag"))
+    project.reword("2", "ca", "open")
+    expect cached.get(path).header("picture-status") == "stopgap"
+    expect set_barred(project.admin, "2", ["open"]).status() == 204
+    expect cached.get(path).text_at("error") == "no_current_picture"
+  })
+}
