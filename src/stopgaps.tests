@@ -76,7 +76,7 @@ test "stopgap takes the values that textless does, and unless it's true a downlo
     current = anonymous().get("/releases/1/languages/ca/figures/menu?stopgap={value}")
     outdated = anonymous().get("/releases/2/languages/ca/figures/menu?stopgap={value}")
     if textless.status() == 201 {
-      expect current.header("picture-status") == "current"
+      expect current.contains("picture-status") and current.header("picture-status") == "current"
       expect outdated.header("picture-status") == "stopgap"
     } else if textless.text_at("error") == "messages_needed" {  // The value means false.
       expect current.status() == 200 and not current.contains("picture-status")
