@@ -13,13 +13,14 @@ import ./stopgaps { Memo }
 
 pub fn add_routes(edit router: http.Router<Text>) {
   // The largest manual takes seconds to check, so this may compute until its time limit. With
-  // `slow` instead, a read that ends just at the usual limit can get 500.
-  router.with(http.Options { cpu: 30s }, group => {
+  // `slow` instead, a read that ends just at the usual limit can get 500. Its stopgaps' changes may
+  // come to 160 MB, which are held again as JSON.
+  router.with(http.Options { cpu: 30s, memory: 1 << 30 }, group => {
     group.read("GET /releases/:release/languages/:language/manifest", show_manifest)
   })
 
-  // A figure may have 1,000 pictures in each language.
-  router.with(http.Options { cpu: 2s }, group => {
+  // A figure may have 1,000 pictures in each language, and a stopgap is compared with them all.
+  router.with(http.Options { cpu: 30s }, group => {
     group.stream("GET /releases/:release/languages/:language/figures/:figure", download_chosen)
   })
 }

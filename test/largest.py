@@ -94,6 +94,18 @@ def replace_heaviest_table():
         assert read_table(path) == messages
 
 
+def replace_heaviest_barred_list():
+    path = "/releases/1/barred"
+    for word in ["old", "new"]:
+        ids = [f"{word}-{n:04}" + "é" * 252 for n in range(1_000)]  # 512 bytes, and thrice that as sent
+        call("PUT", path, {"messages": ids}, 204)
+    assert call("PUT", path, {"messages": [f"{n:x}" for n in range(230_000)]}, 422)["error"] == "too_many"
+    call("PUT", path, {"messages": [""] * 500_000}, 400)
+    assert call("GET", path)["messages"] == ids
+    call("PUT", path, {"messages": ["x"] * 400_000}, 204)  # nearly 2 MiB
+    assert call("GET", path)["messages"] == ["x"]
+
+
 def read_table(path):
     saved, cursor = {}, ""
     while cursor is not None:
@@ -167,12 +179,22 @@ def judge_longest_history():
         if release != releases[-1]:
             shown = "textless=true" if release == releases[0] else query
             call("PUT", f"{edition}/pictures/bar?{shown}&confirm=true", PNG, 201)
+            call("PUT", f"/releases/{release}/barred", {"messages": ids}, 204)
 
     assert call("PUT", f"{edition}/pictures/bar?{query}", PNG, 409)["error"] == "outdated_file"
     assert call("GET", f"{edition}/figures/bar", status=404)["error"] == "no_current_picture"
     assert call("GET", f"{edition}/retakes")["retakes"][0]["reason"] == "outdated"
     pictures = call("GET", f"{edition}/figures/bar/review")["pictures"]
     assert [p["superseded_by"] for p in pictures] == [None] * (len(releases) - 2) + [releases[-2]]
+
+    # The earlier releases list every message, but don't reword any, so only the last can bar them.
+    assert [p["barred_by"] for p in pictures] == [None] * len(pictures)
+    assert call("GET", f"{edition}/figures/bar?stopgap=true") == PNG
+    stopgap = call("GET", f"{edition}/manifest")["figures"][0]["stopgap"]
+    assert (stopgap["taken_in"], stopgap["changes"]) == (releases[-2], ids[-1:])
+    call("PUT", f"/releases/{releases[-1]}/barred", {"messages": ids}, 204)
+    assert call("GET", f"{edition}/figures/bar?stopgap=true", status=404)["error"] == "no_current_picture"
+
     call("PUT", f"{edition}/pictures/bar?{query}", PNG + b"retaken", 201)
     assert call("GET", f"{edition}/manifest")["figures"][0]["picture"]["taken_in"] == releases[-1]
 
@@ -195,6 +217,7 @@ try:
     token = call("POST", "/login", {"name": "admin", "password": "a long password"})["token"]
     load_catalog()
     replace_heaviest_table()
+    replace_heaviest_barred_list()
     load_pictures()
     race_downloads_with_replacements()
     race_downloads_with_removals()
