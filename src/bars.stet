@@ -24,13 +24,30 @@ fn replace_list(caller: Staff<Text>, request: Request, release: Name, new: NewLi
   }
 
   database.write(request, caller, (state, _) => {
+    claim succeeds == (old state).releases.has(release)
+    claim if succeeds { has_list(state, release, ids) }
+
     state.require_release(release)
     save_list(edit state, release, ids)
     http.empty(204)
   })
 }
 
+// Whether the release lists these ids, and no others.
+spec fn has_list(state: State, release: Text, ids: [MessageId]) -> Bool {
+  every id: Text {
+    (state.bars.row((release, id)) is not none) == any listed in ids { listed == id }
+  }
+}
+
 fn save_list(edit state: State, release: Text, ids: [MessageId]) {
+  claim has_list(state, release, ids)
+  claim every key: (Text, Text) {
+    key.0 == release or state.bars.row(key) == (old state).bars.row(key)
+  }
+
+  claim identical(state, State { ..old state, bars: state.bars })
+
   _ = state.bars.remove_range(:under(release))
   for id in ids { state.bars.put((release, id), Bar {}) }
 }

@@ -85,6 +85,8 @@ fn entry(
   chain: [Text],
   figure: Text,
 ) -> Entry {
+  proved require stopgaps.is_true(memo, state, release)
+  claim stopgaps.is_true(memo, state, release)
   claim result.figure == figure and result.is_honest(state, release, language, chain)
 
   if choice.choose(state, release, chain, figure) is some(chosen) {
@@ -115,7 +117,7 @@ fn manifest(state: State, release: Text, language: Text) -> Manifest {
   keys = state.figures.all().under(release).keys()
   var figures = List<Entry>(), memo = Memo()
   for at, (_, figure) in keys {
-    invariant figures.size == at
+    invariant figures.size == at and stopgaps.is_true(memo, state, release)
     invariant every i in 0..at {
       figures[i].figure == keys[i].1 and figures[i].is_honest(state, release, language, chain)
     }

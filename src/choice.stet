@@ -72,7 +72,7 @@ pub spec fn Choice.is_right_for(self, state: State, release: Text, figure: Text)
     and is_current_at(state, release, @language, figure, @taken_in)
 }
 
-spec fn position_of(state: State, release: Text) -> Int {
+pub spec fn position_of(state: State, release: Text) -> Int {
   state.releases.row(release)?.position else 0
 }
 

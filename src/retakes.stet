@@ -70,6 +70,8 @@ fn retake_for(
   figure: Text,
   pages: List<Text>,
 ) -> Retake? {
+  proved require chain.size > 0 and chain[0] == language and stopgaps.is_true(memo, state, release)
+  claim stopgaps.is_true(memo, state, release)
   claim (result is none) == choice.has_current(state, release, language, figure)
   claim if result is some(retake) {
     retake.figure == figure
@@ -136,6 +138,7 @@ fn ranked_retakes(state: State, release: Text, language: Text) -> List<Retake> {
   rows = state.figures.all().under(release).to_list()
   var retakes = List<Retake>(), memo = Memo()
   for at, ((_, name), figure) in rows {
+    invariant stopgaps.is_true(memo, state, release)
     invariant every retake in retakes { retake.is_right(state, release, language, chain) }
     invariant every retake in retakes {
       every i in at..rows.size { retake.figure < rows[i].0.1 }

@@ -1,8 +1,31 @@
 // Which outdated picture may fill a hole in a manual.
-import ./choice { Choice, position }
-import ./state { Message, State }
+import ./choice { Choice, position, position_of }
+import ./state { Message, Picture, State }
+
+spec fn differs(state: State, release: Text, language: Text, shown: Message) -> Bool {
+  state.messages.row((release, language, shown.id)) != some(shown.text)
+}
+
+// Whether release `by` bars, in this one, a picture that was taken in `taken_in`.
+spec fn bars(
+  state: State,
+  release: Text,
+  language: Text,
+  by: Text,
+  taken_in: Text,
+  picture: Picture,
+) -> Bool {
+  position_of(state, taken_in) <= position_of(state, by) <= position_of(state, release)
+    and any shown in picture.wording {
+      state.bars.row((by, shown.id)) is not none
+        and differs(state, by, language, shown)
+        and differs(state, release, language, shown)
+    }
+}
 
 fn is_changed(state: State, release: Text, language: Text, shown: Message) -> Bool {
+  claim result == differs(state, release, language, shown)
+
   state.messages.get((release, language, shown.id)) != some(shown.text)
 }
 
@@ -10,23 +33,90 @@ fn is_changed(state: State, release: Text, language: Text, shown: Message) -> Bo
 // text for it differs from that one's. No picture can agree with both, so the rest don't matter.
 pub data Listers { latest: Text, other: Text? }
 
-fn find_listers(state: State, release: Text, language: Text, id: Text) -> Listers? {
+spec fn is_lister(state: State, release: Text, id: Text, name: Text) -> Bool {
+  state.bars.row((name, id)) is not none and position_of(state, name) <= position_of(state, release)
+}
+
+spec fn are_listers(
+  found: Listers?,
+  state: State,
+  release: Text,
+  language: Text,
+  id: Text,
+) -> Bool {
+  listers = found else return every name: Text { not is_lister(state, release, id, name) }
+  text = state.messages.row((listers.latest, language, id))
+  is_lister(state, release, id, listers.latest)
+    and (if listers.other is some(other) {
+      is_lister(state, release, id, other) and state.messages.row((other, language, id)) != text
+    })
+    and every name: Text {
+      if is_lister(state, release, id, name) {
+        position_of(state, name) <= position_of(state, listers.latest)
+          and (state.messages.row((name, language, id)) == text
+            or (listers.other is some(other)
+              and position_of(state, name) <= position_of(state, other)))
+      }
+    }
+}
+
+// Returns the releases that list a message, up to this one, with the latest first.
+fn listers_of(state: State, release: Text, id: Text) -> List<Text> {
+  claim every name in result { is_lister(state, release, id, name) }
+  claim every name: Text {
+    if is_lister(state, release, id, name) { result.has(name) }
+  }
+
+  claim every j in 0..result.size {
+    every i in 0..j {
+      position_of(state, result[j]) <= position_of(state, result[i])
+    }
+  }
+
   wanted = position(state, release)
-  var names = state.bars
-    .all_with_key(it => it.message, id)
-    .keys()
-    .map(((name, _)) => name)
-    .filter(name => position(state, name) <= wanted)
+  keys = state.bars.all_with_key(it => it.message, id).keys()
+  prove every name: Text {
+    if is_lister(state, release, id, name) { keys.has((name, id)) }
+  }
+
+  var names = List<Text>()
+  for at, (name, _) in keys {
+    invariant every kept in names { is_lister(state, release, id, kept) }
+    invariant every i in 0..at {
+      if is_lister(state, release, id, keys[i].0) { names.has(keys[i].0) }
+    }
+
+    if position(state, name) <= wanted { names.push(name) }
+  }
+
   names.sort_by(name => -position(state, name))
+  names
+}
+
+fn find_listers(state: State, release: Text, language: Text, id: Text) -> Listers? {
+  claim are_listers(result, state, release, language, id)
+
+  names = listers_of(state, release, id)
   latest = try names.first()
   text = state.messages.get((latest, language, id))
-  other = names.first_where(name => state.messages.get((name, language, id)) != text)
-  Listers { latest, other }
+  for at, name in names {
+    invariant every i in 0..at { state.messages.row((names[i], language, id)) == text }
+
+    if state.messages.get((name, language, id)) != text { return Listers { latest, other: name } }
+  }
+
+  Listers { latest, other: none }
 }
 
 // What one read has found out about its release's bars, by language and message. It may ask about
 // a message for thousands of pictures, and 1,000 releases may list it.
 pub type Memo = Map<(Text, Text), Listers?>
+
+pub spec fn is_true(memo: Memo, state: State, release: Text) -> Bool {
+  every language: Text, id: Text {
+    if memo.get((language, id)) is some(found) { are_listers(found, state, release, language, id) }
+  }
+}
 
 // Returns the latest release, up to this one, that lists the message and doesn't word it as shown.
 fn latest_against(
@@ -36,6 +126,18 @@ fn latest_against(
   language: Text,
   shown: Message,
 ) -> Text? {
+  proved require is_true(memo, state, release)
+  claim is_true(memo, state, release)
+  claim if result is some(by) {
+    is_lister(state, release, shown.id, by) and differs(state, by, language, shown)
+  }
+
+  claim every name: Text {
+    if is_lister(state, release, shown.id, name) and differs(state, name, language, shown) {
+      result is some(by) and position_of(state, name) <= position_of(state, by)
+    }
+  }
+
   if state.bars.count_by(it => it.message, shown.id) == 0 { return none }
   listers = try memo.get_or_insert_by((language, shown.id), () => {
     find_listers(state, release, language, shown.id)
@@ -46,8 +148,37 @@ fn latest_against(
 
 // Returns the latest release that bars the picture in this one.
 pub fn barred_by(state: State, edit memo: Memo, release: Text, chosen: Choice) -> Text? {
+  proved require is_true(memo, state, release)
+  claim is_true(memo, state, release)
+  claim if result is some(by) {
+    bars(state, release, chosen.language, by, chosen.taken_in, chosen.picture)
+  }
+
+  claim every name: Text {
+    if bars(state, release, chosen.language, name, chosen.taken_in, chosen.picture) {
+      result is some(by) and position_of(state, name) <= position_of(state, by)
+    }
+  }
+
   var latest: Text? = none
-  for shown in chosen.picture.wording {
+  for at, shown in chosen.picture.wording {
+    invariant is_true(memo, state, release)
+    invariant if latest is some(by) {
+      bars(state, release, chosen.language, by, chosen.taken_in, chosen.picture)
+    }
+
+    invariant every i in 0..at {
+      every name: Text {
+        done = chosen.picture.wording[i]
+        if is_lister(state, release, done.id, name)
+            and position_of(state, chosen.taken_in) <= position_of(state, name)
+            and differs(state, name, chosen.language, done)
+            and differs(state, release, chosen.language, done) {
+          latest is some(by) and position_of(state, name) <= position_of(state, by)
+        }
+      }
+    }
+
     by = latest_against(state, edit memo, release, chosen.language, shown) else continue
     if position(state, by) >= position(state, latest else chosen.taken_in)
         and is_changed(state, release, chosen.language, shown) {
@@ -58,9 +189,41 @@ pub fn barred_by(state: State, edit memo: Memo, release: Text, chosen: Choice) -
   latest
 }
 
+spec fn count_changes(state: State, release: Text, language: Text, wording: [Message]) -> Int {
+  wording.count(shown => differs(state, release, language, shown))
+}
+
+// Whether these are just the picture's changes, in order.
+pub spec fn are_changes(
+  ids: [Text],
+  state: State,
+  release: Text,
+  language: Text,
+  picture: Picture,
+) -> Bool {
+  ids.is_sorted()
+    and ids.size == count_changes(state, release, language, picture.wording)
+    and every id: Text {
+      ids.has(id) == any shown in picture.wording {
+        shown.id == id and differs(state, release, language, shown)
+      }
+    }
+}
+
 fn changes_of(state: State, release: Text, chosen: Choice) -> List<Text> {
+  claim are_changes(result, state, release, chosen.language, chosen.picture)
+
   var ids = List<Text>()
-  for shown in chosen.picture.wording {
+  for at, shown in chosen.picture.wording {
+    invariant ids.size
+      == count_changes(state, release, chosen.language, chosen.picture.wording[..at])
+    invariant every id: Text {
+      ids.has(id) == any i in 0..at {
+        chosen.picture.wording[i].id == id
+          and differs(state, release, chosen.language, chosen.picture.wording[i])
+      }
+    }
+
     if is_changed(state, release, chosen.language, shown) { ids.push(shown.id) }
   }
 
@@ -70,6 +233,74 @@ fn changes_of(state: State, release: Text, chosen: Choice) -> List<Text> {
 
 pub data Stopgap { choice: Choice, changes: List<Text> }
 
+// Whether the team has a picture from `taken_in` that's from this release or an earlier one, and is
+// neither superseded nor barred.
+spec fn qualifies(
+  state: State,
+  release: Text,
+  language: Text,
+  figure: Text,
+  taken_in: Text,
+) -> Bool {
+  state.pictures.row((language, figure, taken_in)) is some(picture)
+    and position_of(state, taken_in) <= position_of(state, release)
+    and (every later: Text {
+      not choice.supersedes(state, release, language, figure, later, taken_in)
+    })
+    and every by: Text { not bars(state, release, language, by, taken_in, picture) }
+}
+
+spec fn has_qualified(state: State, release: Text, language: Text, figure: Text) -> Bool {
+  any taken_in: Text { qualifies(state, release, language, figure, taken_in) }
+}
+
+// Whether the picture from `a` has fewer changes than the one from `b`, or as many and is later.
+spec fn beats(state: State, release: Text, language: Text, figure: Text, a: Text, b: Text) -> Bool {
+  first = state.pictures.row((language, figure, a)) else return false
+  second = state.pictures.row((language, figure, b)) else return false
+  lead = count_changes(state, release, language, second.wording)
+    - count_changes(state, release, language, first.wording)
+  lead > 0 or (lead == 0 and position_of(state, a) > position_of(state, b))
+}
+
+// Whether the picture from `taken_in` qualifies, and none of its language's that does beats it.
+pub spec fn wins(
+  state: State,
+  release: Text,
+  language: Text,
+  figure: Text,
+  taken_in: Text,
+) -> Bool {
+  qualifies(state, release, language, figure, taken_in) and every other: Text {
+    if qualifies(state, release, language, figure, other) {
+      not beats(state, release, language, figure, other, taken_in)
+    }
+  }
+}
+
+// Whether `source` is the first language of the chain that has a picture which qualifies. It's none
+// if there's no such language.
+pub spec fn is_nearest(
+  state: State,
+  release: Text,
+  chain: [Text],
+  figure: Text,
+  source: Text?,
+) -> Bool {
+  language = source
+    else return every tag in chain { not has_qualified(state, release, tag, figure) }
+  has_qualified(state, release, language, figure) and any at in 0..chain.size {
+    chain[at] == language
+      and every nearer in 0..at { not has_qualified(state, release, chain[nearer], figure) }
+  }
+}
+
+// Whether this is what the team of its language stored for the figure, with its true changes.
+pub spec fn Stopgap.is_stored(self, state: State, release: Text, figure: Text) -> Bool {
+  state.pictures.row((@choice.language, figure, @choice.taken_in)) == some(@choice.picture)
+    and are_changes(@changes, state, release, @choice.language, @choice.picture)
+}
+
 fn choose_in_language(
   state: State,
   edit memo: Memo,
@@ -77,8 +308,40 @@ fn choose_in_language(
   language: Text,
   figure: Text,
 ) -> Stopgap? {
+  proved require is_true(memo, state, release)
+  claim is_true(memo, state, release)
+  claim (result is not none) == has_qualified(state, release, language, figure)
+  claim if result is some(stopgap) {
+    stopgap.choice.language == language
+      and stopgap.is_stored(state, release, figure)
+      and wins(state, release, language, figure, stopgap.choice.taken_in)
+  }
+
   var best: Stopgap? = none
-  for candidate in choice.candidates(state, release, language, figure) {
+  found = choice.candidates(state, release, language, figure)
+  for at, candidate in found {
+    invariant is_true(memo, state, release)
+    invariant if best is some(leader) {
+      leader.is_stored(state, release, figure)
+        and leader.choice.language == language
+        and qualifies(state, release, language, figure, leader.choice.taken_in)
+        and any i in 0..at { found[i].choice.taken_in == leader.choice.taken_in }
+    }
+
+    invariant every i in 0..at {
+      if qualifies(state, release, language, figure, found[i].choice.taken_in) {
+        best is some(leader)
+          and not beats(
+            state,
+            release,
+            language,
+            figure,
+            found[i].choice.taken_in,
+            leader.choice.taken_in,
+          )
+      }
+    }
+
     is_later = position(state, candidate.choice.taken_in) > position(state, release)
     if is_later or candidate.superseded_by is not none { continue }
 
@@ -101,7 +364,19 @@ pub fn choose(
   chain: [Text],
   figure: Text,
 ) -> Stopgap? {
-  for language in chain {
+  proved require is_true(memo, state, release)
+  proved require choice.is_nearest(state, release, chain, figure, none)
+  claim is_true(memo, state, release)
+  claim is_nearest(state, release, chain, figure, result?.choice.language)
+  claim if result is some(stopgap) {
+    stopgap.is_stored(state, release, figure)
+      and wins(state, release, stopgap.choice.language, figure, stopgap.choice.taken_in)
+  }
+
+  for at, language in chain {
+    invariant is_true(memo, state, release)
+    invariant every nearer in 0..at { not has_qualified(state, release, chain[nearer], figure) }
+
     if choose_in_language(state, edit memo, release, language, figure) is some(stopgap) {
       return stopgap
     }
