@@ -66,6 +66,27 @@ spec fn Entry.is_honest(self, state: State, release: Text, language: Text, chain
     }
 }
 
+// Whether the entry names the figure's stopgap by its real language, or rightly has none.
+spec fn Entry.has_right_stopgap(
+  self,
+  state: State,
+  release: Text,
+  language: Text,
+  chain: [Text],
+) -> Bool {
+  stopgap = @stopgap else return stopgaps.is_source(state, release, chain, @figure, none)
+  label = stopgap.label.value
+  @picture is none
+    and state.pictures.row((label.language, @figure, label.taken_in)) is some(picture)
+    and picture.file.sha256 == label.sha256
+    and picture.media_type == label.media_type
+    and label.is_addressed_right(@figure)
+    and label.is_substitute == (label.language != language)
+    and stopgaps.is_source(state, release, chain, @figure, label.language)
+    and stopgaps.wins(state, release, label.language, @figure, label.taken_in)
+    and stopgaps.are_changes(stopgap.changes, state, release, label.language, picture)
+}
+
 fn label_of(chosen: Choice, language: Text, figure: Text) -> Label {
   Label {
     language: chosen.language,
@@ -88,6 +109,7 @@ fn entry(
   proved require stopgaps.is_true(memo, state, release)
   claim stopgaps.is_true(memo, state, release)
   claim result.figure == figure and result.is_honest(state, release, language, chain)
+  claim result.has_right_stopgap(state, release, language, chain)
 
   if choice.choose(state, release, chain, figure) is some(chosen) {
     return Entry { figure, picture: label_of(chosen, language, figure), stopgap: none }
@@ -105,6 +127,7 @@ spec fn Manifest.is_honest(self, state: State, release: Text, language: Text) ->
     and chains.is_chain(state.languages, language, @chain)
     and @figures.all_distinct(listed => listed.figure)
     and (every listed in @figures { listed.is_honest(state, release, language, @chain) })
+    and (every listed in @figures { listed.has_right_stopgap(state, release, language, @chain) })
     and every figure: Text {
       state.figures.has((release, figure)) == any listed in @figures { listed.figure == figure }
     }
@@ -121,6 +144,8 @@ fn manifest(state: State, release: Text, language: Text) -> Manifest {
     invariant every i in 0..at {
       figures[i].figure == keys[i].1 and figures[i].is_honest(state, release, language, chain)
     }
+
+    invariant every listed in figures { listed.has_right_stopgap(state, release, language, chain) }
 
     figures.push(entry(state, edit memo, release, language, chain, figure))
   }
@@ -158,6 +183,28 @@ spec fn is_right_download(
   }
 }
 
+// Whether this is the figure's stopgap, or none if it has none.
+spec fn is_right_stopgap(
+  download: Choice?,
+  state: State,
+  release: Text,
+  language: Text,
+  figure: Text,
+) -> Bool {
+  if not state.has_edition(release, language) or state.figures.row((release, figure)) is none {
+    return download is none
+  }
+
+  (any chain: List<Text> {
+    chains.is_chain(state.languages, language, chain)
+      and stopgaps.is_source(state, release, chain, figure, download?.language)
+  })
+    and if download is some(chosen) {
+      state.pictures.row((chosen.language, figure, chosen.taken_in)) == some(chosen.picture)
+        and stopgaps.wins(state, release, chosen.language, figure, chosen.taken_in)
+    }
+}
+
 // With `stopgap`, the builder would rather have old wording than a hole.
 data Wanted is http.Query { stopgap: Bool = false }
 
@@ -171,12 +218,17 @@ fn download_chosen(
   wanted: Wanted,
 ) {
   pictures.send(request, edit out, state => {
-    claim if succeeds {
-      current = if result.status is some(:stopgap) { none } else { some(result.choice) }
-      is_right_download(current, state, release, language, figure)
+    claim if succeeds { (result.status is not none) == wanted.stopgap }
+    claim if succeeds and result.status is some(:stopgap) {
+      is_right_stopgap(result.choice, state, release, language, figure)
+    }
+
+    claim if succeeds and result.status is not some(:stopgap) {
+      is_right_download(result.choice, state, release, language, figure)
     }
 
     claim if fails { is_right_download(none, state, release, language, figure) }
+    claim if fails and wanted.stopgap { is_right_stopgap(none, state, release, language, figure) }
 
     state.require_edition(release, language)
     state.require_figure(release, figure)
@@ -214,6 +266,28 @@ pub proof fn download_agrees_with_manifest(
   claim download?.language == listed.picture?.language
   claim download?.taken_in == listed.picture?.taken_in
   claim download?.picture.file.sha256 == listed.picture?.sha256
+
+  prove every chain: List<Text> {
+    if chains.is_chain(state.languages, listing.language, chain) { chain == listing.chain }
+  } by {
+    chains.has_one_chain(state.languages, listing.language, chain, listing.chain)
+  }
+}
+
+// The same goes for a stopgap.
+pub proof fn stopgap_agrees_with_manifest(
+  state: State,
+  listing: Manifest,
+  listed: Entry,
+  download: Choice?,
+) {
+  require state.has_ordered_releases(), state.has_dated_pictures()
+  require state.has_edition(listing.release, listing.language)
+  require listing.is_honest(state, listing.release, listing.language), listing.figures.has(listed)
+  require is_right_stopgap(download, state, listing.release, listing.language, listed.figure)
+  claim download?.language == listed.stopgap?.label.value.language
+  claim download?.taken_in == listed.stopgap?.label.value.taken_in
+  claim download?.picture.file.sha256 == listed.stopgap?.label.value.sha256
 
   prove every chain: List<Text> {
     if chains.is_chain(state.languages, listing.language, chain) { chain == listing.chain }

@@ -403,6 +403,9 @@ pub fn send(
     last Database<State>.read<Download>(_, _, _) returned found
       and (file, media_type) == (found.choice.picture.file, found.choice.picture.media_type)
       and last http.add_response_header("content-language", found.choice.language) returned _
+      and if found.status is some(status) {
+        last http.add_response_header("picture-status", status.name) returned _
+      }
   }
 
   claim if succeeds { attachments.show returned _ }

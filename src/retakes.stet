@@ -79,6 +79,7 @@ fn retake_for(
       and retake.pages == pages
       and retake.reason.is_true(state, release, language, figure)
       and choice.is_nearest(state, release, chain[1..], figure, retake.substitute)
+      and stopgaps.is_source(state, release, chain, figure, retake.stopgap)
   }
 
   if choice.choose_in_language(state, release, language, figure) is not none { return none }
@@ -107,6 +108,7 @@ spec fn Retake.is_right(self, state: State, release: Text, language: Text, chain
     and not choice.has_current(state, release, language, @figure)
     and @reason.is_true(state, release, language, @figure)
     and choice.is_nearest(state, release, chain[1..], @figure, @substitute)
+    and stopgaps.is_source(state, release, chain, @figure, @stopgap)
 }
 
 // The most pages come first, and ties are in the order of their names.

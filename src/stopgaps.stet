@@ -280,7 +280,7 @@ pub spec fn wins(
 
 // Whether `source` is the first language of the chain that has a picture which qualifies. It's none
 // if there's no such language.
-pub spec fn is_nearest(
+spec fn is_nearest(
   state: State,
   release: Text,
   chain: [Text],
@@ -356,6 +356,19 @@ fn choose_in_language(
   best
 }
 
+// Whether `source` is the language of the figure's stopgap. It's none if there's no stopgap, as
+// when something along the chain is current.
+pub spec fn is_source(
+  state: State,
+  release: Text,
+  chain: [Text],
+  figure: Text,
+  source: Text?,
+) -> Bool {
+  if not choice.is_nearest(state, release, chain, figure, none) { return source is none }
+  is_nearest(state, release, chain, figure, source)
+}
+
 // Returns the stopgap for a figure that has no current picture along the chain.
 pub fn choose(
   state: State,
@@ -367,10 +380,18 @@ pub fn choose(
   proved require is_true(memo, state, release)
   proved require choice.is_nearest(state, release, chain, figure, none)
   claim is_true(memo, state, release)
-  claim is_nearest(state, release, chain, figure, result?.choice.language)
+  claim is_source(state, release, chain, figure, result?.choice.language)
   claim if result is some(stopgap) {
     stopgap.is_stored(state, release, figure)
       and wins(state, release, stopgap.choice.language, figure, stopgap.choice.taken_in)
+  }
+
+  // A builder is always told of some old wording, and is never given any that this release bars.
+  claim if result is some(stopgap) {
+    stopgap.changes.size > 0 and every shown in stopgap.choice.picture.wording {
+      state.bars.row((release, shown.id)) is none
+        or state.messages.row((release, stopgap.choice.language, shown.id)) == some(shown.text)
+    }
   }
 
   for at, language in chain {
