@@ -99,9 +99,7 @@ fn find_listers(state: State, release: Text, language: Text, id: Text) -> Lister
   names = listers_of(state, release, id)
   latest = try names.first()
   text = state.messages.get((latest, language, id))
-  for at, name in names {
-    invariant every i in 0..at { state.messages.row((names[i], language, id)) == text }
-
+  for name in names {
     if state.messages.get((name, language, id)) != text { return Listers { latest, other: name } }
   }
 
@@ -162,11 +160,6 @@ pub fn barred_by(state: State, edit memo: Memo, release: Text, chosen: Choice) -
 
   var latest: Text? = none
   for at, shown in chosen.picture.wording {
-    invariant is_true(memo, state, release)
-    invariant if latest is some(by) {
-      bars(state, release, chosen.language, by, chosen.taken_in, chosen.picture)
-    }
-
     invariant every i in 0..at {
       every name: Text {
         done = chosen.picture.wording[i]
@@ -320,7 +313,6 @@ fn choose_in_language(
   var best: Stopgap? = none
   found = choice.candidates(state, release, language, figure)
   for at, candidate in found {
-    invariant is_true(memo, state, release)
     invariant if best is some(leader) {
       leader.is_stored(state, release, figure)
         and leader.choice.language == language
