@@ -90,5 +90,5 @@ None.
 - When many large manifests, retake lists or reviews are asked for at once, they take turns, and one
   that isn't done in 30 seconds is refused.
 - Not every limit can be reached at once. If a figure's pictures show 200 texts of 8,192 bytes each,
-  its review fails by 50 releases. By 150, so do its download, its language's manifest and retakes,
-  and an upload for it that isn't confirmed.
+  its review fails by 50 releases. By 150, so do its download, its language's retakes, and an
+  upload for it that isn't confirmed. By 400, so does its language's manifest.

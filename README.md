@@ -7,6 +7,8 @@ A *figure* is a place for a screenshot in the manual. A *picture* is one team's 
 figure, taken in one release. It's *current* in any release where each message that it shows still
 has the same text, unless it's *superseded* there. It's superseded if the team has a picture of the
 figure from a later release, up to the requested one, that shows a message which it doesn't.
+Where nothing along the chain is current, a builder can ask for a *stopgap*, which is an outdated
+picture that's labeled as one.
 
 ## Running it
 
@@ -43,6 +45,38 @@ curl $api/releases/47/languages/ca/figures/menu -D - -o chosen.png
 curl $api/releases/47/languages/ca/retakes
 ```
 
+### Filling a manual's holes
+
+Each entry of a manifest has a `picture`, or else perhaps a `stopgap`. That's labeled in the same way,
+and its `changes` name the messages that it shows whose text is now different or missing. It comes from
+the nearest language that has a picture which qualifies, as NOTES.md defines, and has the fewest
+changes there. To go on from above:
+
+```sh
+# Release 47 rewords `save`, so nothing is current for the menu.
+curl -X PUT $api/releases/47/languages/es/messages -H "$admin" \
+  --json '{"messages":{"open":"Abrir","save":"Archivar"}}'
+
+# A builder takes each figure's picture or else its stopgap, and reports what to warn readers of.
+curl -s $api/releases/47/languages/ca/manifest | python3 -c '
+import json, sys, urllib.request
+for entry in json.load(sys.stdin)["figures"]:
+    figure, label = entry["figure"], entry["picture"] or entry["stopgap"]
+    if label:
+        urllib.request.urlretrieve(sys.argv[1] + label["url"], figure)
+    if not entry["picture"]:
+        print(figure, "has old wording in {language}: {changes}".format(**label) if label else "is a hole")
+' $api
+
+# Or it asks for one figure, and gets Picture-Status: stopgap with Content-Language: es.
+curl "$api/releases/47/languages/ca/figures/menu?stopgap=true" -D - -o chosen.png
+
+# If the old wording would mislead, a coordinator bars it from this release on, which leaves a hole.
+curl -X PUT $api/releases/47/barred -H "$admin" --json '{"messages":["save"]}'
+```
+
+A stopgap is still outdated, so its figure stays on the retake list.
+
 ## Routes
 
 `…` stands for `/releases/:release/languages/:language`. An error is `{"error": code, "message": text}`.
@@ -58,15 +92,17 @@ curl $api/releases/47/languages/ca/retakes
 | `PUT`, `DELETE /languages/:language/team/:name` | a coordinator | Adds or removes a translator |
 | `POST /releases` | a coordinator | `{"name"}`. Add them oldest first |
 | `PUT /releases/:release/pages` | a coordinator | `{"pages": {page: [figure]}}` replaces all the pages |
+| `PUT /releases/:release/barred` | a coordinator | `{"messages": [id]}` replaces the list of messages whose old wording no stopgap may show, for all languages |
 | `PUT …/messages` | a coordinator | `{"messages": {id: text}}` replaces the whole table |
 | `PUT …/pictures/:figure` | the team | A PNG, JPEG, GIF or WebP, with `?message=ID` for each visible message, or `?textless=true`. An outdated file gets 409 without `confirm=true` (below). Any other parameter gets 400 |
 | `DELETE …/pictures/:figure` | the team | Removes the picture that was taken in that release. With `?sha256=`, 409 once it's replaced |
 | `GET /languages`, `/releases`, `/releases/:release/pages` | anyone | What was uploaded, and each language's `chain` |
+| `GET /releases/:release/barred` | anyone | That list, sorted by bytes |
 | `GET …/messages` | anyone | Up to 1,000 at a time. Pass `next` as `?from=` |
-| `GET …/manifest` | anyone | Each figure's chosen `picture` or null, with its `language`, `is_substitute`, `sha256` and `url` |
-| `GET …/figures/:figure` | anyone | The chosen file, with its real `Content-Language`, or 404 `no_current_picture` |
-| `GET …/retakes` | anyone | The figures to take, most `pages_affected` first, with a `reason`: `never_taken`, `outdated` or `no_table` |
-| `GET …/figures/:figure/review` | anyone | The team's pictures of a figure, with what each shows beside what the release says. `superseded_by` is the latest release whose picture supersedes it, or null |
+| `GET …/manifest` | anyone | Each figure's chosen `picture` or null, with its `language`, `is_substitute`, `sha256` and `url`. Its `stopgap` is null, or such a label with `changes` |
+| `GET …/figures/:figure` | anyone | The chosen file, with its real `Content-Language`, or 404 `no_current_picture`. With `?stopgap=true` it may be the stopgap, and `Picture-Status` is `current` or `stopgap` |
+| `GET …/retakes` | anyone | The figures to take, most `pages_affected` first, with a `reason`: `never_taken`, `outdated` or `no_table`. `substitute` and `stopgap` are the languages of what the manifest has meanwhile, or null |
+| `GET …/figures/:figure/review` | anyone | The team's pictures of a figure, with what each shows beside what the release says. `superseded_by` is the latest release whose picture supersedes it, and `barred_by` the latest that bars it, or null |
 | `GET …/pictures/:figure` | anyone | The very file that was taken in that release, current or not. With `?sha256=`, 409 once it's replaced |
 | `GET /healthz` | anyone | Whether the server is ready |
 
@@ -85,11 +121,12 @@ stored, or sent for another figure or language.
 
 The numbers are those of the rules in NOTES.md.
 
-What's stored, which rule 1 rests on:
+What's stored, which rules 1 and 10 rest on:
 - An uploaded table is stored exactly: each message with its text, and no row of the table before
   it. Saving it changes no other table.
 - A release's stored figures are just those that its uploaded pages show, each with just those
   pages, once. Saving them changes no other release.
+- Saving a release's barred ids stores just those, and changes no other release's.
 - A picture is saved with every message that its translator named and no other, each with the text
   that its release's table has then. If the table lacks one, nothing is saved.
 - (8) Unless it's confirmed, a file whose hash the team has stored for the figure is never made
@@ -97,30 +134,40 @@ What's stored, which rule 1 rests on:
   just when no copy is current there, and that changes nothing. Quotas are apart from this proof.
 
 What's served:
-- (1, 2) A download of a figure chooses a stored picture of it that isn't superseded, and every
-  message recorded with that has the same text in the requested release. It comes from the first
-  language along the whole chain that has such a picture. Among that language's, it's the release's
-  own, then the latest earlier one, then the next later one. The lookup for a known figure fails
-  only if the chain has none.
+- (1, 2) Unless it's marked as a stopgap, a download of a figure chooses a stored picture of it that
+  isn't superseded, and every message recorded with that has the same text in the requested release.
+  It comes from the first language along the whole chain that has such a picture. Among that
+  language's, it's the release's own, then the latest earlier one, then the next later one. The
+  lookup for a known figure fails only if the chain has none.
 - (1, 2, 3) A manifest lists each of the release's figures once, and no others, and chooses in the
   same way. Each label has its picture's real language, release, type and hash, says whether it's a
   substitute, and has a `url` that names that picture and hash.
+- (9, 10, 11) A manifest's entry has a stopgap just when nothing along the chain is current and
+  something qualifies. It's from the requested release or an earlier one, and is neither superseded
+  nor barred. It's from the first language that has such a picture, and none of that language's has
+  fewer changes, or as many and a later release. Its label is as true as a picture's, and its
+  `changes` are just those that it has, in order.
+- A stopgap always has a change, and never shows other wording for a message that the requested
+  release lists as barred.
+- (1, 9, 10, 11) A download is marked as current or as a stopgap just when its builder asked for
+  stopgaps. It then chooses a stopgap as a manifest does.
 - While nothing changes, a figure's download chooses the very picture that the manifest lists, and
-  finds none just when the manifest has none.
+  finds none just when the manifest has none. The same goes for stopgaps, if it asks for them.
 - A download by a `url` finds the picture that it names, if and only if that still has the hash. It
   may no longer be current.
 - A team's removal by a `url` succeeds just when the picture still has the hash, and removes no other.
-- (3) A download's file and `Content-Language` come from the same lookup, even when a replaced file
-  has to be looked up again.
-- (6) A retake list has each of the release's figures that lacks a current picture in that language,
+- (3, 9) A download's file, its `Content-Language` and any mark, which is sent as `Picture-Status`,
+  come from the same lookup, even when a replaced file has to be looked up again.
+- (6, 9) A retake list has each of the release's figures that lacks a current picture in that language,
   once, and no others, by falling count of pages and then by name. Each has its figure's `pages`,
-  the right `reason`, and as its `substitute` the nearest language that has a current picture.
+  the right `reason`, as its `substitute` the nearest language that has a current picture, and as
+  its `stopgap` the language of the figure's stopgap.
 
 For every route:
 - (4) No sequence of requests can make a fallback chain loop.
-- (5) Nobody outside a language's team can add, replace or remove its pictures. Only coordinators
-  alter languages, teams, releases, pages and tables, though a member who leaves gives up their own
-  seats. These are checked at every change too.
+- (5, 10) Nobody outside a language's team can add, replace or remove its pictures. Only coordinators
+  alter languages, teams, releases, pages, tables and barred lists, though a member who leaves gives
+  up their own seats. These are checked at every change too.
 - A release is never moved or removed, no two have the same place in the order, and each picture's
   release exists.
 
@@ -139,17 +186,17 @@ For every route:
 - That requests are routed and parsed as sent, that replies have the chosen bytes and the right
   JSON, and that a label's `url` leads to its route. src/model.tests compares every manifest,
   download and retake list with a plain model, over drawn sequences of uploads, files sent again,
-  corrections, removals, changes of fallback and restarts. It compares reviews over drawn histories
-  of one figure.
-- (7) Under crashes, power loss and a full disk, an upload of a picture, a table or pages is saved
-  whole or not at all, and is kept once acknowledged.
+  corrections, bars, removals, changes of fallback and restarts. It compares reviews over drawn
+  histories of one figure.
+- (7) Under crashes, power loss and a full disk, an upload of a picture, a table, pages or a barred
+  list is saved whole or not at all, and is kept once acknowledged.
 - Races: a download with a replacement or a removal that moves it to another language, uploads with
   each other, and an upload with its sender's dismissal or a table's correction.
 - That an upload with a misspelled parameter is refused; that a team's valid upload gets as far as
   being saved; that a fallback is accepted unless it would loop; who appoints coordinators; that a
   team gets and loses the member whom a coordinator named; which tags are accepted; the order of a
-  manifest's figures and of a retake's pages; that other refusals come before `outdated_file`; and
-  reviews.
+  manifest's figures and of a retake's pages; that other refusals come before `outdated_file`; a
+  barred list's limit and repeats, and reading it back; and reviews.
 
 Not checked at all: that a picture really shows the messages that its translator named, or shows them
 as its release's table words them. So an outdated file counts as current if it's confirmed, or isn't
@@ -158,4 +205,7 @@ recognized.
 test/largest.py sends the largest requests to the built server. On four cores, a table of 50,000
 messages is saved in about a second, and a manifest of 5,000 pictures with 200 messages each takes
 about 4 seconds. An upload for a figure that has 1,000 such pictures takes under half a second.
-slow/long_reads.py, which the gate doesn't run, tries reads that end near the usual CPU limit.
+The gate doesn't run the scripts in slow/. long_reads.py tries reads that end near the usual CPU limit.
+many_stopgaps.py asks for a manifest of 5,000 stopgaps with 200 changes each, behind 999 full barred
+lists. That's 155 MB, and takes about 11 seconds. Barred lists are kept in memory, and there the
+server peaks at 1.8 GB.
