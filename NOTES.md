@@ -1,7 +1,12 @@
 # Notes
 
 ## Open questions about the spec
-None.
+- What should happen when adopting a language would close a loop? The ticket has a new language adopt
+  each one that has no fallback and whose base it is. But if pt is added with the fallback pt-BR,
+  that would break rule 4. So would adding sr-Latn with none, when sr falls back on sr-Latn-RS. For
+  now the language is added and keeps its own fallback, named or not. The one that its chain ends at
+  is left without a fallback and out of `adopted`, and the rest are adopted. The request could
+  instead get 409 `loop`, but it was accepted before there were adoptions.
 
 ## Rules that must always hold
 1. A manual never gets a picture with outdated wording: every message that it shows has the same
@@ -23,6 +28,8 @@ None.
 10. A barred or superseded picture is never a stopgap, and only coordinators change what's barred.
 11. A figure is left with neither picture nor stopgap only when nothing along its chain is current
     or qualifies.
+12. Adding a language never changes a fallback that another language already has.
+13. A request that's refused adds no language and changes no fallback.
 
 ## Other rules that a user would notice
 - Texts are compared byte for byte, and a substitute is judged by its own language's table.
@@ -66,8 +73,13 @@ None.
 - The pages that a retake affects are the distinct pages of that release's manual that use the
   figure. Pages in other languages that borrow the picture aren't counted.
 - Retakes that affect as many pages are in the order of their names.
-- Each language has one team and at most one fallback. Nothing falls back unless it's told to, not
-  even pt-BR on pt.
+- Each language has one team and at most one fallback.
+- A language's base is the existing language with the longest tag that's left when whole parts are
+  dropped from the end of its own. One that's added with no fallback falls back on its base, if any.
+- A new language adopts each one that has no fallback and whose base it now is, even if a coordinator
+  deleted that fallback. The exception is the one that its own chain ends at, which would loop.
+- Those links are only made when a language is added, and are then like any other fallback. Neither
+  a restart nor deleting a fallback makes one.
 - Anyone may read, even about releases that aren't out yet.
 - Anyone may sign up, which gives no rights. A coordinator has to join a team to change its pictures.
   One who is dismissed stays on their teams until they're removed.
