@@ -3,6 +3,7 @@ import error
 import json { Json }
 import server/http { Anyone, Created, Reply, Request, Response, Staff }
 import server/verbs { Verbs }
+import ./bases
 import ./chains
 import ./names { NewTag, Tag, Title }
 import ./state { database, State }
@@ -43,7 +44,7 @@ fn create(caller: Staff<Text>, request: Request, new: NewLanguage) -> Response {
     }
 
     chains.add(edit state.languages, new.tag, new.name)
-    link(edit state, new.tag, new.fallback)
+    link(edit state, new.tag, new.fallback else bases.base_of(state.languages, new.tag))
     Created(view(state, new.tag)).respond()
   })
 }
@@ -69,7 +70,7 @@ fn clear_fallback(caller: Staff<Text>, request: Request, language: Tag) -> Respo
   })
 }
 
-fn link(edit state: State, language: Text, fallback: Tag?) {
+fn link(edit state: State, language: Text, fallback: Text?) {
   state.require_language(language)
   if fallback is some(tag) and not state.languages.has(tag) {
     fail error.new(422, "Add the fallback language first.", code: "unknown_fallback")

@@ -290,7 +290,7 @@ fn set_up_team(name: Str) -> Customer {
   admin = log_in("admin")
   (language, release) = (name.first_bytes(3), "for-{name}")
   for tag in [language, "{language}-XX"] { add_language(admin, tag) }
-  expect admin.delete("/languages/{language}/fallback").status() == 200
+  expect admin.delete("/languages/{language}-XX/fallback").status() == 200
   expect set_fallback(admin, language, "{language}-XX").status() == 200
   add_release(admin, release, `{"intro":["menu","dock"]}`)
   expect set_messages(admin, release, language, `{"open":"Open"}`).status() == 204

@@ -14,9 +14,14 @@ pub fn log_in(name: Str) -> TestClient {
     .with_login(anonymous().post("/login", "name={name}&password={name}+password", :form))
 }
 
+pub fn post_language(client: TestClient, tag: Str, fallback: Str? = none) -> Reply {
+  var body = json.object().put("tag", tag).put("name", "Language {tag}")
+  if fallback is some(next) { body = body.put("fallback", next) }
+  client.post("/languages", body.finish())
+}
+
 pub fn add_language(coordinator: TestClient, tag: Str) {
-  body = json.object().put("tag", tag).put("name", "Language {tag}").finish()
-  expect coordinator.post("/languages", body).status() == 201
+  expect post_language(coordinator, tag).status() == 201
 }
 
 pub fn add_translator(coordinator: TestClient, language: Str, name: Str) -> TestClient {
