@@ -10,3 +10,17 @@ pub fn base_of(languages: Languages, tag: Text) -> Text? {
 
   none
 }
+
+// Makes each language that has no fallback, and whose base is `tag`, fall back on it. Returns their
+// tags in order. One that `tag`'s own chain ends at is left alone, since adopting it would loop.
+pub fn adopt(edit languages: Languages, tag: Text) -> List<Text> {
+  chain = chains.chain_of(languages, tag)
+  adopted = languages.all().keys().filter(other => {
+    languages.get(other)?.fallback is none
+      and base_of(languages, other) == tag
+      and other != chain[chain.size - 1]
+  })
+
+  for other in adopted { chains.set_fallback(edit languages, other, tag) }
+  adopted
+}

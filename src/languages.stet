@@ -32,6 +32,7 @@ fn list(_: Anyone, request: Request) -> LanguageList {
 }
 
 data NewLanguage is Json { tag: NewTag, name: Title, fallback: Tag? }
+data AddedLanguage is Json { tag: Text, name: Text, chain: List<Text>, adopted: List<Text> }
 
 fn create(caller: Staff<Text>, request: Request, new: NewLanguage) -> Response {
   database.write(request, caller, (state, _) => {
@@ -45,7 +46,9 @@ fn create(caller: Staff<Text>, request: Request, new: NewLanguage) -> Response {
 
     chains.add(edit state.languages, new.tag, new.name)
     link(edit state, new.tag, new.fallback else bases.base_of(state.languages, new.tag))
-    Created(view(state, new.tag)).respond()
+    adopted = bases.adopt(edit state.languages, new.tag)
+    LanguageView { tag, name, chain } = view(state, new.tag)
+    Created(AddedLanguage { tag, name, chain, adopted }).respond()
   })
 }
 
