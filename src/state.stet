@@ -146,6 +146,15 @@ pub State is saved_state.Stored {
     kept_releases_stay = tx.keeps_rule("a release is never moved or removed", releases_stay)
     proved require kept_releases_stay
 
+    adds_no_language = languages.all_changes(before.languages, (_, was, _) => was is not none)
+    fallbacks_stay = languages.all_changes(before.languages, (_, was, now) => {
+      was?.fallback is none or now?.fallback == was?.fallback
+    })
+
+    kept_fallbacks =
+      tx.keeps_rule("adding a language replaces no fallback", adds_no_language or fallbacks_stay)
+    proved require kept_fallbacks
+
     // Each of these is true of a new server, and no route can make it false.
     if not tx.skips_proof {
       proved require if chains.has_no_loops(before.languages) { chains.has_no_loops(languages) }

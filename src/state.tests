@@ -9,6 +9,7 @@ fn picture(contents: Str) -> Picture {
 fn sample() -> State {
   var state = State {}
   for tag in ["de", "fr"] { state.languages.put(tag, Language { name: tag }) }
+  state.languages.put("de-AT", Language { name: "de-AT", fallback: "de" })
   state.releases.put("46", Release { position: 0 })
   state.seats.put(("de", "ann"), Seat {})
   state.seats.put(("fr", "bo"), Seat {})
@@ -48,6 +49,15 @@ test "only a coordinator changes what's barred" {
 test "not even a coordinator moves or removes a release" {
   expect not is_allowed("cora", state => state.releases.put("46", Release { position: 1 }))
   expect not is_allowed("cora", state => state.releases.remove("46"))
+}
+
+test "a change that adds a language may give another a fallback, but not replace or remove one" {
+  (tag, fallback) = each(("fr", some("de")), ("de-AT", some("fr")), ("de-AT", none))
+  expect is_allowed("cora", state => state.languages.put(tag, Language { name: tag, fallback }))
+  expect (tag == "fr") == is_allowed("cora", state => {
+    state.languages.put("es", Language { name: "Spanish" })
+    state.languages.put(tag, Language { name: tag, fallback })
+  })
 }
 
 test "only a coordinator chooses a team, though a member may leave" {
