@@ -1,4 +1,6 @@
-import server/scenarios { TestClient, anonymous }
+import json
+import tasks
+import server/scenarios { TestClient, anonymous, kill, start }
 import ./main
 import ./scenes { add_language, log_in, post_language, set_fallback }
 
@@ -87,5 +89,126 @@ test "a language doesn't adopt one that its chain leads to, by a named fallback 
     expect add(admin, "sr-Latn", each(none, some("sr")))
       == `["sr-Latn","sr","sr-Latn-RS"] ["sr-Latn-BA"]`
     expect chain("sr-Latn-RS") == `["sr-Latn-RS"]`
+  })
+}
+
+test "when a language and its regions are added at once, each region falls back on it" {
+  with_admin(admin => {
+    tags = ["pt-AO", "pt", "pt-BR"]
+    replies = simulate(only: [], () => tasks.map_index(3, i => post_language(admin, tags[i])))
+    adopted = json.decode<List<Text>>(replies[1].json_at("adopted"))
+    for at in [0, 2] {
+      expect chain(tags[at]) == "[\"{tags[at]}\",\"pt\"]"
+      expect adopted.has(tags[at]) == (replies[at].int_at("chain.size") == 1)
+    }
+  })
+}
+
+test "an adoption that races with a coordinator's link neither replaces it nor closes a loop" {
+  with_admin(admin => {
+    for tag in ["es", "pt-AO", "pt-BR"] { add_language(admin, tag) }
+    statuses = simulate(only: [], () => tasks.map_index(3, i => match i {
+      0 => post_language(admin, "pt", "es").status()
+      1 => set_fallback(admin, "pt-AO", "es").status()
+      else => set_fallback(admin, "es", "pt-BR").status()
+    }))
+
+    if statuses == [201, 200, 200] {
+      expect chain("pt-AO") == `["pt-AO","es","pt-BR"]` and chain("pt") == `["pt","es","pt-BR"]`
+    } else {
+      expect statuses == [201, 200, 409]
+      expect chain("pt-AO") == `["pt-AO","es"]` and chain("pt-BR") == `["pt-BR","pt","es"]`
+    }
+  })
+}
+
+test "whatever fails, a language is saved with all its links or not at all" {
+  set_time_limit(5m)
+  with_admin(admin => {
+    for tag in ["sr", "sr-Latn-BA", "sr-Latn-RS"] { add_language(admin, tag) }
+    for tag in ["sr-Latn-BA", "sr-Latn-RS"] {
+      expect admin.delete("/languages/{tag}/fallback").status() == 200
+    }
+
+    reply = simulate(() => post_language(admin, "sr-Latn"))
+    is_saved = chain("sr-Latn") != "unlisted"
+    expect is_saved or reply.end is not :status(201)
+    for tag in ["sr-Latn-BA", "sr-Latn-RS"] {
+      expect chain(tag) == if is_saved { "[\"{tag}\",\"sr-Latn\",\"sr\"]" } else { "[\"{tag}\"]" }
+    }
+  })
+}
+
+fn add_english_and_spanish(admin: TestClient) {
+  add_language(admin, "en")
+  expect add(admin, "en-GB") == `["en-GB","en"] []`
+  add_language(admin, "ast")
+  expect add(admin, "as") == `["as"] []` and chain("ast") == `["ast"]`
+
+  expect add(admin, "es", "en") == `["es","en"] []`
+  mexican = admin.post("/languages", `{"tag":"es-MX","name":"Mexican","fallback":null}`)
+  expect mexican.json_at("chain") == `["es-MX","es","en"]`
+  expect add(admin, "es-AR", "es-MX") == `["es-AR","es-MX","es","en"] []`
+}
+
+fn add_portuguese_after_its_regions(admin: TestClient) {
+  expect add(admin, "pt-BR") == `["pt-BR"] []` and add(admin, "pt-AO") == `["pt-AO"] []`
+  expect add(admin, "pt-MZ", "en") == `["pt-MZ","en"] []`
+  unknown = post_language(admin, "pt", "gl")
+  expect unknown.status() == 422 and unknown.text_at("error") == "unknown_fallback"
+  expect post_language(scenes.sign_up("bo"), "pt").status() == 403
+  expect chain("pt") == "unlisted" and chain("pt-BR") == `["pt-BR"]`
+
+  expect add(admin, "pt", "es") == `["pt","es","en"] ["pt-AO","pt-BR"]`
+  expect chain("pt-BR") == `["pt-BR","pt","es","en"]` and chain("pt-MZ") == `["pt-MZ","en"]`
+}
+
+fn borrow_a_portuguese_menu(admin: TestClient) {
+  scenes.add_release(admin, "46", `{"intro":["menu"]}`)
+  ann = scenes.add_translator(admin, "pt", "ann")
+  path = "/releases/46/languages/pt/pictures/menu?textless=true"
+  expect scenes.put_picture(ann, path, "menu").status() == 201
+
+  manifest = anonymous().get("/releases/46/languages/pt-BR/manifest")
+  expect manifest.text_at("figures.0.picture.language") == "pt"
+  expect manifest.json_at("figures.0.picture.is_substitute") == "true"
+  download = anonymous().get("/releases/46/languages/pt-BR/figures/menu")
+  expect download.bytes() == scenes.png("menu") and download.header("content-language") == "pt"
+  retakes = anonymous().get("/releases/46/languages/pt-BR/retakes")
+  expect ["figure", "reason", "substitute"].map(field => retakes.text_at("retakes.0.{field}"))
+    == ["menu", "never_taken", "pt"]
+}
+
+fn unlink_brazilian_and_restart(admin: TestClient) {
+  expect admin.delete("/languages/pt-BR/fallback").json_at("chain") == `["pt-BR"]`
+  again = post_language(admin, "pt")
+  expect again.status() == 409 and again.text_at("error") == "exists"
+  expect add(admin, "pt-PT") == `["pt-PT","pt","es","en"] []`
+
+  kill()
+  start([])
+  expect chain("pt-BR") == `["pt-BR"]` and chain("pt-AO") == `["pt-AO","pt","es","en"]`
+}
+
+fn add_serbian_in_two_scripts(admin: TestClient) {
+  add_language(admin, "sr-Latn-RS")
+  expect add(admin, "sr-Latn") == `["sr-Latn"] ["sr-Latn-RS"]`
+  expect admin.delete("/languages/sr-Latn-RS/fallback").status() == 200
+  add_language(admin, "sr-Cyrl-BA")
+  expect add(admin, "sr") == `["sr"] ["sr-Cyrl-BA","sr-Latn"]`
+  expect chain("sr-Latn-RS") == `["sr-Latn-RS"]`
+
+  expect add(admin, "sr-Cyrl") == `["sr-Cyrl","sr"] []`
+  expect chain("sr-Cyrl-BA") == `["sr-Cyrl-BA","sr"]`
+  expect add(admin, "sr-Cyrl-RS") == `["sr-Cyrl-RS","sr-Cyrl","sr"] []`
+}
+
+test "regional languages fall back on their bases, whichever is added first" {
+  with_admin(admin => {
+    add_english_and_spanish(admin)
+    add_portuguese_after_its_regions(admin)
+    borrow_a_portuguese_menu(admin)
+    unlink_brazilian_and_restart(admin)
+    add_serbian_in_two_scripts(admin)
   })
 }
