@@ -331,7 +331,7 @@ fn Model.new(admin: TestClient) -> Model {
     expect admin.put("/languages/{language.tag}/team/admin", "").status() == 204
   }
 
-  model.take_step(admin, :fall_back(:brazilian, :portuguese), "")
+  model.fallbacks[:brazilian] = :portuguese  // Portuguese was added later, and adopted it.
   model.take_step(admin, :fall_back(:portuguese, :spanish), "")
   for release in Release.all {
     add_release(admin, release.title, `{}`)
@@ -412,5 +412,100 @@ test "one figure agrees with the model, however it's retaken, sent again, reword
     }
 
     for release in Release.all { model.check(release, :brazilian) }
+  })
+}
+
+// Languages are added in any order. Each lists what's left of its tag as parts are dropped.
+table Locale | tag: Str     | shortened: Str {
+  sr         | "sr"         | ""
+  sr_cyrl_ba | "sr-Cyrl-BA" | "sr-Cyrl sr"
+  sr_latn    | "sr-Latn"    | "sr"
+  sr_latn_ba | "sr-Latn-BA" | "sr-Latn sr"
+  sr_latn_rs | "sr-Latn-RS" | "sr-Latn sr"
+  srn        | "srn"        | ""
+  srn_sr     | "srn-SR"     | "srn"
+}
+
+type Request = add(Locale, Locale?) | link(Locale, Locale) | unlink(Locale)
+
+data Catalog { added: List<Locale> = [], fallbacks: Map<Locale, Locale> = Map() }
+
+fn Catalog.chain(self, locale: Locale) -> List<Text> {
+  next = @fallbacks.get(locale) else return [locale.tag]
+  ["{locale.tag}"] + @chain(next)
+}
+
+fn Catalog.base(self, locale: Locale) -> Locale? {
+  @added.filter(other => locale.shortened.words().has(other.tag)).max_by(other => other.tag.size)
+}
+
+// Makes the link unless it would loop, and returns whether it did.
+fn Catalog.link(edit self, from: Locale, to: Locale) -> Bool {
+  if @chain(to).has(from.tag) { return false }
+  @fallbacks[from] = to
+  true
+}
+
+fn Catalog.add(edit self, locale: Locale, named: Locale?, reply: Reply) {
+  if @added.has(locale) {
+    expect reply.text_at("error") == "exists"
+  } else if named == locale {
+    expect reply.text_at("error") == "loop"
+  } else if named is some(next) and not @added.has(next) {
+    expect reply.text_at("error") == "unknown_fallback"
+  } else {
+    @added.push(locale)
+    if (named else @base(locale)) is some(next) { @fallbacks[locale] = next }
+    var adopted = List<Text>()
+    for other in Locale.all {
+      is_waiting = @added.has(other) and not @fallbacks.has(other) and @base(other) == locale
+      if is_waiting and @link(other, locale) { adopted.push(other.tag) }
+    }
+
+    expect reply.json_at("chain") == json.encode(@chain(locale))
+    expect reply.json_at("adopted") == json.encode(adopted.sorted())
+  }
+}
+
+fn Catalog.send(edit self, admin: TestClient, request: Request) {
+  match request {
+    :add(locale, named) => {
+      @add(locale, named, scenes.post_language(admin, locale.tag, named.map(next => next.tag)))
+    }
+    :link(from, to) => {
+      is_linked = @added.has(from) and @added.has(to) and @link(from, to)
+      expect (set_fallback(admin, from.tag, to.tag).status() == 200) == is_linked
+    }
+    :unlink(locale) => {
+      expect (admin.delete("/languages/{locale.tag}/fallback").status() == 200)
+        == @added.has(locale)
+      _ = @fallbacks.swap_remove(locale)
+    }
+  }
+}
+
+fn Catalog.check(self) {
+  listed = anonymous().get("/languages")
+  expect listed.int_at("languages.size") == @added.size
+  for at, locale in @added.sorted_by(locale => locale.tag) {
+    expect listed.json_at("languages.{at}.chain") == json.encode(@chain(locale))
+  }
+}
+
+test "chains and adoptions agree with a plain model, in whatever order languages are added" (
+  requests: [Request; 40],
+) {
+  set_time_limit(2m)
+  scenarios.run(main.main, settings: scenes.admin_settings, () => {
+    admin = log_in("admin")
+    var catalog = Catalog {}
+    for request in requests {
+      catalog.send(admin, request)
+      catalog.check()
+    }
+
+    kill()
+    start([])
+    catalog.check()
   })
 }
