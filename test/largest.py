@@ -12,6 +12,7 @@ from concurrent.futures import ThreadPoolExecutor
 
 PNG = b"\x89PNG\r\n\x1a\n\0\0\0\rIHDR"
 FIGURES = 5_000
+LANGUAGES = 500
 MESSAGES = 50_000
 RELEASES = 1_000
 SHOWN = 200
@@ -199,6 +200,23 @@ def judge_longest_history():
     assert call("GET", f"{edition}/manifest")["figures"][0]["picture"]["taken_in"] == releases[-1]
 
 
+def adopt_most_languages():
+    """Each adoption checks the new language's chain, so it's slowest when they share the room equally."""
+    room = LANGUAGES - len(call("GET", "/languages")["languages"]) - 1
+    chain = [f"xx-Latn-419-aaaaaaaa-bbbbbbb-{n:06}" for n in range(room // 2)]
+    regions = [f"pt-Latn-419-aaaaaaaa-bbbbbbb-{n:06}" for n in range(room - len(chain))]
+    for region in reversed(regions):
+        call("POST", "/languages", {"tag": region, "name": "A region"}, 201)
+    for tag, fallback in reversed(list(zip(chain, chain[1:] + regions[:1]))):
+        call("POST", "/languages", {"tag": tag, "name": "A link", "fallback": fallback}, 201)
+
+    added = call("POST", "/languages", {"tag": "pt", "name": "Português", "fallback": chain[0]}, 201)
+    assert (added["chain"], added["adopted"]) == (["pt"] + chain + regions[:1], regions[1:])
+    assert call("POST", "/languages", {"tag": "xx", "name": "One more"}, 409)["error"] == "too_many"
+    chains = {each["tag"]: each["chain"] for each in call("GET", "/languages")["languages"]}
+    assert all(chains[region] == [region] + added["chain"] for region in regions[1:])
+
+
 def check_results(largest):
     for release, language in [("1", "de"), ("2", "en")]:
         figures = call("GET", f"/releases/{release}/languages/de/manifest")["figures"]
@@ -222,6 +240,7 @@ try:
     race_downloads_with_replacements()
     race_downloads_with_removals()
     judge_longest_history()
+    adopt_most_languages()
     largest = PNG + os.urandom(PICTURE_BYTES - len(PNG))
     call("PUT", f"/releases/1/languages/en/pictures/f0?{showing(0)}", largest)
     call("PUT", "/releases/2/languages/de/messages", table("reworded"), 204)
