@@ -426,7 +426,11 @@ table Locale | tag: Str     | shortened: Str {
   srn_sr     | "srn-SR"     | "srn"
 }
 
-type Request = add(Locale, Locale?) | link(Locale, Locale) | unlink(Locale)
+type Request =
+  | add(Locale, Locale?)
+  | add_onto_nth(Locale, u8)  // A drawn fallback seldom exists yet, so this names one that does.
+  | link(Locale, Locale)
+  | unlink(Locale)
 
 data Catalog { added: List<Locale> = [], fallbacks: Map<Locale, Locale> = Map() }
 
@@ -472,6 +476,9 @@ fn Catalog.send(edit self, admin: TestClient, request: Request) {
     :add(locale, named) => {
       @add(locale, named, scenes.post_language(admin, locale.tag, named.map(next => next.tag)))
     }
+    :add_onto_nth(locale, n) => if not @added.is_empty() {
+      @send(admin, :add(locale, @added[Int(n) % @added.size]))
+    }
     :link(from, to) => {
       is_linked = @added.has(from) and @added.has(to) and @link(from, to)
       expect (set_fallback(admin, from.tag, to.tag).status() == 200) == is_linked
@@ -493,19 +500,21 @@ fn Catalog.check(self) {
 }
 
 test "chains and adoptions agree with a plain model, in whatever order languages are added" (
-  requests: [Request; 40],
+  histories: [[Request; 20]; 20],
 ) {
   set_time_limit(2m)
-  scenarios.run(main.main, settings: scenes.admin_settings, () => {
-    admin = log_in("admin")
-    var catalog = Catalog {}
-    for request in requests {
-      catalog.send(admin, request)
-      catalog.check()
-    }
+  for requests in histories {
+    scenarios.run(main.main, settings: scenes.admin_settings, () => {
+      admin = log_in("admin")
+      var catalog = Catalog {}
+      for request in requests {
+        catalog.send(admin, request)
+        catalog.check()
+      }
 
-    kill()
-    start([])
-    catalog.check()
-  })
+      kill()
+      start([])
+      catalog.check()
+    })
+  }
 }
