@@ -57,9 +57,21 @@ pub fn add(edit languages: Languages, tag: Text, name: Title) {
 pub fn set_fallback(edit languages: Languages, tag: Text, fallback: Text?) {
   claim if has_no_loops(old languages) { has_no_loops(languages) }
   claim if succeeds { fallback_of(languages, tag) == fallback }
+  claim if fallback is some(next) {
+    every chain: List<Text> {
+      if is_chain(old languages, next, chain) { fails == chain.has(tag) }
+    }
+  }
+
   claim languages.differs_only_at(old languages, tag) or identical(languages, old languages)
 
   rest = if fallback is some(next) { chain_of(languages, next) } else { List<Text>() }
+  prove every chain: List<Text> {
+    if fallback is some(next) and is_chain(languages, next, chain) { chain == rest }
+  } by {
+    if fallback is some(next) { has_one_chain(languages, next, chain, rest) }
+  }
+
   if rest.has(tag) {
     fail error.conflict("That would make the chain loop.", code: "loop")
   }

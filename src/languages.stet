@@ -36,6 +36,14 @@ data AddedLanguage is Json { tag: Text, name: Text, chain: List<Text>, adopted: 
 
 fn create(caller: Staff<Text>, request: Request, new: NewLanguage) -> Response {
   database.write(request, caller, (state, _) => {
+    claim if succeeds {
+      bases.has_first_fallback(state.languages, new.tag, new.fallback)
+    }
+
+    claim if succeeds {
+      bases.has_adopted((old state).languages, state.languages, new.tag)
+    }
+
     if state.languages.has(new.tag) {
       fail error.conflict("That language already exists.", code: "exists")
     }
@@ -46,6 +54,11 @@ fn create(caller: Staff<Text>, request: Request, new: NewLanguage) -> Response {
 
     chains.add(edit state.languages, new.tag, new.name)
     link(edit state, new.tag, new.fallback else bases.base_of(state.languages, new.tag))
+    prove bases.has_first_fallback(state.languages, new.tag, new.fallback)
+    prove every other: Text {
+      other == new.tag or state.languages.row(other) == (old state).languages.row(other)
+    }
+
     adopted = bases.adopt(edit state.languages, new.tag)
     LanguageView { tag, name, chain } = view(state, new.tag)
     Created(AddedLanguage { tag, name, chain, adopted }).respond()
