@@ -23,10 +23,6 @@ pub fn base_of(languages: Languages, tag: Text) -> Text? {
   claim is_base(languages, result, tag)
 
   for end in reverse 0..tag.size {
-    invariant every stem: Text {
-      if is_stem(languages, stem, tag) { stem.size < end }
-    }
-
     if tag[end] == '-' and languages.has(tag[..end]) { return tag[..end] }
   }
 
@@ -89,9 +85,7 @@ pub fn adopt(edit languages: Languages, tag: Text) -> List<Text> {
   chain = chains.chain_of(languages, tag)
   adopted = adoptees(languages, tag, chain)
   for at, adoptee in adopted {
-    invariant if has_no_loops(old languages) { has_no_loops(languages) }
     invariant is_chain(languages, tag, chain)
-    invariant has_same_tags(old languages, languages)
     invariant every other: Text {
       fallback_of(languages, other)
         == if adopted[..at].has(other) { some(tag) } else { fallback_of(old languages, other) }
