@@ -45,6 +45,27 @@ curl $api/releases/47/languages/ca/figures/menu -D - -o chosen.png
 curl $api/releases/47/languages/ca/retakes
 ```
 
+### Regional languages
+
+A language's *base* is the existing language with the longest tag that's left when whole parts are
+dropped from the end of its own. For sr-Latn-RS that's sr-Latn, or else sr. Adding a language makes
+two kinds of link, so a region and its base can be added in either order:
+- If it names no `fallback`, it falls back on its base, if it has one.
+- It *adopts* each language that has no fallback and whose base it now is. They fall back on it, and
+  the reply lists them in `adopted`. A fallback that a language already has is never changed.
+
+```sh
+curl $api/languages -H "$admin" --json '{"tag":"pt-BR","name":"Português do Brasil"}'
+curl $api/languages -H "$admin" --json '{"tag":"pt","name":"Português"}'      # adopts pt-BR
+curl $api/languages -H "$admin" --json '{"tag":"pt-PT","name":"Português europeu"}'  # falls back on pt
+```
+
+Since a chain can't loop, a language doesn't adopt the one that its own chain ends at. If pt were
+added with the fallback pt-BR, then pt-BR would be left with none.
+
+These are ordinary fallbacks, which a coordinator may replace or delete. They're only made when a
+language is added, so a pt-BR that an older server stored beside pt has to be linked by hand.
+
 ### Filling a manual's holes
 
 Each entry of a manifest has a `picture`, or else perhaps a `stopgap`. That's labeled in the same way,
@@ -86,7 +107,7 @@ A stopgap is still outdated, so its figure stays on the retake list.
 | `POST /join`, `POST /login` | anyone | Takes `name` and `password`, and gives a bearer `token` |
 | `POST /logout`, `DELETE /me` | a member | Ends the session, or deletes the account given its `password` |
 | `PUT`, `DELETE /coordinators/:name` | the administrator | Appoints or dismisses a coordinator |
-| `POST /languages` | a coordinator | `{"tag", "name", "fallback"?}` |
+| `POST /languages` | a coordinator | `{"tag", "name", "fallback"?}`. The fallback defaults to its base. The reply has its `chain`, and the tags that it `adopted`, sorted by bytes |
 | `PUT`, `DELETE /languages/:language/fallback` | a coordinator | `{"fallback"}`. A loop gets 409 |
 | `GET /languages/:language/team` | a coordinator | The translators' names |
 | `PUT`, `DELETE /languages/:language/team/:name` | a coordinator | Adds or removes a translator |
@@ -133,6 +154,12 @@ What's stored, which rules 1 and 10 rest on:
   current in the upload's release, where it wasn't before. If its messages are known, it's refused
   just when no copy is current there, and that changes nothing. Quotas are apart from this proof.
 
+When a language is added:
+- It falls back on the language that was named, or else on its base, or on none if it has no base.
+- It adopts just those that had no fallback, whose base it now is and that aren't along its own
+  chain. No other language's fallback changes. Adopting never gets the request refused, and gives a
+  sorted list of just the languages whose fallbacks it changed.
+
 What's served:
 - (1, 2) Unless it's marked as a stopgap, a download of a figure chooses a stored picture of it that
   isn't superseded, and every message recorded with that has the same text in the requested release.
@@ -165,6 +192,8 @@ What's served:
 
 For every route:
 - (4) No sequence of requests can make a fallback chain loop.
+- (12) A change that adds a language never replaces or removes a fallback. This is checked at every
+  change too.
 - (5, 10) Nobody outside a language's team can add, replace or remove its pictures. Only coordinators
   alter languages, teams, releases, pages, tables and barred lists, though a member who leaves gives
   up their own seats. These are checked at every change too.
@@ -187,13 +216,16 @@ For every route:
   JSON, and that a label's `url` leads to its route. src/model.tests compares every manifest,
   download and retake list with a plain model, over drawn sequences of uploads, files sent again,
   corrections, bars, removals, changes of fallback and restarts. It compares reviews over drawn
-  histories of one figure.
+  histories of one figure, and chains and `adopted` over drawn orders of adding and linking languages.
+- (13) A refused request adds no language and changes no fallback, and a restart changes no chain.
+  Whatever fails, a language is saved with all its links or not at all.
 - (7) Under crashes, power loss and a full disk, an upload of a picture, a table, pages or a barred
   list is saved whole or not at all, and is kept once acknowledged.
 - Races: a download with a replacement or a removal that moves it to another language, uploads with
-  each other, and an upload with its sender's dismissal or a table's correction.
+  each other, an upload with its sender's dismissal or a table's correction, and a new language with
+  other new ones or with changes of fallback.
 - That an upload with a misspelled parameter is refused; that a team's valid upload gets as far as
-  being saved; that a fallback is accepted unless it would loop; who appoints coordinators; that a
+  being saved; that a valid new language is accepted, and a fallback unless it would loop; who appoints coordinators; that a
   team gets and loses the member whom a coordinator named; which tags are accepted; the order of a
   manifest's figures and of a retake's pages; that other refusals come before `outdated_file`; a
   barred list's limit and repeats, and reading it back; and reviews.
@@ -205,6 +237,7 @@ recognized.
 test/largest.py sends the largest requests to the built server. On four cores, a table of 50,000
 messages is saved in about a second, and a manifest of 5,000 pictures with 200 messages each takes
 about 4 seconds. An upload for a figure that has 1,000 such pictures takes under half a second.
+With 500 languages, the slowest adoption takes about 30 ms.
 The gate doesn't run the scripts in slow/. long_reads.py tries reads that end near the usual CPU limit.
 many_stopgaps.py asks for a manifest of 5,000 stopgaps with 200 changes each, behind 999 full barred
 lists. That's 155 MB, and takes about 11 seconds. Barred lists are kept in memory, and there the
