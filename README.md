@@ -135,70 +135,76 @@ that it would replace counts as a copy, and the messages that it names make no d
 figure's review says why. If the old file is right, as when a table's typo was mended, send it with
 `confirm=true`.
 
+Where a copy is current, the file may be sent again with any messages, and needs no `confirm`. Take
+care: leaving one out can make it current in a release that has reworded or barred that message.
+
 The service can't read a picture. So a file isn't recognized once it's re-encoded, or no longer
 stored, or sent for another figure or language.
 
 ## What's proved
 
-The numbers are those of the rules in NOTES.md.
+The numbers are those of the rules in NOTES.md. "Earlier" and "later" go by the order in which
+releases were added.
 
-What's stored, which rules 1 and 10 rest on:
-- An uploaded table is stored exactly: each message with its text, and no row of the table before
-  it. Saving it changes no other table.
-- A release's stored figures are just those that its uploaded pages show, each with just those
-  pages, once. Saving them changes no other release.
+What's stored:
+- An uploaded table is stored exactly, and nothing is left of the one that it replaces. No other
+  table changes.
+- A release's figures are just those that its uploaded pages show, and each lists just the pages that
+  show it, once. No other release's figures change.
 - Saving a release's barred ids stores just those, and changes no other release's.
-- A picture is saved with every message that its translator named and no other, each with the text
-  that its release's table has then. If the table lacks one, nothing is saved.
-- (8) Unless it's confirmed, a file whose hash the team has stored for the figure is never made
-  current in the upload's release, where it wasn't before. If its messages are known, it's refused
-  just when no copy is current there, and that changes nothing. Quotas are apart from this proof.
+- A picture is saved with just the messages that its translator named, each with the text that its
+  release's table has then. If the table lacks one, nothing is saved.
+- (8) An upload without `confirm` is refused if the team already has that file for the figure, and no
+  copy is current in the release that it's sent to. Nothing is then saved. No other upload is refused
+  as outdated. This protects only that release: sending the file to one where it's still current, and
+  naming fewer messages, can make it current in others.
 
 When a language is added:
 - It falls back on the language that was named, or else on its base, or on none if it has no base.
-- It adopts just those that had no fallback, whose base it now is and that aren't along its own
-  chain. No other language's fallback changes. Adopting never gets the request refused, and gives a
-  sorted list of just the languages whose fallbacks it changed.
+- It adopts just those that had no fallback and whose base it now is, except one that's along its own
+  chain. No other language's fallback changes.
+- Adopting never gets the request refused. `adopted` lists just those that were adopted, sorted.
 
-What's served:
-- (1, 2) Unless it's marked as a stopgap, a download of a figure chooses a stored picture of it that
-  isn't superseded, and every message recorded with that has the same text in the requested release.
-  It comes from the first language along the whole chain that has such a picture. Among that
-  language's, it's the release's own, then the latest earlier one, then the next later one. The
-  lookup for a known figure fails only if the chain has none.
-- (1, 2, 3) A manifest lists each of the release's figures once, and no others, and chooses in the
-  same way. Each label has its picture's real language, release, type and hash, says whether it's a
-  substitute, and has a `url` that names that picture and hash.
-- (9, 10, 11) A manifest's entry has a stopgap just when nothing along the chain is current and
-  something qualifies. It's from the requested release or an earlier one, and is neither superseded
-  nor barred. It's from the first language that has such a picture, and none of that language's has
-  fewer changes, or as many and a later release. Its label is as true as a picture's, and its
-  `changes` are just those that it has, in order.
-- A stopgap always has a change, and never shows other wording for a message that the requested
-  release lists as barred.
-- (1, 9, 10, 11) A download is marked as current or as a stopgap just when its builder asked for
-  stopgaps. It then chooses a stopgap as a manifest does.
-- While nothing changes, a figure's download chooses the very picture that the manifest lists, and
-  finds none just when the manifest has none. The same goes for stopgaps, if it asks for them.
-- A download by a `url` finds the picture that it names, if and only if that still has the hash. It
-  may no longer be current.
+Which picture is chosen, by a manifest or by a download of `…/figures/:figure`:
+- (1) Unless it's marked as a stopgap, it's a stored picture of that figure which is current: it isn't
+  superseded, and each message that its translator named has the same text in the requested release.
+- (2) It comes from the first language along the chain that has a current picture. Among that
+  language's, it's the release's own, or else the latest earlier one, or else the next later one.
+  There's none only if nothing along the chain is current.
+- (9, 10, 11) There's a stopgap just when nothing along the chain is current, and some picture along
+  it *qualifies*: it's from the requested release or an earlier one, and is neither superseded nor
+  barred. A download gives it only to a builder who asks for stopgaps.
+- The stopgap comes from the first language that has a picture which qualifies. Among that
+  language's, the fewest changes win, and then the latest release.
+- A stopgap always has a change, and never in a message that the requested release lists as barred.
+- While nothing changes, a download chooses the very picture or stopgap that the manifest lists, and
+  finds none just when the manifest has none.
+
+What builders and teams are told:
+- (3, 9) A manifest lists each of the release's figures once, and no others. Each label has its
+  picture's real language, release, type and hash, says whether it's a substitute, and has a `url` that
+  names that picture and hash. A stopgap's `changes` are just those that it has, sorted.
+- (3, 9) A download's `Content-Language` is that of the file that's sent, even if the picture is
+  replaced meanwhile. A builder who asks for stopgaps also gets that file's true `Picture-Status`.
+- A download by a `url` finds the picture that it names just when that still has the hash. It may be
+  outdated or barred by then.
 - A team's removal by a `url` succeeds just when the picture still has the hash, and removes no other.
-- (3, 9) A download's file, its `Content-Language` and any mark, which is sent as `Picture-Status`,
-  come from the same lookup, even when a replaced file has to be looked up again.
-- (6, 9) A retake list has each of the release's figures that lacks a current picture in that language,
-  once, and no others, by falling count of pages and then by name. Each has its figure's `pages`,
-  the right `reason`, as its `substitute` the nearest language that has a current picture, and as
-  its `stopgap` the language of the figure's stopgap.
+- (6, 9) A retake list has just the release's figures that lack a current picture in that language,
+  once each. Those on the most pages come first, and ties go by name.
+- Each retake has its figure's `pages` and the right `reason`. Its `substitute` is the nearest language
+  that has a current picture, and its `stopgap` is the language of the figure's stopgap.
 
 For every route:
 - (4) No sequence of requests can make a fallback chain loop.
-- (12) A change that adds a language never replaces or removes a fallback. This is checked at every
-  change too.
-- (5, 10) Nobody outside a language's team can add, replace or remove its pictures. Only coordinators
-  alter languages, teams, releases, pages, tables and barred lists, though a member who leaves gives
-  up their own seats. These are checked at every change too.
+- (12) A change that adds a language never replaces or removes a fallback.
+- (5) Nobody outside a language's team can add, replace or remove its pictures. But a coordinator may
+  put anyone on a team, including themselves.
+- (5, 10) Only coordinators alter languages, teams, releases, pages, tables and barred lists, except
+  that a member can take themselves off their teams, by deleting their account.
 - A release is never moved or removed, no two have the same place in the order, and each picture's
   release exists.
+
+The server also checks the parts of rules 5, 10 and 12 in that last list at every change.
 
 ### Where the proofs stop
 - They take the store and sign-in on trust, and that the server's library runs the function that a
@@ -206,7 +212,7 @@ For every route:
 - They begin with a request that has been parsed, and end with a change to the store, a record to
   send as JSON, or a file to send. They're about the functions that save and look up. That a route
   does nothing more to what those save or find is only tested.
-- They're about requests that finish, and don't rule out a panic or a limit.
+- They're about requests that finish. They don't rule out a panic, or a refusal for a limit or a quota.
 - The rules on loops and on releases are proved from an empty store. Nothing checks data that was
   written some other way.
 
@@ -231,8 +237,8 @@ For every route:
   barred list's limit and repeats, and reading it back; and reviews.
 
 Not checked at all: that a picture really shows the messages that its translator named, or shows them
-as its release's table words them. So an outdated file counts as current if it's confirmed, or isn't
-recognized.
+as its release's table words them. So an outdated file counts as current if it's confirmed or isn't
+recognized, or if its list leaves out the message that changed.
 
 test/largest.py sends the largest requests to the built server. On four cores, a table of 50,000
 messages is saved in about a second, and a manifest of 5,000 pictures with 200 messages each takes
