@@ -52,3 +52,55 @@ These gaps are named in NOTES.md or README.md already, and each behaves as it sa
 - A kept `url` still gives a picture that has since been outdated and barred.
 - A coordinator can join any team, and can still remove its pictures after being dismissed.
 - The only administrator can delete their account, and a restart doesn't bring it back.
+
+## 2027-01-07, at 10a92f3
+
+**I found no bug.** This review looked where the one above didn't, also on the built server.
+
+### What I tried
+- Both quotas, at their real sizes: 16 GiB to the byte, and 100,000 files. A full team can still replace
+  and remove pictures, refused uploads use no quota, and the counts survive a kill.
+- Data written by the builds at 206fa5e and 3911c23, after a stop and after a kill. Every picture was
+  kept, and no chain changed. Those builds refuse to start once a message is barred.
+- The store's own files deleted, cut short or altered, and the data reached through a link. The server
+  refused to start or served the same pictures, with two exceptions. A deleted blobs/ gives 503s. A
+  journal that's cut short after a kill loses its last uploads, and the log says that it was torn.
+- Logging out, deleting the account or being dismissed halfway through sending a picture or a table,
+  and dropping the figure halfway through its upload. Nothing was saved.
+- Writes that the disk refuses, and SIGTERM or a kill during 24 table uploads. Each table was whole or
+  absent, and every acknowledged one was kept.
+- 12 million messages in 240 tables, and retake lists after a table is emptied or all its ids change.
+- A release day with 40 languages, 8 releases and 80,000 pictures. All 80 manifests and retake lists,
+  asked for at once, take 3 seconds. 800 stalled downloads don't hold up an upload.
+- Ranges, partial and chunked uploads, JPEG, GIF and WebP, repeated JSON keys, ids with NUL or gettext's
+  context mark, and odd members' names. A 304 carries the new `Picture-Status`.
+
+### For the owner to decide
+Each of these could hurt a user, but could fairly be what's wanted. The worst are first.
+
+1. **A wrong password can delete an account.** Log in as the only administrator, and send `DELETE /me`
+   with `{"password":"not the password"}` or with no body. It gets 204, and the account is gone. Ten
+   minutes after logging in, both get 403. That grace is deliberate in the code, but README.md says the
+   account is deleted "given its `password`", and NOTES.md doesn't mention it. Should a password that's
+   sent always be checked, or should README.md give the ten minutes?
+2. **A password can't be changed.** No route does it. Restarting with a new `ADMIN_PASSWORD` leaves the
+   old one working and the new one refused, and the log says nothing. Since an administrator can't be
+   dismissed either (case 3 above), a leaked password is only ended by deleting that account.
+3. **A bar misses a language that's translated late.** Spanish uploads a picture of `del` to 46. Release
+   47 bars `del`, but Spanish only rewords it in 48. Then 48 offers the old picture as a stopgap.
+   That's NOTES.md's rule, but README.md says that a coordinator bars the old wording "from this release
+   on". To be safe, a coordinator has to repeat the id in each later release.
+4. **A picture that's sent to the wrong release destroys the right one.** 46 has X, and 47 rewords its
+   message. Sending 47's new Y to 46 by mistake gets 200. X is gone for good, 46's manual gets Y as
+   current, and sending Y to 47 then gets 409 `outdated_file`. Should a replacement be undoable?
+5. **A later picture can hide a retake in an earlier release.** 46's picture is outdated in 47, and the
+   team uploads a textless one to 48. Then 47's manual gets 48's screen as current, and its retake is
+   gone. NOTES.md allows carrying backward, and only `taken_in` shows that it happened.
+6. **Under heavy load, every manifest can fail.** With 100,000 pictures of 30 messages in one language,
+   a manifest takes 6 to 8 seconds. Of 12 at once, 3 to 10 finished, and of 48, none did. NOTES.md says
+   that they take turns, but they share the time until all run out. Anyone may send them. Uploads,
+   downloads and a small manifest stayed quick meanwhile.
+7. **Two limits aren't in NOTES.md or README.md.** Neither loses anything.
+   - An upload is cut off with 504 after ten minutes, as 10 MiB is at 15 KB/s.
+   - With `STET_MEMORY=512M`, about a quarter of 24 tables of 4.5 MB that are sent at once get 500
+     `unsure` or 503. They all succeed one at a time, or with 1G.
