@@ -37,8 +37,14 @@ pub fn set_fallback(coordinator: TestClient, language: Str, fallback: Str) -> Re
   )
 }
 
-pub fn add_release(coordinator: TestClient, name: Str, pages: Str) {
-  expect coordinator.post("/releases", json.object().put("name", name).finish()).status() == 201
+pub fn post_release(client: TestClient, name: Str, after: Str? = none) -> Reply {
+  var body = json.object().put("name", name)
+  if after is some(earlier) { body = body.put("after", earlier) }
+  client.post("/releases", body.finish())
+}
+
+pub fn add_release(coordinator: TestClient, name: Str, pages: Str, after: Str? = none) {
+  expect post_release(coordinator, name, after).status() == 201
   expect set_pages(coordinator, name, pages).status() == 204
 }
 
