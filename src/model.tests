@@ -5,18 +5,12 @@ import json { Json }
 import sha256
 import server/scenarios { Reply, TestClient, anonymous, kill, start }
 import ./main
-import ./scenes {
-  add_language, add_release, log_in, png, put_picture, set_fallback, set_messages, set_pages,
-}
+import ./scenes { add_language, log_in, png, put_picture, set_fallback, set_messages, set_pages }
 
 with scenarios
 
-// Some names begin with others, and the releases aren't added in the order of their names.
-table Release | title: Str {
-  first       | "9"
-  second      | "10"
-  third       | "1"
-}
+type Release = Text
+type Nth = u8  // A drawn step names a release by its place among those that there are.
 
 table Language | tag: Str {
   brazilian    | "pt-BR"
@@ -33,11 +27,11 @@ type Wording = usual | reworded
 type File = fresh | first_kept | second_kept
 
 type Step =
-  | take_picture(Release, Language, Figure, List<Message>, File, confirm: Bool)
+  | take_picture(Nth, Language, Figure, List<Message>, File, confirm: Bool)
   | remove_nth_picture(u8)
-  | upload_table(Release, Language, open: Wording?, save: Wording?)
-  | upload_pages(Release, List<(Page, Figure)>)
-  | bar(Release, List<Message>)
+  | upload_table(Nth, Language, open: Wording?, save: Wording?)
+  | upload_pages(Nth, List<(Page, Figure)>)
+  | bar(Nth, List<Message>)
   | fall_back(Language, Language?)
   | restart
 
@@ -50,11 +44,18 @@ data Shot {
 }
 
 data Model {
+  releases: List<Release> = [],  // from the earliest
   fallbacks: Map<Language, Language> = Map(),
   uses: Map<Release, List<(Page, Figure)>> = Map(),
   tables: Map<(Release, Language), List<(Message, Wording)>> = Map(),
   barred: Map<Release, List<Message>> = Map(),
   shots: List<Shot> = [],
+}
+
+fn Model.nth(self, n: Nth) -> Release { @releases[Int(n) % @releases.size] }
+
+fn Model.place(self, release: Release) -> Int {
+  @releases.find(release) else panic("it has been added")
 }
 
 fn Model.chain(self, language: Language) -> List<Language> {
@@ -71,17 +72,16 @@ fn Model.figures(self, release: Release) -> List<Figure> {
 }
 
 // A release prefers its own picture, then the latest earlier one, then the next later one.
-table preferred(release: Release) -> [Release; 3] {
-  :first  => [:first, :second, :third]
-  :second => [:second, :first, :third]
-  :third  => [:third, :second, :first]
+fn Model.preferred(self, release: Release) -> List<Release> {
+  end = @place(release) + 1
+  @releases[..end].reversed() + @releases[end..]
 }
 
 // Returns the latest release, up to this one, whose later picture shows a message that `shot`
 // lacks.
 fn Model.superseded_by(self, release: Release, shot: Shot) -> Release? {
-  Release.all.last_where(later => {
-    Int(shot.release) < Int(later) <= Int(release) and @shots.any(other => {
+  @releases.last_where(later => {
+    @place(shot.release) < @place(later) <= @place(release) and @shots.any(other => {
       other.is_at(later, shot.language, shot.figure)
         and Message.all.any(id => other.has(id) and not shot.has(id))
     })
@@ -95,7 +95,7 @@ fn Model.is_current(self, release: Release, shot: Shot) -> Bool {
 
 fn Model.best(self, release: Release, language: Language, figure: Figure) -> Shot? {
   for source in @chain(language) {
-    for taken_in in preferred(release) {
+    for taken_in in @preferred(release) {
       for shot in @shots {
         if shot.is_at(taken_in, source, figure) and @is_current(release, shot) { return shot }
       }
@@ -110,8 +110,8 @@ fn Model.changes(self, release: Release, shot: Shot) -> List<Message> {
 }
 
 fn Model.barred_by(self, release: Release, shot: Shot) -> Release? {
-  Release.all.last_where(by => {
-    Int(shot.release) <= Int(by) <= Int(release)
+  @releases.last_where(by => {
+    @place(shot.release) <= @place(by) <= @place(release)
       and @barred[by].any(id => @changes(by, shot).has(id) and @changes(release, shot).has(id))
   })
 }
@@ -120,7 +120,7 @@ fn Model.stopgap(self, release: Release, language: Language, figure: Figure) -> 
   if @best(release, language, figure) is not none { return none }
   qualified = @shots.filter(shot => {
     shot.figure == figure
-      and Int(shot.release) <= Int(release)
+      and @place(shot.release) <= @place(release)
       and @superseded_by(release, shot) is none
       and @barred_by(release, shot) is none
   })
@@ -128,7 +128,7 @@ fn Model.stopgap(self, release: Release, language: Language, figure: Figure) -> 
   source = try @chain(language).first_where(each => qualified.any(shot => shot.language == each))
   qualified
     .filter(shot => shot.language == source)
-    .min_by(shot => (@changes(release, shot).size, -Int(shot.release)))
+    .min_by(shot => (@changes(release, shot).size, -@place(shot.release)))
 }
 
 fn Shot.is_at(self, release: Release, language: Language, figure: Figure) -> Bool {
@@ -138,13 +138,14 @@ fn Shot.is_at(self, release: Release, language: Language, figure: Figure) -> Boo
 fn Shot.has(self, id: Message) -> Bool { @shows.any(shown => shown.0 == id) }
 
 fn edition(release: Release, language: Language) -> Text {
-  "/releases/{release.title}/languages/{language.tag}"
+  "/releases/{release}/languages/{language.tag}"
 }
 
 // Takes a step on both the server and the model, and checks whether the server accepted it.
 fn Model.take_step(edit self, admin: TestClient, step: Step, fresh_content: Str) {
   match step {
-    :take_picture(release, language, figure, named, file, confirm) => {
+    :take_picture(n, language, figure, named, file, confirm) => {
+      release = @nth(n)
       content = if file is :fresh { fresh_content } else { file.name }
       copies = @shots.filter(
         shot => (shot.language, shot.figure, shot.content) == (language, figure, content)
@@ -173,20 +174,23 @@ fn Model.take_step(edit self, admin: TestClient, step: Step, fresh_content: Str)
       path = "{edition(shot.release, shot.language)}/pictures/{shot.figure.name}"
       expect admin.delete(path).status() == 204
     }
-    :upload_table(release, language, open, save) => {
+    :upload_table(n, language, open, save) => {
+      release = @nth(n)
       rows = [(Message.open, open), (Message.save, save)].filter_map(((id, text)) => (id, try text))
       body = json.encode(Map.of(rows, ((id, text)) => ("{id.name}", "{text.name}")))
-      expect set_messages(admin, release.title, language.tag, body).status() == 204
+      expect set_messages(admin, release, language.tag, body).status() == 204
       @tables[(release, language)] = rows
     }
-    :upload_pages(release, uses) => {
+    :upload_pages(n, uses) => {
+      release = @nth(n)
       var pages = Map<Text, List<Text>>()
       for (page, figure) in uses { pages.get_or_insert(page.name, []).push(figure.name) }
-      expect set_pages(admin, release.title, json.encode(pages)).status() == 204
+      expect set_pages(admin, release, json.encode(pages)).status() == 204
       @uses[release] = uses
     }
-    :bar(release, ids) => {
-      expect scenes.set_barred(admin, release.title, ids.map(id => "{id.name}")).status() == 204
+    :bar(n, ids) => {
+      release = @nth(n)
+      expect scenes.set_barred(admin, release, ids.map(id => "{id.name}")).status() == 204
       @barred[release] = ids
     }
     :fall_back(language, some(next)) => {
@@ -230,7 +234,7 @@ fn check_label(manifest: Reply, label: Str, language: Language, expected: Shot?)
 
   expect manifest.text_at("{label}.language") == shot.language.tag
   expect manifest.json_at("{label}.is_substitute") == "{shot.language != language}"
-  expect manifest.text_at("{label}.taken_in") == shot.release.title
+  expect manifest.text_at("{label}.taken_in") == shot.release
   expect manifest.text_at("{label}.sha256") == codec.hex(sha256.sha256(png(shot.content)))
   file = anonymous().get(manifest.text_at("{label}.url"))
   expect file.bytes() == png(shot.content)
@@ -299,18 +303,18 @@ fn Model.check_retakes(self, release: Release, language: Language) {
 
 fn Model.check_review(self, release: Release, language: Language, figure: Figure) {
   reply = anonymous().get("{edition(release, language)}/figures/{figure.name}/review")
-  shots = preferred(release).flat_map(taken_in => {
+  shots = @preferred(release).flat_map(taken_in => {
     @shots.filter(shot => shot.is_at(taken_in, language, figure))
   })
 
   expect reply.int_at("pictures.size") == shots.size
   for at, shot in shots {
-    expect reply.text_at("pictures.{at}.taken_in") == shot.release.title
+    expect reply.text_at("pictures.{at}.taken_in") == shot.release
     expect reply.json_at("pictures.{at}.is_current") == "{@is_current(release, shot)}"
     expect reply.json_at("pictures.{at}.superseded_by")
-      == (@superseded_by(release, shot).map(later => json.quote(later.title)) else "null")
+      == (@superseded_by(release, shot).map(later => json.quote(later)) else "null")
     expect reply.json_at("pictures.{at}.barred_by")
-      == (@barred_by(release, shot).map(by => json.quote(by.title)) else "null")
+      == (@barred_by(release, shot).map(by => json.quote(by)) else "null")
   }
 }
 
@@ -324,6 +328,19 @@ fn Model.check(self, release: Release, language: Language) {
 }
 
 // Every edition begins with all the figures and messages, so that most pictures are accepted.
+fn Model.add_release(edit self, admin: TestClient, release: Release, after: Release?) {
+  scenes.add_release(admin, release, `{}`, after)
+  place = if after is some(earlier) { @place(earlier) + 1 } else { @releases.size }
+  @releases.insert(place, release)
+  expect anonymous().get("/releases").json_at("releases") == json.encode(@releases)
+
+  @barred[release] = []
+  @take_step(admin, :upload_pages(Nth(place), Figure.all.map(each => (Page.intro, each))), "")
+  for language in Language.all {
+    @take_step(admin, :upload_table(Nth(place), language, :usual, :usual), "")
+  }
+}
+
 fn Model.new(admin: TestClient) -> Model {
   var model = Model {}
   for language in Language.all {
@@ -333,20 +350,14 @@ fn Model.new(admin: TestClient) -> Model {
 
   model.fallbacks[:brazilian] = :portuguese  // Portuguese was added later, and adopted it.
   model.take_step(admin, :fall_back(:portuguese, :spanish), "")
-  for release in Release.all {
-    add_release(admin, release.title, `{}`)
-    model.barred[release] = []
-    model.take_step(admin, :upload_pages(release, Figure.all.map(each => (Page.intro, each))), "")
-    for language in Language.all {
-      model.take_step(admin, :upload_table(release, language, :usual, :usual), "")
-    }
-  }
 
+  // Some names begin with others, and the releases aren't in the order of their names.
+  for release in ["9", "10", "1"] { model.add_release(admin, release, none) }
   model
 }
 
 // Drawn steps alone seldom give one figure several pictures, so a run starts with a few.
-type Opening = [(Release, Language, Figure, Message); 8]
+type Opening = [(Nth, Language, Figure, Message); 8]
 type Steps = List<Step> where it.size <= 12
 
 test "manifests, downloads and retake lists agree with a plain model" (
@@ -367,7 +378,7 @@ test "manifests, downloads and retake lists agree with a plain model" (
 
     for at, step in steps {
       model.take_step(admin, step, "step {at}")
-      for release in Release.all {
+      for release in model.releases {
         for language in Language.all { model.check(release, language) }
       }
     }
@@ -376,9 +387,9 @@ test "manifests, downloads and retake lists agree with a plain model" (
 
 // A picture is only superseded, or sent again, if its figure has a history, which is rare above.
 type Event =
-  | picture(Release, open: Bool, save: Bool, File, confirm: Bool)
-  | rewording(Release, open: Wording, save: Wording)
-  | barring(Release, open: Bool, save: Bool)
+  | picture(Nth, open: Bool, save: Bool, File, confirm: Bool)
+  | rewording(Nth, open: Wording, save: Wording)
+  | barring(Nth, open: Bool, save: Bool)
   | removal(u8)
 
 fn picked(open: Bool, save: Bool) -> List<Message> {
@@ -396,6 +407,13 @@ fn Event.step(self) -> Step {
   }
 }
 
+fn Model.check_every_release(self) {
+  for release in @releases {
+    @check(release, :portuguese)
+    @check_review(release, :portuguese, :menu)
+  }
+}
+
 test "one figure agrees with the model, however it's retaken, sent again, reworded and barred" (
   events: [Event; 80],
 ) {
@@ -405,13 +423,29 @@ test "one figure agrees with the model, however it's retaken, sent again, reword
     var model = Model(admin)
     for at, event in events {
       model.take_step(admin, event.step(), "event {at}")
-      for release in Release.all {
-        model.check(release, :portuguese)
-        model.check_review(release, :portuguese, :menu)
-      }
+      model.check_every_release()
     }
 
-    for release in Release.all { model.check(release, :brazilian) }
+    for release in model.releases { model.check(release, :brazilian) }
+  })
+}
+
+test "one figure agrees with the model, wherever releases are added in its history" (
+  rounds: [([Event; 10], Nth?); 5],
+) {
+  set_time_limit(2m)
+  scenarios.run(main.main, settings: scenes.admin_settings, () => {
+    admin = log_in("admin")
+    var model = Model(admin)
+    for round, (events, after) in rounds {
+      for at, event in events { model.take_step(admin, event.step(), "event {round}.{at}") }
+      model.check_every_release()
+      model.add_release(admin, "late-{round}", after.map(n => model.nth(n)))
+      model.check_every_release()
+    }
+
+    model.take_step(admin, :restart, "")
+    model.check_every_release()
   })
 }
 
