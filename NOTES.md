@@ -30,6 +30,7 @@
     or qualifies.
 12. Adding a language never changes a fallback that another language already has.
 13. A request that's refused adds no language and changes no fallback.
+14. Adding a release never changes the order of the others, or what their manuals get.
 
 ## Other rules that a user would notice
 - Texts are compared byte for byte, and a substitute is judged by its own language's table.
@@ -52,8 +53,11 @@
 - A picture is taken to show what its release's table says when its upload ends. A later
   correction to that table outdates it, but one during the upload doesn't.
 - A team has one picture of a figure for each release. Among those that are current, a release
-  prefers its own, then the latest earlier one, then the next later one. Releases are in the order
-  that they were added. So a picture is carried backward, as its language's last choice.
+  prefers its own, then the latest earlier one, then the next later one. So a picture is carried
+  backward, as its language's last choice.
+- A new release goes right after the one that its `after` names, or else last. Every rule about
+  earlier and later follows that order, and never the names. A name that's taken, or one release too
+  many, is refused before an unknown `after`. An `after` that can't be a name gets 400.
 - Of two teammates' uploads, the later wins. `If-Match` and `If-None-Match` are ignored on every
   change.
 - Only a picture's first bytes are looked at, so a file that was cut short is accepted and served.

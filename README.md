@@ -45,6 +45,18 @@ curl $api/releases/47/languages/ca/figures/menu -D - -o chosen.png
 curl $api/releases/47/languages/ca/retakes
 ```
 
+### Maintenance releases
+
+A new release goes last, unless it names the one that it comes right `after`. That order, which
+`GET /releases` gives, decides what's earlier and later everywhere.
+
+```sh
+curl $api/releases -H "$admin" --json '{"name":"46.1","after":"46"}'  # 46, 46.1, 47
+```
+
+A release can't be moved or removed, so one that's already in the wrong place stays there. Nor can
+one go before the first.
+
 ### Regional languages
 
 A language's *base* is the existing language with the longest tag that's left when whole parts are
@@ -111,7 +123,7 @@ A stopgap is still outdated, so its figure stays on the retake list.
 | `PUT`, `DELETE /languages/:language/fallback` | a coordinator | `{"fallback"}`. A loop gets 409 |
 | `GET /languages/:language/team` | a coordinator | The translators' names |
 | `PUT`, `DELETE /languages/:language/team/:name` | a coordinator | Adds or removes a translator |
-| `POST /releases` | a coordinator | `{"name"}`. Add them oldest first |
+| `POST /releases` | a coordinator | `{"name", "after"?}`. It goes right after that release, or else last. An unknown `after` gets 422 |
 | `PUT /releases/:release/pages` | a coordinator | `{"pages": {page: [figure]}}` replaces all the pages |
 | `PUT /releases/:release/barred` | a coordinator | `{"messages": [id]}` replaces the list of messages whose old wording no stopgap may show, for all languages |
 | `PUT …/messages` | a coordinator | `{"messages": {id: text}}` replaces the whole table |
@@ -143,8 +155,8 @@ stored, or sent for another figure or language.
 
 ## What's proved
 
-The numbers are those of the rules in NOTES.md. "Earlier" and "later" go by the order in which
-releases were added.
+The numbers are those of the rules in NOTES.md. "Earlier" and "later" go by the order of
+`GET /releases`.
 
 What's stored:
 - An uploaded table is stored exactly, and nothing is left of the one that it replaces. No other
@@ -158,6 +170,10 @@ What's stored:
   copy is current in the release that it's sent to. Nothing is then saved. No other upload is refused
   as outdated. This protects only that release: sending the file to one where it's still current, and
   naming fewer messages, can make it current in others.
+
+When a release is added:
+- It goes right after the one that was named, or else last.
+- (14) Each other release's manifests still have the same pictures and stopgaps.
 
 When a language is added:
 - It falls back on the language that was named, or else on its base, or on none if it has no base.
@@ -201,10 +217,10 @@ For every route:
   put anyone on a team, including themselves.
 - (5, 10) Only coordinators alter languages, teams, releases, pages, tables and barred lists, except
   that a member can take themselves off their teams, by deleting their account.
-- A release is never moved or removed, no two have the same place in the order, and each picture's
-  release exists.
+- (14) Releases are never reordered or removed, no two have the same place in the order, and the
+  release of each picture and each bar exists.
 
-The server also checks the parts of rules 5, 10 and 12 in that last list at every change.
+The server also checks the parts of rules 5, 10, 12 and 14 in that last list at every change.
 
 ### Where the proofs stop
 - They take the store and sign-in on trust, and that the server's library runs the function that a
@@ -222,14 +238,16 @@ The server also checks the parts of rules 5, 10 and 12 in that last list at ever
   JSON, and that a label's `url` leads to its route. src/model.tests compares every manifest,
   download and retake list with a plain model, over drawn sequences of uploads, files sent again,
   corrections, bars, removals, changes of fallback and restarts. It compares reviews over drawn
-  histories of one figure, and chains and `adopted` over drawn orders of adding and linking languages.
+  histories of one figure, with releases added at drawn places, and chains and `adopted` over drawn orders of adding and linking languages.
 - (13) A refused request adds no language and changes no fallback, and a restart changes no chain.
   Whatever fails, a language is saved with all its links or not at all.
+- That `GET /releases` lists them in their order, and that an unknown `after` is refused. Whatever
+  fails, a release is added in its place or not at all.
 - (7) Under crashes, power loss and a full disk, an upload of a picture, a table, pages or a barred
   list is saved whole or not at all, and is kept once acknowledged.
 - Races: a download with a replacement or a removal that moves it to another language, uploads with
-  each other, an upload with its sender's dismissal or a table's correction, and a new language with
-  other new ones or with changes of fallback.
+  each other, an upload with its sender's dismissal or a table's correction, new releases with each
+  other, and a new language with other new ones or with changes of fallback.
 - That an upload with a misspelled parameter is refused; that a team's valid upload gets as far as
   being saved; that a valid new language is accepted, and a fallback unless it would loop; who appoints coordinators; that a
   team gets and loses the member whom a coordinator named; which tags are accepted; the order of a

@@ -295,3 +295,12 @@ pub proof fn stopgap_agrees_with_manifest(
     chains.has_one_chain(state.languages, listing.language, chain, listing.chain)
   }
 }
+
+// Once a release is added, any other's manifest is still right, with its pictures and stopgaps.
+pub proof fn manifest_outlasts_new_release(was: State, now: State, listing: Manifest) {
+  require now.only_adds_releases_to(was), was.releases.has(listing.release)
+  require listing.is_honest(was, listing.release, listing.language)
+  claim listing.is_honest(now, listing.release, listing.language)
+
+  stopgaps.outlast_new_release(was, now, listing.release)
+}

@@ -293,6 +293,7 @@ fn set_up_team(name: Str) -> Customer {
   expect admin.delete("/languages/{language}-XX/fallback").status() == 200
   expect set_fallback(admin, language, "{language}-XX").status() == 200
   add_release(admin, release, `{"intro":["menu","dock"]}`)
+  add_release(admin, "{release}.1", `{}`, after: release)
   expect set_messages(admin, release, language, `{"open":"Open"}`).status() == 204
   expect scenes.set_barred(admin, release, ["open"]).status() == 204
 

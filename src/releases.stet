@@ -3,6 +3,7 @@ import error
 import json { Json }
 import server/http { Anyone, Created, Reply, Request, Response, Staff }
 import server/verbs { Verbs }
+import ./choice { position_of }
 import ./names { Name, PageName }
 import ./state { database, Figure, Release, State }
 
@@ -21,28 +22,80 @@ pub fn add_routes(edit router: http.Router<Text>) {
 data ReleaseList is Json { releases: List<Text> }
 
 fn list(_: Anyone, request: Request) -> ReleaseList {
-  database.read(request, state => {
-    oldest_first = state.releases.all().to_list().sorted_by(((_, release)) => release.position)
-    ReleaseList { releases: oldest_first.map(((name, _)) => name) }
-  })
+  database.read(request, state => ReleaseList { releases: state.releases_in_order() })
 }
 
-data NewRelease is Json { name: Name }
+// It goes right after the release that `after` names, or else last.
+data NewRelease is Json { name: Name, after: Name? }
+data AddedRelease is Json { name: Text }
 
 fn create(caller: Staff<Text>, request: Request, new: NewRelease) -> Response {
   database.write(request, caller, (state, _) => {
+    claim if succeeds and (old state).has_ordered_releases() {
+      is_placed_right(old state, state, new.name, new.after)
+    }
+
+    // So the others' manuals stay as they are, by `builders.manifest_outlasts_new_release`.
+    claim if (old state).has_dated_pictures() and (old state).has_dated_bars() {
+      state.only_adds_releases_to(old state)
+    }
+
     if state.releases.has(new.name) {
       fail error.conflict("That release already exists.", code: "exists")
     }
 
-    position = state.releases.size()
-    if position >= max_releases {
+    if state.releases.size() >= max_releases {
       fail error.conflict("There are too many releases.", code: "too_many")
     }
 
-    state.releases.insert(new.name, Release { position })
-    Created(new).respond()
+    insert(edit state, new.name, position_after(state, new.after))
+    Created(AddedRelease { name: new.name }).respond()
   })
+}
+
+// Whether each release that was there is earlier than the new one if it's no later than the one
+// that was named, or none was. Otherwise it's later.
+spec fn is_placed_right(was: State, now: State, name: Text, after: Name?) -> Bool {
+  now.releases.row(name) is some(added) and every other: Text {
+    if was.releases.row(other) is not none {
+      if after is some(named) and position_of(was, other) > position_of(was, named) {
+        position_of(now, other) > added.position
+      } else {
+        position_of(now, other) < added.position
+      }
+    }
+  }
+}
+
+fn position_after(state: State, after: Name?) -> Size {
+  named = after else return state.releases.size()
+  earlier = state.releases.get(named)
+    else fail error.new(422, "`after` has to name a release.", code: "unknown_release")
+  earlier.position + 1
+}
+
+// Adds a release, and moves those at its position or later up by one.
+fn insert(edit state: State, name: Text, position: Size) {
+  claim state.releases.size() == (old state).releases.size() + 1
+  claim (old state).releases.row(name) is none and state.releases.row(name)?.position == position
+  claim every other: Text {
+    if (old state).releases.row(other) is some(was) {
+      state.releases.row(other)?.position
+        == was.position + if was.position >= position { 1 } else { 0 }
+    } else {
+      other == name or state.releases.row(other) is none
+    }
+  }
+
+  claim identical(state, State { ..old state, releases: state.releases })
+
+  for (other, was) in state.releases.all().to_list() {
+    if was.position >= position {
+      state.releases.put(other, Release { position: was.position + 1 })
+    }
+  }
+
+  state.releases.insert(name, Release { position })
 }
 
 // Each page, with the figures that it shows.

@@ -10,7 +10,7 @@ import ./chains { Languages }
 // A translator's place on a language's team.
 pub data Seat {}
 
-// `position` counts the releases that were added before this one.
+// `position` counts the releases that are earlier than this one.
 pub data Release { position: Size }
 
 // A place for a screenshot in one release's manual, with the distinct pages that show it.
@@ -96,11 +96,45 @@ pub spec fn State.has_ordered_releases(self) -> Bool {
   }
 }
 
+pub fn State.releases_in_order(self) -> List<Text> {
+  @releases.all().to_list().sorted_by(((_, release)) => release.position).map(((name, _)) => name)
+}
+
+// Whether these releases all exist, and each is earlier than the next.
+fn State.lists_in_order(self, names: [Text]) -> Bool {
+  positions = names.filter_map(name => @releases.get(name)?.position)
+  positions.is_sorted() and Set.of(positions).size == names.size
+}
+
+// Whether each release of `before` is still there, and any two of them compare as they did.
+pub spec fn State.keeps_order_of(self, before: State) -> Bool {
+  every a: Text, b: Text {
+    if before.releases.row(a) is some(first) and before.releases.row(b) is some(second) {
+      @releases.row(a) is some(first_now)
+        and @releases.row(b) is some(second_now)
+        and (first_now.position < second_now.position) == (first.position < second.position)
+    }
+  }
+}
+
 // Whether each picture was taken in a release that exists.
 pub spec fn State.has_dated_pictures(self) -> Bool {
   every key: (Text, Text, Text) {
     @pictures.row(key) is none or @releases.row(key.2) is not none
   }
+}
+
+// Whether each bar is on the list of a release that exists.
+pub spec fn State.has_dated_bars(self) -> Bool {
+  every key: (Text, Text) { @bars.row(key) is none or @releases.row(key.0) is not none }
+}
+
+// Whether this is `before` with, at most, some new releases that have no pictures or bars yet.
+pub spec fn State.only_adds_releases_to(self, before: State) -> Bool {
+  identical(self, State { ..before, releases: @releases })
+    and @keeps_order_of(before)
+    and before.has_dated_pictures()
+    and before.has_dated_bars()
 }
 
 // Takes a removed member off their teams, whose pictures stay. The library calls it as that member.
@@ -141,10 +175,10 @@ pub State is saved_state.Stored {
     kept_own_team = tx.keeps_rule("only a language's team changes its pictures", only_own_team)
     proved require kept_own_team
 
-    // Pictures are ranked by their releases' positions, so a release has to stay where it is.
+    // Pictures are ranked by their releases' order. This is proved below, as `keeps_order_of`.
     releases_stay = releases.all_old_rows(before.releases, _ => false)
-    kept_releases_stay = tx.keeps_rule("a release is never moved or removed", releases_stay)
-    proved require kept_releases_stay
+      or after.lists_in_order(before.releases_in_order())
+    tx.guard_rule("releases are never reordered or removed", releases_stay)
 
     adds_no_language = languages.all_changes(before.languages, (_, was, _) => was is not none)
     fallbacks_stay = languages.all_changes(before.languages, (_, was, now) => {
@@ -155,11 +189,14 @@ pub State is saved_state.Stored {
       tx.keeps_rule("adding a language replaces no fallback", adds_no_language or fallbacks_stay)
     proved require kept_fallbacks
 
-    // Each of these is true of a new server, and no route can make it false.
     if not tx.skips_proof {
+      proved require after.keeps_order_of(before)
+
+      // Each of these is true of a new server, and no route can make it false.
       proved require if chains.has_no_loops(before.languages) { chains.has_no_loops(languages) }
       proved require if before.has_ordered_releases() { after.has_ordered_releases() }
       proved require if before.has_dated_pictures() { after.has_dated_pictures() }
+      proved require if before.has_dated_bars() { after.has_dated_bars() }
     }
   }
 }
@@ -173,3 +210,5 @@ pub proof fn new_state_has_no_loops() {
 pub proof fn new_state_has_ordered_releases() { claim State {}.has_ordered_releases() }
 
 pub proof fn new_state_has_dated_pictures() { claim State {}.has_dated_pictures() }
+
+pub proof fn new_state_has_dated_bars() { claim State {}.has_dated_bars() }

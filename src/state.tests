@@ -11,6 +11,7 @@ fn sample() -> State {
   for tag in ["de", "fr"] { state.languages.put(tag, Language { name: tag }) }
   state.languages.put("de-AT", Language { name: "de-AT", fallback: "de" })
   state.releases.put("46", Release { position: 0 })
+  state.releases.put("47", Release { position: 1 })
   state.seats.put(("de", "ann"), Seat {})
   state.seats.put(("fr", "bo"), Seat {})
   state.pictures.put(("de", "menu", "46"), picture("old"))
@@ -46,9 +47,13 @@ test "only a coordinator changes what's barred" {
   expect only_coordinators_may(state => state.bars.remove(("46", "wipe")))
 }
 
-test "not even a coordinator moves or removes a release" {
-  expect not is_allowed("cora", state => state.releases.put("46", Release { position: 1 }))
+test "not even a coordinator reorders or removes releases, though one may go between two" {
+  expect not is_allowed("cora", state => state.releases.put("46", Release { position: each(1, 2) }))
   expect not is_allowed("cora", state => state.releases.remove("46"))
+  expect only_coordinators_may(state => {
+    state.releases.put("47", Release { position: 2 })
+    state.releases.put("46.1", Release { position: 1 })
+  })
 }
 
 test "a change that adds a language may give another a fallback, but not replace or remove one" {

@@ -397,3 +397,29 @@ pub fn choose(
 
   none
 }
+
+// Adding a release changes neither which language supplies another's stopgap, nor which picture.
+pub proof fn outlast_new_release(was: State, now: State, release: Text) {
+  require now.only_adds_releases_to(was), was.releases.has(release)
+  claim every chain: List<Text>, figure: Text, source: Text? {
+    if is_source(was, release, chain, figure, source) {
+      is_source(now, release, chain, figure, source)
+    }
+  }
+
+  claim every language: Text, figure: Text, taken_in: Text {
+    if wins(was, release, language, figure, taken_in) {
+      wins(now, release, language, figure, taken_in)
+    }
+  }
+
+  prove every language: Text, figure: Text, taken_in: Text {
+    qualifies(now, release, language, figure, taken_in)
+      == qualifies(was, release, language, figure, taken_in)
+  }
+
+  prove every language: Text, figure: Text {
+    choice.has_current(now, release, language, figure)
+      == choice.has_current(was, release, language, figure)
+  }
+}

@@ -171,10 +171,15 @@ def judge_longest_history():
     ids = [f"m{n}" for n in range(SHOWN)]
     query = "&".join(f"message={id}" for id in ids)
     releases = [f"h{n}" for n in range(RELEASES - len(call("GET", "/releases")["releases"]))]
+    call("POST", "/releases", {"name": releases[0]}, 201)
+    for release in reversed(releases[1:]):  # Each of these moves all that came before it.
+        call("POST", "/releases", {"name": release, "after": releases[0]}, 201)
+    assert call("POST", "/releases", {"name": "more", "after": "1"}, 409)["error"] == "too_many"
+    assert call("GET", "/releases")["releases"][-len(releases) :] == releases
+
     for release in releases:
         edition = f"/releases/{release}/languages/es"
         messages = {id: "usual" for id in ids} | {ids[-1]: "new" if release == releases[-1] else "usual"}
-        call("POST", "/releases", {"name": release}, 201)
         call("PUT", f"/releases/{release}/pages", {"pages": {"intro": ["bar"]}}, 204)
         call("PUT", f"{edition}/messages", {"messages": messages}, 204)
         if release != releases[-1]:
