@@ -1,9 +1,13 @@
 // Steps that the scenes share. A scene runs the real server on a simulated network, disk and clock.
 import json
-import server/scenarios { Reply, TestClient, anonymous, as_user }
+import server/scenarios { Reply, TestClient, anonymous, as_user, start }
 import ./main
 
 pub const admin_settings: List<Text> = ["ADMIN_NAME=admin", "ADMIN_PASSWORD=admin password"]
+
+pub fn restart_with_admin(name: Str) {
+  start(["ADMIN_NAME={name}", "ADMIN_PASSWORD={name} password"])
+}
 
 pub fn sign_up(name: Str) -> TestClient {
   as_user(name).with_login(anonymous().post("/join", "name={name}&password={name}+password", :form))
