@@ -1,3 +1,4 @@
+import server/scenarios { TestClient }
 import server/scenarios
 import ./main
 import ./scenes { log_in, post_release, sign_up }
@@ -17,5 +18,102 @@ test "a new administrator stops an earlier one whose account was stolen" {
     expect root.delete("/coordinators/admin").status() == 204
     expect post_release(thief, "46").status() == 403
     expect thief.put("/coordinators/admin", "").status() == 403
+  })
+}
+
+// Cora signs up by herself, so the operator can't make her an administrator.
+type Person = admin | root | third | fourth | cora
+
+type Step =
+  | restart_with(Person)
+  | appoint(by: Person, Person)
+  | dismiss(by: Person, Person)
+  | leave(Person)
+
+// A plain model of who may do what. An administrator is a coordinator too.
+data Roster {
+  used: List<Person> = [],
+  clients: Map<Person, TestClient> = Map(),  // for those who have an account
+  coordinators: Set<Person> = Set(),
+  administrators: List<Person> = [],  // in the order that the operator added them
+}
+
+fn Roster.add_administrator(edit self, person: Person) {
+  @used.push(person)
+  @clients[person] = log_in(person.name)
+  @coordinators.add(person)
+  @administrators.push(person)
+}
+
+fn Roster.take_rights(edit self, person: Person) {
+  _ = @coordinators.swap_remove(person)
+  @administrators.retain(other => other != person)
+}
+
+// Returns the status for `by`'s request about `person`, if an administrator `may` make it.
+fn Roster.status_for(self, by: Person, person: Person, may: Bool) -> Int {
+  if not @administrators.has(by) { return 403 }
+  if not @clients.has(person) { 404 } else if may { 204 } else { 403 }
+}
+
+fn Roster.take_step(edit self, step: Step) {
+  match step {
+    :restart_with(person) => {
+      scenes.restart_with_admin(person.name)
+      if not @used.has(person) { @add_administrator(person) }
+    }
+    :appoint(by, person) => if @clients.has(by) {
+      status = @clients[by].put("/coordinators/{person.name}", "").status()
+      expect status == @status_for(by, person, not @administrators.has(person))
+      if status == 204 { @coordinators.add(person) }
+    }
+    :dismiss(by, person) => if @clients.has(by) {
+      from_caller_on = @administrators[(@administrators.find(by) else 0)..]
+      status = @clients[by].delete("/coordinators/{person.name}").status()
+      expect status == @status_for(by, person, not from_caller_on.has(person))
+      if status == 204 { @take_rights(person) }
+    }
+    :leave(person) => if @clients.swap_remove(person) is some(client) {
+      expect client.call("DELETE", "/me", "\{\"password\":\"{person.name} password\"}").status()
+        == 204
+      @take_rights(person)
+    }
+  }
+}
+
+// Each request here changes nothing, and gets 404 just if its caller has the right to make it.
+fn Roster.check(self) {
+  for person, client in @clients {
+    expect client.get("/languages/de/team").status()
+      == if @coordinators.has(person) { 404 } else { 403 }
+    expect client.delete("/coordinators/nobody").status()
+      == if @administrators.has(person) { 404 } else { 403 }
+  }
+}
+
+test "just the later administrators can take one's rights, however they come and go" (
+  opening: [Person; 3],
+  steps: [Step; 20],
+) {
+  set_time_limit(2m)
+  with_server(() => {
+    var roster = Roster { used: [:cora] }
+    roster.clients[:cora] = sign_up("cora")
+    roster.add_administrator(:admin)
+    for person in opening { roster.take_step(:restart_with(person)) }
+    for step in steps {
+      roster.take_step(step)
+      roster.check()
+    }
+
+    // Whatever went before, one more administrator can dismiss everybody.
+    scenes.restart_with_admin("last")
+    last = log_in("last")
+    for person in roster.clients.keys() {
+      expect last.delete("/coordinators/{person.name}").status() == 204
+      roster.take_rights(person)
+    }
+
+    roster.check()
   })
 }
