@@ -31,6 +31,7 @@
 12. Adding a language never changes a fallback that another language already has.
 13. A request that's refused adds no language and changes no fallback.
 14. Adding a release never changes the order of the others, or what their manuals get.
+15. An administrator is only dismissed by a later one.
 
 ## Other rules that a user would notice
 - Texts are compared byte for byte, and a substitute is judged by its own language's table.
@@ -87,6 +88,13 @@
 - Anyone may read, even about releases that aren't out yet.
 - Anyone may sign up, which gives no rights. A coordinator has to join a team to change its pictures.
   One who is dismissed stays on their teams until they're removed.
+- Each `ADMIN_NAME` is tried once. If a member has that name then, no administrator is added.
+- A dismissed administrator is an ordinary member, even after a restart with their `ADMIN_NAME`.
+  Appointing someone who is an administrator gets 403 `outranked`, whoever asks.
+- Administrators who were stored before one could be dismissed can't dismiss each other, but any new
+  one can dismiss them all.
+- The `role` in a login's reply is 0 for a member, 1 for a coordinator, and 2 or more for an
+  administrator. A later administrator's is higher.
 - A member's name may be an e-mail address. No name is verified, so it doesn't show who signed up.
 - The last administrator may delete their account. Nobody can then appoint or dismiss a coordinator
   until the operator adds another, as README.md says.

@@ -16,8 +16,10 @@ picture that's labeled as one.
     ADMIN_NAME=admin ADMIN_PASSWORD='a long password' tmp/main
 
 It listens on `HOST` and `PORT` (127.0.0.1:8080), and keeps its data in `DATA` (data/). The first
-start makes the administrator, who is also a coordinator. If that account is lost or deleted, start
-the server with an `ADMIN_NAME` that hasn't been used. With any PNG as menu.png:
+start makes the administrator, who is also a coordinator. If that account is lost, deleted or stolen,
+start the server with an `ADMIN_NAME` that hasn't been used. That adds another administrator, who can
+dismiss any earlier one by `DELETE /coordinators/:name`. The dismissed account stays on its teams, and
+the coordinators whom it appointed stay too, so remove those as well. With any PNG as menu.png:
 
 ```sh
 api=http://127.0.0.1:8080
@@ -118,7 +120,7 @@ A stopgap is still outdated, so its figure stays on the retake list.
 |-|-|-|
 | `POST /join`, `POST /login` | anyone | Takes `name` and `password`, and gives a bearer `token` |
 | `POST /logout`, `DELETE /me` | a member | Ends the session, or deletes the account given its `password` |
-| `PUT`, `DELETE /coordinators/:name` | the administrator | Appoints or dismisses a coordinator |
+| `PUT`, `DELETE /coordinators/:name` | an administrator | Appoints or dismisses a coordinator. `DELETE` also dismisses an earlier administrator, and gets 403 for oneself or a later one |
 | `POST /languages` | a coordinator | `{"tag", "name", "fallback"?}`. The fallback defaults to its base. The reply has its `chain`, and the tags that it `adopted`, sorted by bytes |
 | `PUT`, `DELETE /languages/:language/fallback` | a coordinator | `{"fallback"}`. A loop gets 409 |
 | `GET /languages/:language/team` | a coordinator | The translators' names |
@@ -243,13 +245,15 @@ The server also checks the parts of rules 5, 10, 12 and 14 in that last list at 
   Whatever fails, a language is saved with all its links or not at all.
 - That `GET /releases` lists them in their order, and that an unknown `after` is refused. Whatever
   fails, a release is added in its place or not at all.
+- (15) Who appoints and dismisses whom. src/teams.tests compares that with a plain model, over drawn
+  histories of administrators.
 - (7) Under crashes, power loss and a full disk, an upload of a picture, a table, pages or a barred
   list is saved whole or not at all, and is kept once acknowledged.
 - Races: a download with a replacement or a removal that moves it to another language, uploads with
   each other, an upload with its sender's dismissal or a table's correction, new releases with each
   other, and a new language with other new ones or with changes of fallback.
 - That an upload with a misspelled parameter is refused; that a team's valid upload gets as far as
-  being saved; that a valid new language is accepted, and a fallback unless it would loop; who appoints coordinators; that a
+  being saved; that a valid new language is accepted, and a fallback unless it would loop; that a
   team gets and loses the member whom a coordinator named; which tags are accepted; the order of a
   manifest's figures and of a retake's pages; that other refusals come before `outdated_file`; a
   barred list's limit and repeats, and reading it back; and reviews.

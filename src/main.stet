@@ -55,7 +55,8 @@ fn main() {
   // Check the settings first, since opening the data may upgrade it, and that can't be undone.
   http_config.validate(host)
   with saved_state.Store = saved_state_disk.open(database, store_options) {
-    members.add_admin_from_env("ADMIN_NAME", "ADMIN_PASSWORD", database, access.administrator_role)
+    role = access.next_administrator_role(database.members())
+    members.add_admin_from_env("ADMIN_NAME", "ADMIN_PASSWORD", database, role)
     cores.each(config.core_count(port), _ => {
       http.serve(
         host,

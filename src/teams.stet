@@ -2,7 +2,7 @@
 import error
 import json { Json }
 import server/http { Request, Response, Staff }
-import server/members
+import server/members { Member }
 import server/saved_state { Tx }
 import server/verbs { Verbs }
 import ./access
@@ -19,10 +19,9 @@ pub fn add_routes(edit router: http.Router<Text>) {
 
 // `by_name` skips a name with an @ until it's confirmed as an address, which never happens here,
 // since the service sends no mail. Like any name, it only says which account is meant.
-fn member_id(tx: Tx, name: Str) -> Text {
-  member = tx.members.any_by_name(name)
+fn find_member(tx: Tx, name: Str) -> Member {
+  tx.members.any_by_name(name)
     else fail error.new(404, "Nobody has that name.", code: "unknown_member")
-  member.id
 }
 
 fn appoint(caller: Staff<Text>, request: Request, name: Str) -> Response {
@@ -36,7 +35,9 @@ fn dismiss(caller: Staff<Text>, request: Request, name: Str) -> Response {
 fn set_role(caller: Staff<Text>, request: Request, name: Str, role: Int) -> Response {
   database.write(request, caller, (_, tx) => {
     access.require_administrator(tx)
-    members.set_role(edit tx, member_id(tx, name), role, members.as_staff(caller), database)
+    member = find_member(tx, name)
+    if role == access.coordinator_role { access.require_appointable(member) }
+    members.set_role(edit tx, member.id, role, members.as_staff(caller), database)
     http.empty(204)
   })
 }
@@ -57,7 +58,7 @@ fn list_team(_: Staff<Text>, request: Request, language: Tag) -> Team {
 fn add_translator(caller: Staff<Text>, request: Request, language: Tag, name: Str) -> Response {
   database.write(request, caller, (state, tx) => {
     state.require_language(language)
-    state.seats.put((language, member_id(tx, name)), Seat {})
+    state.seats.put((language, find_member(tx, name).id), Seat {})
     http.empty(204)
   })
 }
@@ -65,7 +66,7 @@ fn add_translator(caller: Staff<Text>, request: Request, language: Tag, name: St
 fn remove_translator(caller: Staff<Text>, request: Request, language: Tag, name: Str) -> Response {
   database.write(request, caller, (state, tx) => {
     state.require_language(language)
-    state.seats.remove((language, member_id(tx, name)))
+    state.seats.remove((language, find_member(tx, name).id))
     http.empty(204)
   })
 }

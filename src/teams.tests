@@ -1,3 +1,4 @@
+import tasks
 import server/scenarios { TestClient }
 import server/scenarios
 import ./main
@@ -21,7 +22,20 @@ test "a new administrator stops an earlier one whose account was stolen" {
   })
 }
 
-// Cora signs up by herself, so the operator can't make her an administrator.
+test "when two administrators dismiss each other at once, the later one wins" {
+  with_server(() => {
+    scenes.restart_with_admin("root")
+    (names, clients) = (["admin", "root"], [log_in("admin"), log_in("root")])
+    statuses = simulate(only: [], () => {
+      tasks.map_index(2, i => clients[i].delete("/coordinators/{names[1 - i]}").status())
+    })
+
+    expect statuses == [403, 204]
+    expect clients.map(client => post_release(client, "46").status()) == [403, 201]
+  })
+}
+
+// Cora signs up by herself, so the operator can't use her name unless she has left.
 type Person = admin | root | third | fourth | cora
 
 type Step =
@@ -32,14 +46,13 @@ type Step =
 
 // A plain model of who may do what. An administrator is a coordinator too.
 data Roster {
-  used: List<Person> = [],
+  used: List<Person> = [],                   // the names that the operator has tried
   clients: Map<Person, TestClient> = Map(),  // for those who have an account
   coordinators: Set<Person> = Set(),
   administrators: List<Person> = [],  // in the order that the operator added them
 }
 
 fn Roster.add_administrator(edit self, person: Person) {
-  @used.push(person)
   @clients[person] = log_in(person.name)
   @coordinators.add(person)
   @administrators.push(person)
@@ -60,7 +73,8 @@ fn Roster.take_step(edit self, step: Step) {
   match step {
     :restart_with(person) => {
       scenes.restart_with_admin(person.name)
-      if not @used.has(person) { @add_administrator(person) }
+      if not @used.has(person) and not @clients.has(person) { @add_administrator(person) }
+      @used.push(person)
     }
     :appoint(by, person) => if @clients.has(by) {
       status = @clients[by].put("/coordinators/{person.name}", "").status()
@@ -97,7 +111,7 @@ test "just the later administrators can take one's rights, however they come and
 ) {
   set_time_limit(2m)
   with_server(() => {
-    var roster = Roster { used: [:cora] }
+    var roster = Roster { used: [:admin] }
     roster.clients[:cora] = sign_up("cora")
     roster.add_administrator(:admin)
     for person in opening { roster.take_step(:restart_with(person)) }
