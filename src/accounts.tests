@@ -1,4 +1,5 @@
-import server/scenarios { anonymous }
+import json
+import server/scenarios { anonymous, wait }
 import ./main
 import ./scenes { sign_up }
 
@@ -14,5 +15,31 @@ test "just after logging in, a wrong password or none doesn't delete the account
     expect ann.call("DELETE", "/me", `{"password":"not the password"}`).status() == 403
     expect admin.delete("/me").status() == 403
     expect admin.put("/coordinators/ann", "").status() == 204
+  })
+}
+
+type Age = Int where 0 <= it <= 1_200  // in seconds
+
+test "only its own password deletes an account, however old the session is" (
+  age: Age,
+  guess: Text,
+) {
+  with_server(() => {
+    _ = sign_up("bo")
+    (name, client) = if each(true, false) {
+      ("ann", sign_up("ann"))
+    } else {
+      ("admin", scenes.log_in("admin"))
+    }
+
+    wait(Duration.from_seconds(age))
+    right = json.object().put("password", "{name} password").finish()
+    wrong = json.object().put("password", "{name} password {guess}").finish()
+    for body in ["", `{}`, `{"password":""}`, `{"password":"bo password"}`, wrong] {
+      expect (body, client.call("DELETE", "/me", body).status()) == (body, 403)
+    }
+
+    expect client.call("DELETE", "/me", right).status() == 204
+    expect anonymous().post("/login", "name={name}&password={name}+password", :form).status() == 401
   })
 }

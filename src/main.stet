@@ -27,6 +27,9 @@ import ./state { database }
 claim never uses attachments.show except [pictures.send]
 claim never uses attachments.send
 
+// No route deletes an account but the one that asks for its password.
+claim never uses members.remove_account except [accounts.leave]
+
 const store_options = saved_state.Options { files: pictures.team_quota }
 
 fn add_routes(edit router: http.Router<Text>) {
