@@ -32,6 +32,7 @@
 13. A request that's refused adds no language and changes no fallback.
 14. Adding a release never changes the order of the others, or what their manuals get.
 15. An administrator is only dismissed by a later one.
+16. No account is deleted without its password.
 
 ## Other rules that a user would notice
 - Texts are compared byte for byte, and a substitute is judged by its own language's table.

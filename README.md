@@ -119,7 +119,7 @@ A stopgap is still outdated, so its figure stays on the retake list.
 | Route | Who | What |
 |-|-|-|
 | `POST /join`, `POST /login` | anyone | Takes `name` and `password`, and gives a bearer `token` |
-| `POST /logout`, `DELETE /me` | a member | Ends the session, or deletes the account given its `password` |
+| `POST /logout`, `DELETE /me` | a member | Ends the session, or deletes the account given its `password`. A wrong one or none gets 403 |
 | `PUT`, `DELETE /coordinators/:name` | an administrator | Appoints or dismisses a coordinator. `DELETE` also dismisses an earlier administrator, and gets 403 for oneself or a later one |
 | `POST /languages` | a coordinator | `{"tag", "name", "fallback"?}`. The fallback defaults to its base. The reply has its `chain`, and the tags that it `adopted`, sorted by bytes |
 | `PUT`, `DELETE /languages/:language/fallback` | a coordinator | `{"fallback"}`. A loop gets 409 |
@@ -247,6 +247,8 @@ The server also checks the parts of rules 5, 10, 12 and 14 in that last list at 
   fails, a release is added in its place or not at all.
 - (15) Who appoints and dismisses whom. src/teams.tests compares that with a plain model, over drawn
   histories of administrators.
+- (16) `DELETE /me` needs the right password, at any age of the session. The compiler checks that no
+  other route deletes an account.
 - (7) Under crashes, power loss and a full disk, an upload of a picture, a table, pages or a barred
   list is saved whole or not at all, and is kept once acknowledged.
 - Races: a download with a replacement or a removal that moves it to another language, uploads with

@@ -305,6 +305,9 @@ fn set_up_team(name: Str) -> Customer {
   expect admin.put("/coordinators/{name}-deputy", "").status() == 204
   expect admin.delete("/coordinators/{name}-deputy").status() == 204
 
+  guest = add_translator(admin, language, "{name}-guest")
+  expect guest.call("DELETE", "/me", "password={name}-guest+password", :form).status() == 204
+
   edition = "/releases/{release}/languages/{language}"
   for picture in ["menu?message=open&confirm=true", "dock?textless=true"] {
     expect put_picture(translator, "{edition}/pictures/{picture}", name).status() == 201
