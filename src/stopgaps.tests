@@ -28,6 +28,16 @@ test "a release that lists a message only bars a picture whose wording it doesn'
   })
 }
 
+test "a bar reaches a language that only rewords the message in a later release" {
+  with_project(project => {
+    project.take_picture("1", "ca", "menu", "message=open")
+    expect set_barred(project.admin, "2", ["open"]).status() == 204
+    project.reword("3", "ca", "open")
+    expect menu_barred_by("2") == "null" and menu_barred_by("3") == `"2"`
+    expect anonymous().get("/releases/3/languages/ca/figures/menu?stopgap=true").status() == 404
+  })
+}
+
 test "a stopgap is labeled as a picture is, with its changes, and its url outlasts a bar" {
   with_project(project => {
     project.take_picture("1", "es", "applet", "message=save&message=quit&message=open")
