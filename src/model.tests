@@ -111,8 +111,10 @@ fn Model.changes(self, release: Release, shot: Shot) -> List<Message> {
 
 fn Model.barred_by(self, release: Release, shot: Shot) -> Release? {
   @releases.last_where(by => {
-    @place(shot.release) <= @place(by) <= @place(release)
-      and @barred[by].any(id => @changes(by, shot).has(id) and @changes(release, shot).has(id))
+    listed = @changes(release, shot).filter(id => @barred[by].has(id))
+    if @place(by) > @place(release) { return false }
+    if by == shot.release { return listed.any(id => @changes(by, shot).has(id)) }
+    @place(shot.release) < @place(by) and not listed.is_empty()
   })
 }
 

@@ -386,6 +386,15 @@ pub fn choose(
     }
   }
 
+  // Nor any that was barred since the picture was taken.
+  claim if result is some(stopgap) {
+    every by: Text {
+      if position_of(state, stopgap.choice.taken_in) < position_of(state, by) <= position_of(state, release) {
+        every id in stopgap.changes { state.bars.row((by, id)) is none }
+      }
+    }
+  }
+
   for at, language in chain {
     invariant is_true(memo, state, release)
     invariant every nearer in 0..at { not has_qualified(state, release, chain[nearer], figure) }
