@@ -33,6 +33,8 @@
 14. Adding a release never changes the order of the others, or what their manuals get.
 15. An administrator is only dismissed by a later one.
 16. No account is deleted without its password.
+17. A stopgap never has a change in a message that's barred by a release after its own, up to the
+    requested one.
 
 ## Other rules that a user would notice
 - Texts are compared byte for byte, and a substitute is judged by its own language's table.
@@ -46,8 +48,9 @@
   superseded nor barred there. The first language along the chain that has one supplies it. Among
   that language's, the fewest changes win, and then the latest release.
 - A release bars a picture if it's no earlier than the picture's and no later than the requested one,
-  and its list has an id that's among the picture's changes both there and in the requested release.
-  Bars only affect stopgaps.
+  and its list has an id that's among the picture's changes in the requested release. If the picture
+  was taken in the barring release, the id has to be among its changes there too. Bars only affect
+  stopgaps.
 - A manifest's `url` keeps giving its file after a table is corrected or the picture is barred, so a
   build gets just what its manifest listed.
 - Only a figure's download with `stopgap=true` has a `Picture-Status`. With `stopgap=false` or by a

@@ -112,6 +112,10 @@ curl -X PUT $api/releases/47/barred -H "$admin" --json '{"messages":["save"]}'
 
 A stopgap is still outdated, so its figure stays on the retake list.
 
+A bar covers every picture that was taken before its release, even in a language that only rewords the
+message later. But old wording in a picture that's taken in that release or a later one may escape,
+unless the release that rewords it lists the id again.
+
 ## Routes
 
 `…` stands for `/releases/:release/languages/:language`. An error is `{"error": code, "message": text}`.
@@ -195,6 +199,8 @@ Which picture is chosen, by a manifest or by a download of `…/figures/:figure`
 - The stopgap comes from the first language that has a picture which qualifies. Among that
   language's, the fewest changes win, and then the latest release.
 - A stopgap always has a change, and never in a message that the requested release lists as barred.
+- (17) Nor does it have one in a message that's listed by any release after its own, up to the
+  requested one.
 - While nothing changes, a download chooses the very picture or stopgap that the manifest lists, and
   finds none just when the manifest has none.
 
@@ -231,7 +237,7 @@ The server also checks the parts of rules 5, 10, 12 and 14 in that last list at 
   send as JSON, or a file to send. They're about the functions that save and look up. That a route
   does nothing more to what those save or find is only tested.
 - They're about requests that finish. They don't rule out a panic, or a refusal for a limit or a quota.
-- The rules on loops and on releases are proved from an empty store. Nothing checks data that was
+- The rules on loops and on releases are proved from an empty store, and so is what rests on them. Nothing checks data that was
   written some other way.
 
 ## What's only tested

@@ -1,7 +1,8 @@
 #!/usr/bin/env python3
 """Asks for the heaviest stopgaps: 5,000 figures with 200 changes each, behind 999 full barred lists.
 
-Each list names all that the pictures show, but only the last release rewords it, so none bars them.
+Each list names all that the pictures show, but only the last release rewords it. So they don't bar
+the pictures from the release before that one.
 It takes over a minute. Run `stet build`, and then `slow/many_stopgaps.py tmp/main`.
 """
 import json
@@ -46,7 +47,7 @@ def set_up():
     barred = SHOWN + [f"{n:03}".ljust(512, "y") for n in range(800)]
     for release in range(LAST + 1):
         edition = f"/releases/{release}/languages/de"
-        figures = FIGURES if release in (0, LAST) else FIGURES[:1]
+        figures = FIGURES if release in (LAST - 1, LAST) else FIGURES[:1]
         call("POST", "/releases", {"name": str(release)})
         call("PUT", f"/releases/{release}/pages", {"pages": {"intro": figures}})
         call("PUT", f"{edition}/messages", {"messages": dict.fromkeys(SHOWN, str(release == LAST))})
@@ -58,7 +59,8 @@ def set_up():
 
 def check_reads():
     assert read("figures/f0?stopgap=true") == PNG
-    assert [p["barred_by"] for p in json.loads(read("figures/f0/review"))["pictures"]] == [None] * LAST
+    pictures = json.loads(read("figures/f0/review"))["pictures"]
+    assert [p["barred_by"] for p in pictures] == [None] + [str(LAST - 1)] * (LAST - 1)
     assert [r["stopgap"] for r in json.loads(read("retakes"))["retakes"]] == ["de"] * len(FIGURES)
     figures = json.loads(read("manifest"))["figures"]
     assert [f["stopgap"]["changes"] for f in figures] == [SHOWN] * len(FIGURES)

@@ -6,7 +6,8 @@ spec fn differs(state: State, release: Text, language: Text, shown: Message) -> 
   state.messages.row((release, language, shown.id)) != some(shown.text)
 }
 
-// Whether release `by` bars, in this one, a picture that was taken in `taken_in`.
+// Whether release `by` bars, in this one, a picture that was taken in `taken_in`. A picture's own
+// release only bars wording that its table no longer has.
 spec fn bars(
   state: State,
   release: Text,
@@ -18,8 +19,9 @@ spec fn bars(
   position_of(state, taken_in) <= position_of(state, by) <= position_of(state, release)
     and any shown in picture.wording {
       state.bars.row((by, shown.id)) is not none
-        and differs(state, by, language, shown)
         and differs(state, release, language, shown)
+        and (position_of(state, taken_in) < position_of(state, by)
+          or differs(state, taken_in, language, shown))
     }
 }
 
@@ -29,49 +31,22 @@ fn is_changed(state: State, release: Text, language: Text, shown: Message) -> Bo
   state.messages.get((release, language, shown.id)) != some(shown.text)
 }
 
-// Of the releases that list a message, up to the requested one: the latest, and the latest whose
-// text for it differs from that one's. No picture can agree with both, so the rest don't matter.
-pub data Listers { latest: Text, other: Text? }
-
 spec fn is_lister(state: State, release: Text, id: Text, name: Text) -> Bool {
   state.bars.row((name, id)) is not none and position_of(state, name) <= position_of(state, release)
 }
 
-spec fn are_listers(
-  found: Listers?,
-  state: State,
-  release: Text,
-  language: Text,
-  id: Text,
-) -> Bool {
-  listers = found else return every name: Text { not is_lister(state, release, id, name) }
-  text = state.messages.row((listers.latest, language, id))
-  is_lister(state, release, id, listers.latest)
-    and (if listers.other is some(other) {
-      is_lister(state, release, id, other) and state.messages.row((other, language, id)) != text
-    })
-    and every name: Text {
-      if is_lister(state, release, id, name) {
-        position_of(state, name) <= position_of(state, listers.latest)
-          and (state.messages.row((name, language, id)) == text
-            or (listers.other is some(other)
-              and position_of(state, name) <= position_of(state, other)))
-      }
+// Whether `found` is the latest release, up to this one, that lists the message. It's none if no
+// such release does.
+spec fn is_latest_lister(found: Text?, state: State, release: Text, id: Text) -> Bool {
+  (if found is some(latest) { is_lister(state, release, id, latest) }) and every name: Text {
+    if is_lister(state, release, id, name) {
+      found is some(latest) and position_of(state, name) <= position_of(state, latest)
     }
+  }
 }
 
-// Returns the releases that list a message, up to this one, with the latest first.
-fn listers_of(state: State, release: Text, id: Text) -> List<Text> {
-  claim every name in result { is_lister(state, release, id, name) }
-  claim every name: Text {
-    if is_lister(state, release, id, name) { result.has(name) }
-  }
-
-  claim every j in 0..result.size {
-    every i in 0..j {
-      position_of(state, result[j]) <= position_of(state, result[i])
-    }
-  }
+fn find_latest_lister(state: State, release: Text, id: Text) -> Text? {
+  claim is_latest_lister(result, state, release, id)
 
   wanted = position(state, release)
   keys = state.bars.all_with_key(it => it.message, id).keys()
@@ -79,69 +54,38 @@ fn listers_of(state: State, release: Text, id: Text) -> List<Text> {
     if is_lister(state, release, id, name) { keys.has((name, id)) }
   }
 
-  var names = List<Text>()
+  var latest: Text? = none
   for at, (name, _) in keys {
-    invariant every kept in names { is_lister(state, release, id, kept) }
+    invariant if latest is some(kept) { is_lister(state, release, id, kept) }
     invariant every i in 0..at {
-      if is_lister(state, release, id, keys[i].0) { names.has(keys[i].0) }
+      if is_lister(state, release, id, keys[i].0) {
+        latest is some(kept) and position_of(state, keys[i].0) <= position_of(state, kept)
+      }
     }
 
-    if position(state, name) <= wanted { names.push(name) }
+    if position(state, latest else name) <= position(state, name) <= wanted { latest = name }
   }
 
-  names.sort_by(name => -position(state, name))
-  names
+  latest
 }
 
-fn find_listers(state: State, release: Text, language: Text, id: Text) -> Listers? {
-  claim are_listers(result, state, release, language, id)
-
-  names = listers_of(state, release, id)
-  latest = try names.first()
-  text = state.messages.get((latest, language, id))
-  for name in names {
-    if state.messages.get((name, language, id)) != text { return Listers { latest, other: name } }
-  }
-
-  Listers { latest, other: none }
-}
-
-// What one read has found out about its release's bars, by language and message. It may ask about
-// a message for thousands of pictures, and 1,000 releases may list it.
-pub type Memo = Map<(Text, Text), Listers?>
+// Each message's latest lister, as far as one read has looked them up. It may ask about a message
+// for thousands of pictures, and 1,000 releases may list it.
+pub type Memo = Map<Text, Text?>
 
 pub spec fn is_true(memo: Memo, state: State, release: Text) -> Bool {
-  every language: Text, id: Text {
-    if memo.get((language, id)) is some(found) { are_listers(found, state, release, language, id) }
+  every id: Text {
+    if memo.get(id) is some(found) { is_latest_lister(found, state, release, id) }
   }
 }
 
-// Returns the latest release, up to this one, that lists the message and doesn't word it as shown.
-fn latest_against(
-  state: State,
-  edit memo: Memo,
-  release: Text,
-  language: Text,
-  shown: Message,
-) -> Text? {
+fn latest_lister(state: State, edit memo: Memo, release: Text, id: Text) -> Text? {
   proved require is_true(memo, state, release)
   claim is_true(memo, state, release)
-  claim if result is some(by) {
-    is_lister(state, release, shown.id, by) and differs(state, by, language, shown)
-  }
+  claim is_latest_lister(result, state, release, id)
 
-  claim every name: Text {
-    if is_lister(state, release, shown.id, name) and differs(state, name, language, shown) {
-      result is some(by) and position_of(state, name) <= position_of(state, by)
-    }
-  }
-
-  if state.bars.count_by(it => it.message, shown.id) == 0 { return none }
-  listers = try memo.get_or_insert_by((language, shown.id), () => {
-    find_listers(state, release, language, shown.id)
-  })
-
-  if is_changed(state, listers.latest, language, shown) { listers.latest } else { listers.other }
+  if state.bars.count_by(it => it.message, id) == 0 { return none }
+  memo.get_or_insert_by(id, () => find_latest_lister(state, release, id))
 }
 
 // Returns the latest release that bars the picture in this one.
@@ -165,15 +109,18 @@ pub fn barred_by(state: State, edit memo: Memo, release: Text, chosen: Choice) -
         done = chosen.picture.wording[i]
         if is_lister(state, release, done.id, name)
             and position_of(state, chosen.taken_in) <= position_of(state, name)
-            and differs(state, name, chosen.language, done)
-            and differs(state, release, chosen.language, done) {
+            and differs(state, release, chosen.language, done)
+            and (position_of(state, chosen.taken_in) < position_of(state, name)
+              or differs(state, chosen.taken_in, chosen.language, done)) {
           latest is some(by) and position_of(state, name) <= position_of(state, by)
         }
       }
     }
 
-    by = latest_against(state, edit memo, release, chosen.language, shown) else continue
-    if position(state, by) >= position(state, latest else chosen.taken_in)
+    by = latest_lister(state, edit memo, release, shown.id) else continue
+    if position(state, by) < position(state, latest else chosen.taken_in) { continue }
+    is_later = position(state, by) > position(state, chosen.taken_in)
+    if (is_later or is_changed(state, chosen.taken_in, chosen.language, shown))
         and is_changed(state, release, chosen.language, shown) {
       latest = by
     }
@@ -379,8 +326,12 @@ pub fn choose(
   }
 
   // A builder is always told of some old wording, and is never given any that this release bars.
-  claim if result is some(stopgap) {
-    stopgap.changes.size > 0 and every shown in stopgap.choice.picture.wording {
+  claim if result is some(stopgap) { stopgap.changes.size > 0 }
+  claim if result is some(stopgap)
+      and state.has_ordered_releases()
+      and state.has_dated_pictures()
+      and state.releases.row(release) is not none {
+    every shown in stopgap.choice.picture.wording {
       state.bars.row((release, shown.id)) is none
         or state.messages.row((release, stopgap.choice.language, shown.id)) == some(shown.text)
     }
@@ -389,7 +340,9 @@ pub fn choose(
   // Nor any that was barred since the picture was taken.
   claim if result is some(stopgap) {
     every by: Text {
-      if position_of(state, stopgap.choice.taken_in) < position_of(state, by) <= position_of(state, release) {
+      if position_of(state, stopgap.choice.taken_in)
+          < position_of(state, by)
+          <= position_of(state, release) {
         every id in stopgap.changes { state.bars.row((by, id)) is none }
       }
     }

@@ -193,8 +193,8 @@ def judge_longest_history():
     pictures = call("GET", f"{edition}/figures/bar/review")["pictures"]
     assert [p["superseded_by"] for p in pictures] == [None] * (len(releases) - 2) + [releases[-2]]
 
-    # The earlier releases list every message, but don't reword any, so only the last can bar them.
-    assert [p["barred_by"] for p in pictures] == [None] * len(pictures)
+    # The earlier releases list every message, which spares only the latest picture and the textless one.
+    assert [p["barred_by"] for p in pictures] == [None] + [releases[-2]] * (len(pictures) - 2) + [None]
     assert call("GET", f"{edition}/figures/bar?stopgap=true") == PNG
     stopgap = call("GET", f"{edition}/manifest")["figures"][0]["stopgap"]
     assert (stopgap["taken_in"], stopgap["changes"]) == (releases[-2], ids[-1:])
