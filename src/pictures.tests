@@ -60,6 +60,15 @@ test "removing a picture by its url doesn't remove the one that replaced it" {
   })
 }
 
+test "a removal with a misspelled guard is refused, and keeps the picture" {
+  with_german_team((_, ann) => {
+    expect put_picture(ann, "{menu}?message=open", "kept").status() == 201
+    reply = ann.delete("{menu}?sha=00")
+    expect reply.status() == 400 and reply.text_at("error") == "unknown_parameter"
+    expect anonymous().get("{menu}?sha=00").bytes() == png("kept")
+  })
+}
+
 test "nobody outside the team can replace or remove its picture" {
   with_german_team((admin, ann) => {
     expect put_picture(ann, "{menu}?message=open", "ours").status() == 201
