@@ -69,6 +69,45 @@ test "a removal with a misspelled guard is refused, and keeps the picture" {
   })
 }
 
+// Some are near misses, and some are parameters of another route.
+table Parameter | spelling: Str {
+  hash          | "sha256"
+  escaped_hash  | "sha%3256"
+  capitals      | "SHA256"
+  padded        | "sha256%20"
+  brackets      | "sha256%5B%5D"
+  nameless      | ""
+  confirm       | "confirm"
+  message       | "message"
+}
+
+type Query = List<(Parameter, Bool)> where it.size <= 3  // each with whether it has the right hash
+
+test "a picture is only removed if all that the query says is understood, and true" (
+  queries: [Query; 12],
+) {
+  with_german_team((_, ann) => {
+    for query in queries {
+      hash = put_picture(ann, "{menu}?message=open", "kept").text_at("sha256")
+      pairs =
+        query.map(((name, is_right)) => "{name.spelling}={if is_right { hash } else { "00" }}")
+      path = "{menu}?{pairs.join("&")}"
+      reply = ann.delete(path)
+      if query.any(((name, _)) => name is not :hash | :escaped_hash) {
+        expect reply.status() == 400
+      } else {
+        expect reply.status() == match query {
+          [] | [(_, true)] => 204
+          [(_, false)] => 409
+          else => 400
+        }
+      }
+
+      expect anonymous().get(menu).status() == if reply.status() == 204 { 404 } else { 200 }
+    }
+  })
+}
+
 test "nobody outside the team can replace or remove its picture" {
   with_german_team((admin, ann) => {
     expect put_picture(ann, "{menu}?message=open", "ours").status() == 201
