@@ -69,7 +69,8 @@
 - A picture is refused unless its figure is in that release's pages, and its messages are in that
   release's table. It stays if they're dropped later.
 - A picture's upload is refused if its query has any parameter but `message`, `textless` and
-  `confirm`, since a misspelled one would lose a message.
+  `confirm`, since a misspelled one would lose a message. So is a removal with any but `sha256`.
+  Other routes ignore a parameter that they don't know.
 - Every other refusal of an upload comes before `outdated_file`, and `confirm` gets past only that
   one. It takes the values that `textless` does, and is harmless where it isn't needed.
 - While one copy of a file is current, it may be sent again with any messages, since that's how a

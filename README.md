@@ -134,7 +134,7 @@ unless the release that rewords it lists the id again.
 | `PUT /releases/:release/barred` | a coordinator | `{"messages": [id]}` replaces the list of messages whose old wording no stopgap may show, for all languages |
 | `PUT …/messages` | a coordinator | `{"messages": {id: text}}` replaces the whole table |
 | `PUT …/pictures/:figure` | the team | A PNG, JPEG, GIF or WebP, with `?message=ID` for each visible message, or `?textless=true`. An outdated file gets 409 without `confirm=true` (below). Any other parameter gets 400 |
-| `DELETE …/pictures/:figure` | the team | Removes the picture that was taken in that release. With `?sha256=`, 409 once it's replaced |
+| `DELETE …/pictures/:figure` | the team | Removes the picture that was taken in that release. With `?sha256=`, 409 once it's replaced. Any other parameter gets 400 |
 | `GET /languages`, `/releases`, `/releases/:release/pages` | anyone | What was uploaded, and each language's `chain` |
 | `GET /releases/:release/barred` | anyone | That list, sorted by bytes |
 | `GET …/messages` | anyone | Up to 1,000 at a time. Pass `next` as `?from=` |
@@ -260,7 +260,7 @@ The server also checks the parts of rules 5, 10, 12 and 14 in that last list at 
 - Races: a download with a replacement or a removal that moves it to another language, uploads with
   each other, an upload with its sender's dismissal or a table's correction, new releases with each
   other, and a new language with other new ones or with changes of fallback.
-- That an upload with a misspelled parameter is refused; that a team's valid upload gets as far as
+- That an upload or a removal with a misspelled parameter is refused; that a team's valid upload gets as far as
   being saved; that a valid new language is accepted, and a fallback unless it would loop; that a
   team gets and loses the member whom a coordinator named; which tags are accepted; the order of a
   manifest's figures and of a retake's pages; that other refusals come before `outdated_file`; a

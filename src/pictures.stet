@@ -63,16 +63,12 @@ fn Visible.ids(self) -> List<MessageId> {
   ids
 }
 
-// The library skips a parameter that it doesn't know. Here that would lose a message, and the
-// picture would stay current after that message had changed.
-fn refuse_unknown_parameters(request: Request) {
+// The library skips a parameter that it doesn't know. An upload would then lose a message, and stay
+// current after that message had changed. A removal would lose its guard.
+fn refuse_unknown_parameters(request: Request, known: [Str], message: error.Sentence) {
   (_, query) = request.target().cut('?')
-  if url.parse_query(query else "")
-      .any(param => param.name is not "message" | "textless" | "confirm") {
-    fail error.bad_request(
-      "The only parameters are `message`, `textless` and `confirm`.",
-      code: "unknown_parameter",
-    )
+  if url.parse_query(query else "").any(param => not known.has(param.name)) {
+    fail error.bad_request(message, code: "unknown_parameter")
   }
 }
 
@@ -206,7 +202,11 @@ fn upload(
       and every id: MessageId { saved_ids.has(id) == visible.message.has(id) }
   }
 
-  refuse_unknown_parameters(request)
+  refuse_unknown_parameters(
+    request,
+    ["message", "textless", "confirm"],
+    "The only parameters are `message`, `textless` and `confirm`.",
+  )
   ids = visible.ids()
   attachments.receive_only(
     [:png, :jpeg, :gif, :webp],
@@ -328,6 +328,7 @@ fn remove(
   figure: Name,
   expected: Expected,
 ) -> Response {
+  refuse_unknown_parameters(request, ["sha256"], "The only parameter is `sha256`.")
   database.write(request, caller, (state, tx) => {
     claim succeeds
       == ((old state).has_edition(release, language)
