@@ -1,12 +1,9 @@
 # Notes
 
 ## Open questions about the spec
-- What should happen when adopting a language would close a loop? The ticket has a new language adopt
-  each one that has no fallback and whose base it is. But if pt is added with the fallback pt-BR,
-  that would break rule 4. So would adding sr-Latn with none, when sr falls back on sr-Latn-RS. For
-  now the language is added and keeps its own fallback, named or not. The one that its chain ends at
-  is left without a fallback and out of `adopted`, and the rest are adopted. The request could
-  instead get 409 `loop`, but it was accepted before there were adoptions.
+- Should dismissing an administrator also undo their appointments? A thief can appoint other accounts
+  as coordinators, or put them on teams. For now those keep their rights until each is removed by
+  name, and no route lists the coordinators.
 
 ## Rules that must always hold
 1. A manual never gets a picture with outdated wording: every message that it shows has the same
@@ -51,6 +48,7 @@
   and its list has an id that's among the picture's changes in the requested release. If the picture
   was taken in the barring release, the id has to be among its changes there too. Bars only affect
   stopgaps.
+- A barred id needn't be in any table, so a misspelled one is accepted and bars nothing.
 - A manifest's `url` keeps giving its file after a table is corrected or the picture is barred, so a
   build gets just what its manifest listed.
 - Only a figure's download with `stopgap=true` has a `Picture-Status`. With `stopgap=false` or by a
@@ -59,12 +57,14 @@
   correction to that table outdates it, but one during the upload doesn't.
 - A team has one picture of a figure for each release. Among those that are current, a release
   prefers its own, then the latest earlier one, then the next later one. So a picture is carried
-  backward, as its language's last choice.
+  backward, as its language's last choice. That takes the figure off the earlier release's retake
+  list, and only `taken_in` shows it.
 - A new release goes right after the one that its `after` names, or else last. Every rule about
   earlier and later follows that order, and never the names. A name that's taken, or one release too
   many, is refused before an unknown `after`. An `after` that can't be a name gets 400.
 - Of two teammates' uploads, the later wins. `If-Match` and `If-None-Match` are ignored on every
   change.
+- A replacement can't be undone, so a picture that's sent to the wrong release destroys the one there.
 - Only a picture's first bytes are looked at, so a file that was cut short is accepted and served.
 - A picture is refused unless its figure is in that release's pages, and its messages are in that
   release's table. It stays if they're dropped later.
@@ -74,7 +74,8 @@
 - Every other refusal of an upload comes before `outdated_file`, and `confirm` gets past only that
   one. It takes the values that `textless` does, and is harmless where it isn't needed.
 - While one copy of a file is current, it may be sent again with any messages, since that's how a
-  translator corrects the list.
+  translator corrects the list. Leaving one out can make the file current in another release, with no
+  `confirm`, even if that one has reworded or barred the message.
 - A textless picture is current in every release where it isn't superseded.
 - A picture supersedes another even if it's outdated or superseded itself, until it's removed or
   replaced. One that shows the same messages, or fewer, supersedes nothing. Only ids are compared.
@@ -87,7 +88,10 @@
 - A language's base is the existing language with the longest tag that's left when whole parts are
   dropped from the end of its own. One that's added with no fallback falls back on its base, if any.
 - A new language adopts each one that has no fallback and whose base it now is, even if a coordinator
-  deleted that fallback. The exception is the one that its own chain ends at, which would loop.
+  deleted that fallback. One that has a fallback keeps it, so adding zh, zh-Hant-TW and zh-Hant in that
+  order leaves zh-Hant-TW on zh.
+- Where an adoption would loop, the language is added with its own fallback, and only that adoption
+  is left out. That's the language that its chain ends at, which stays without a fallback.
 - Those links are only made when a language is added, and are then like any other fallback. Neither
   a restart nor deleting a fallback makes one.
 - Anyone may read, even about releases that aren't out yet.
@@ -101,6 +105,7 @@
 - The `role` in a login's reply is 0 for a member, 1 for a coordinator, and 2 or more for an
   administrator. A later administrator's is higher.
 - A member's name may be an e-mail address. No name is verified, so it doesn't show who signed up.
+- A password can't be changed, even by a new `ADMIN_PASSWORD`, which is ignored without a warning.
 - The last administrator may delete their account. Nobody can then appoint or dismiss a coordinator
   until the operator adds another, as README.md says.
 - A team's pictures stay when their translator leaves.
@@ -116,8 +121,15 @@
   picture may take 10 MiB and show 200 messages, whose ids have to fit in a request's 32 KB head. A
   team may store 16 GiB in 100,000 files. A release may bar 1,000 different ids, and like its pages,
   that list may take 2 MiB as it's sent.
-- When many large manifests, retake lists or reviews are asked for at once, they take turns, and one
-  that isn't done in 30 seconds is refused.
+- A picture's upload has ten minutes, and then gets 504. So 10 MiB needs about 18 KB/s.
+- When many large manifests, retake lists or reviews are asked for at once, they share the time, and
+  one that isn't done in 30 seconds is refused. They may all be, as 48 manifests are if their language
+  has 100,000 pictures.
+- If memory is short, large tables that are sent at once may get 500 `unsure` or 503, and can be sent
+  again one at a time. With `STET_MEMORY=512M`, that happens to some of 24 tables of 4.5 MB.
 - Not every limit can be reached at once. If a figure's pictures show 200 texts of 8,192 bytes each,
   its review fails by 50 releases. By 150, so do its download, its language's retakes, and an
-  upload for it that isn't confirmed. By 400, so does its language's manifest.
+  upload for it that isn't confirmed. By 400, so does its language's manifest. Even one such picture
+  slows a manifest of 5,000 figures to 4 seconds in a chain of 4 languages, and to a 504 in one of 500.
+- Pages that fit in 2 MiB may still get 413 `too_large`, as 70 do that have names of 200 bytes and each
+  show the same 5,000 figures.

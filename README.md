@@ -237,8 +237,8 @@ The server also checks the parts of rules 5, 10, 12 and 14 in that last list at 
   send as JSON, or a file to send. They're about the functions that save and look up. That a route
   does nothing more to what those save or find is only tested.
 - They're about requests that finish. They don't rule out a panic, or a refusal for a limit or a quota.
-- The rules on loops and on releases are proved from an empty store, and so is what rests on them. Nothing checks data that was
-  written some other way.
+- The rules on loops and on releases are proved from an empty store, and so is what rests on them.
+  Nothing checks data that was written some other way.
 
 ## What's only tested
 
