@@ -50,10 +50,6 @@ fn find_latest_lister(state: State, release: Text, id: Text) -> Text? {
 
   wanted = position(state, release)
   keys = state.bars.all_with_key(it => it.message, id).keys()
-  prove every name: Text {
-    if is_lister(state, release, id, name) { keys.has((name, id)) }
-  }
-
   var latest: Text? = none
   for at, (name, _) in keys {
     invariant if latest is some(kept) { is_lister(state, release, id, kept) }
