@@ -225,8 +225,8 @@ For every route:
   put anyone on a team, including themselves.
 - (5, 10) Only coordinators alter languages, teams, releases, pages, tables and barred lists, except
   that a member can take themselves off their teams, by deleting their account.
-- (14) Releases are never reordered or removed, no two have the same place in the order, and the
-  release of each picture and each bar exists.
+- (14) Releases are never reordered or removed.
+- No two releases have the same place in the order, and each picture's and bar's release exists.
 
 The server also checks the parts of rules 5, 10, 12 and 14 in that last list at every change.
 
@@ -246,10 +246,11 @@ The server also checks the parts of rules 5, 10, 12 and 14 in that last list at 
   JSON, and that a label's `url` leads to its route. src/model.tests compares every manifest,
   download and retake list with a plain model, over drawn sequences of uploads, files sent again,
   corrections, bars, removals, changes of fallback and restarts. It compares reviews over drawn
-  histories of one figure, with releases added at drawn places, and chains and `adopted` over drawn orders of adding and linking languages.
+  histories of one figure, with releases added at drawn places, and chains and `adopted` over drawn
+  orders of adding and linking languages.
 - (13) A refused request adds no language and changes no fallback, and a restart changes no chain.
   Whatever fails, a language is saved with all its links or not at all.
-- That `GET /releases` lists them in their order, and that an unknown `after` is refused. Whatever
+- That `GET /releases` lists releases in their order, and that an unknown `after` is refused. Whatever
   fails, a release is added in its place or not at all.
 - (15) Who appoints and dismisses whom. src/teams.tests compares that with a plain model, over drawn
   histories of administrators.
@@ -260,11 +261,11 @@ The server also checks the parts of rules 5, 10, 12 and 14 in that last list at 
 - Races: a download with a replacement or a removal that moves it to another language, uploads with
   each other, an upload with its sender's dismissal or a table's correction, new releases with each
   other, and a new language with other new ones or with changes of fallback.
-- That an upload or a removal with a misspelled parameter is refused; that a team's valid upload gets as far as
-  being saved; that a valid new language is accepted, and a fallback unless it would loop; that a
-  team gets and loses the member whom a coordinator named; which tags are accepted; the order of a
-  manifest's figures and of a retake's pages; that other refusals come before `outdated_file`; a
-  barred list's limit and repeats, and reading it back; and reviews.
+- That an upload or a removal with a misspelled parameter is refused; that a team's valid upload
+  gets as far as being saved; that a valid new language is accepted, and a fallback unless it would
+  loop; that a team gets and loses the member whom a coordinator named; which tags are accepted; the
+  order of a manifest's figures and of a retake's pages; that other refusals come before
+  `outdated_file`; a barred list's limit and repeats, and reading it back; and reviews.
 
 Not checked at all: that a picture really shows the messages that its translator named, or shows them
 as its release's table words them. So an outdated file counts as current if it's confirmed or isn't
@@ -276,5 +277,5 @@ about 4 seconds. An upload for a figure that has 1,000 such pictures takes under
 With 500 languages, the slowest adoption takes about 30 ms.
 The gate doesn't run the scripts in slow/. long_reads.py tries reads that end near the usual CPU limit.
 many_stopgaps.py asks for a manifest of 5,000 stopgaps with 200 changes each, behind 999 full barred
-lists. That's 155 MB, and takes about 11 seconds. Barred lists are kept in memory, and there the
+lists. That's 155 MB, and takes about 9 seconds. Barred lists are kept in memory, and there the
 server peaks at 1.8 GB.
