@@ -1,10 +1,5 @@
 # Notes
 
-## Open questions about the spec
-- Should dismissing an administrator also undo their appointments? A thief can appoint other accounts
-  as coordinators, or put them on teams. For now those keep their rights until each is removed by
-  name, and no route lists the coordinators.
-
 ## Rules that must always hold
 1. A manual never gets a picture with outdated wording: every message that it shows has the same
    text in the requested release. The one exception is a stopgap, for a builder who asks for it.
@@ -98,6 +93,7 @@
 - Anyone may sign up, which gives no rights. A coordinator has to join a team to change its pictures.
   One who is dismissed stays on their teams until they're removed.
 - Each `ADMIN_NAME` is tried once. If a member has that name then, no administrator is added.
+- Dismissing an administrator undoes none of their appointments.
 - A dismissed administrator is an ordinary member, even after a restart with their `ADMIN_NAME`.
   Appointing someone who is an administrator gets 403 `outranked`, whoever asks.
 - Administrators who were stored before one could be dismissed can't dismiss each other, but any new

@@ -17,9 +17,10 @@ picture that's labeled as one.
 
 It listens on `HOST` and `PORT` (127.0.0.1:8080), and keeps its data in `DATA` (data/). The first
 start makes the administrator, who is also a coordinator. If that account is lost, deleted or stolen,
-start the server with an `ADMIN_NAME` that hasn't been used. That adds another administrator, who can
-dismiss any earlier one by `DELETE /coordinators/:name`. The dismissed account stays on its teams, and
-the coordinators whom it appointed stay too, so remove those as well. With any PNG as menu.png:
+start the server with an `ADMIN_NAME` that hasn't been used and that no member has. That adds another
+administrator, who can dismiss any earlier one by `DELETE /coordinators/:name`. The dismissed account
+stays on its teams. Whoever it appointed or put on a team stays too, and must be removed by name. No
+route lists the coordinators. With any PNG as menu.png:
 
 ```sh
 api=http://127.0.0.1:8080
