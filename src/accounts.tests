@@ -1,13 +1,8 @@
 import json
 import server/scenarios { anonymous, wait }
-import ./main
-import ./scenes { sign_up }
+import ./scenes { sign_up, with_server }
 
 with scenarios
-
-fn with_server(scene: fn()) {
-  scenarios.run(main.main, settings: scenes.admin_settings, scene)
-}
 
 test "just after logging in, a wrong password or none doesn't delete the account" {
   with_server(() => {

@@ -1,14 +1,9 @@
 import json
 import tasks
 import server/scenarios { TestClient, anonymous, kill, start }
-import ./main
-import ./scenes { add_language, log_in, post_language, set_fallback }
+import ./scenes { add_language, post_language, set_fallback, with_admin }
 
 with scenarios
-
-fn with_admin(scene: fn(TestClient)) {
-  scenarios.run(main.main, settings: scenes.admin_settings, () => scene(log_in("admin")))
-}
 
 test "a language that names no fallback gets the nearest base that exists" {
   with_admin(admin => {

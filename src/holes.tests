@@ -3,9 +3,9 @@ import codec
 import json
 import sha256
 import server/scenarios { Reply, TestClient, anonymous, kill, start }
-import ./main
 import ./scenes {
   add_language, add_release, log_in, png, put_picture, set_barred, set_fallback, set_messages,
+  with_server,
 }
 
 with scenarios
@@ -198,7 +198,7 @@ fn Desktop.refuse_lists_and_restart(self) {
 }
 
 test "over three releases, each hole gets the best stopgap that isn't barred" {
-  scenarios.run(main.main, settings: scenes.admin_settings, () => {
+  with_server(() => {
     desktop = Desktop.new()
     desktop.reword_a_menu()
     desktop.download_the_old_menu()

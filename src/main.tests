@@ -6,16 +6,13 @@ import server/request_search
 import server/scenarios { Reply, anonymous, day, kill, power_loss, start, wait }
 import ./scenes {
   add_language, add_release, add_translator, log_in, png, put_picture, set_fallback, set_messages,
-  set_pages, sign_up,
+  set_pages, sign_up, with_admin, with_server,
 }
 
 with scenarios
 
-fn with_server(scene: fn()) { scenarios.run(main, settings: scenes.admin_settings, scene) }
-
 test "a coordinator adds a language once, and it survives a crash" {
-  with_server(() => {
-    admin = log_in("admin")
+  with_admin(admin => {
     add_language(admin, "pt-BR")
     expect admin.post("/languages", `{"tag":"pt-BR","name":"Again"}`).status() == 409
     expect admin.post("/languages", `{"tag":"pt_BR","name":"Again"}`).status() == 400
@@ -30,8 +27,7 @@ test "a coordinator adds a language once, and it survives a crash" {
 }
 
 test "a language can't be added again with its subtags in another order" {
-  with_server(() => {
-    admin = log_in("admin")
+  with_admin(admin => {
     add_language(admin, "sr-Latn-RS")
     expect admin.post("/languages", `{"tag":"sr-RS-Latn","name":"Again"}`).status() == 400
     expect anonymous().get("/languages").int_at("languages.size") == 1
@@ -39,8 +35,7 @@ test "a language can't be added again with its subtags in another order" {
 }
 
 test "of all the ways to arrange and repeat a tag's subtags, only the standard ones are accepted" {
-  with_server(() => {
-    admin = log_in("admin")
+  with_admin(admin => {
     standard = ["", "-Latn"].flat_map(script => ["", "-ES", "-419"].flat_map(region => {
       ["", "-valencia"].map(variant => "ca{script}{region}{variant}")
     }))
@@ -99,8 +94,7 @@ test "a coordinator who is dismissed during an upload saves nothing" {
 }
 
 test "a team has those whom a coordinator added, until they're removed or leave" {
-  with_server(() => {
-    admin = log_in("admin")
+  with_admin(admin => {
     add_language(admin, "de")
     (ann, bo) = (add_translator(admin, "de", "ann"), add_translator(admin, "de", "bo"))
     expect admin.get("/languages/de/team").json_at("translators") == `["ann","bo"]`
@@ -115,8 +109,7 @@ test "a team has those whom a coordinator added, until they're removed or leave"
 }
 
 test "a member who signed up with an e-mail address can join a team, and coordinate" {
-  with_server(() => {
-    admin = log_in("admin")
+  with_admin(admin => {
     add_language(admin, "de")
     ann = add_translator(admin, "de", "ann@example.org")
     expect admin.get("/languages/de/team").json_at("translators") == `["ann@example.org"]`
@@ -126,8 +119,7 @@ test "a member who signed up with an e-mail address can join a team, and coordin
 }
 
 test "a chain follows each fallback, and can't be closed into a loop" {
-  with_server(() => {
-    admin = log_in("admin")
+  with_admin(admin => {
     for tag in ["en", "es"] { add_language(admin, tag) }
     catalan = admin.post("/languages", `{"tag":"ca","name":"Català","fallback":"es"}`)
     expect catalan.json_at("chain") == `["ca","es"]`
@@ -160,8 +152,7 @@ test "when three requests would close a loop between them, just one is refused" 
 }
 
 test "releases are listed in the order that they were added" {
-  with_server(() => {
-    admin = log_in("admin")
+  with_admin(admin => {
     for name in ["9", "10"] { add_release(admin, name, `{}`) }
     expect admin.post("/releases", `{"name":"9"}`).text_at("error") == "exists"
     expect anonymous().get("/releases").json_at("releases") == `["9","10"]`
@@ -169,8 +160,7 @@ test "releases are listed in the order that they were added" {
 }
 
 test "an upload of pages replaces that release's, and counts a figure once on each" {
-  with_server(() => {
-    admin = log_in("admin")
+  with_admin(admin => {
     for name in ["4", "46"] { add_release(admin, name, `{"intro":["dock"]}`) }
     expect set_pages(admin, "4", `{"net/wifi":["menu","menu"]}`).status() == 204
     expect set_pages(admin, "4", `{"intro":["../dock"]}`).status() == 400
@@ -182,8 +172,7 @@ test "an upload of pages replaces that release's, and counts a figure once on ea
 }
 
 test "an upload replaces one whole message table, and a bad one changes nothing" {
-  with_server(() => {
-    admin = log_in("admin")
+  with_admin(admin => {
     add_release(admin, "46", `{}`)
     for tag in ["pt", "pt-BR"] {
       add_language(admin, tag)
@@ -238,9 +227,7 @@ test "whatever fails, an upload is saved whole or not at all, and is kept once a
 
 test "whatever fails, an upload of pages is saved whole or not at all, and is kept once acknowledged" {
   set_time_limit(5m)
-  with_server(() => {
-    admin = log_in("admin")
-
+  with_admin(admin => {
     // The upload drops a figure, keeps one, moves one and adds one.
     earlier = `{"intro":["dock","menu"],"wifi":["saver"]}`
     later = `{"wifi":["applet"],"intro":["menu"],"files":["saver"]}`
@@ -260,8 +247,7 @@ test "whatever fails, an upload of pages is saved whole or not at all, and is ke
 }
 
 test "uploads at the same time are never mixed, and a reader never sees half of one" {
-  with_server(() => {
-    admin = log_in("admin")
+  with_admin(admin => {
     pages = [`{"a":["dock"]}`, `{"b":["menu","saver"]}`, `{"c":["applet","menu"]}`]
     tables = [`{"a":"0"}`, `{"a":"1","b":"1"}`, `{"b":"2","c":"2"}`]
     lists = [`[]`, `["a","b"]`, `["b","c"]`]

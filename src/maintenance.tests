@@ -3,8 +3,9 @@ import codec
 import json
 import sha256
 import server/scenarios { TestClient, anonymous, kill, start }
-import ./main
-import ./scenes { log_in, png, post_release, put_picture, restart_with_admin, set_messages }
+import ./scenes {
+  log_in, png, post_release, put_picture, restart_with_admin, set_messages, with_server,
+}
 
 with scenarios
 
@@ -161,7 +162,7 @@ fn Desktop.change_administrators(self) {
 }
 
 test "late releases, late bars, removals and new administrators, in turn on one server" {
-  scenarios.run(main.main, settings: scenes.admin_settings, () => {
+  with_server(() => {
     desktop = Desktop.new()
     desktop.add_a_maintenance_release()
     desktop.send_the_old_menu_again()

@@ -4,8 +4,9 @@ import codec
 import json { Json }
 import sha256
 import server/scenarios { Reply, TestClient, anonymous, kill, start }
-import ./main
-import ./scenes { add_language, log_in, png, put_picture, set_fallback, set_messages, set_pages }
+import ./scenes {
+  add_language, png, put_picture, set_fallback, set_messages, set_pages, with_admin,
+}
 
 with scenarios
 
@@ -367,8 +368,7 @@ test "manifests, downloads and retake lists agree with a plain model" (
   steps: Steps,
 ) {
   set_time_limit(2m)
-  scenarios.run(main.main, settings: scenes.admin_settings, () => {
-    admin = log_in("admin")
+  with_admin(admin => {
     var model = Model(admin)
     for at, (release, language, figure, id) in opening {
       model.take_step(
@@ -420,8 +420,7 @@ test "one figure agrees with the model, however it's retaken, sent again, reword
   events: [Event; 80],
 ) {
   set_time_limit(2m)
-  scenarios.run(main.main, settings: scenes.admin_settings, () => {
-    admin = log_in("admin")
+  with_admin(admin => {
     var model = Model(admin)
     for at, event in events {
       model.take_step(admin, event.step(), "event {at}")
@@ -436,8 +435,7 @@ test "one figure agrees with the model, wherever releases are added in its histo
   rounds: [([Event; 10], Nth?); 5],
 ) {
   set_time_limit(2m)
-  scenarios.run(main.main, settings: scenes.admin_settings, () => {
-    admin = log_in("admin")
+  with_admin(admin => {
     var model = Model(admin)
     for round, (events, after) in rounds {
       for at, event in events { model.take_step(admin, event.step(), "event {round}.{at}") }
@@ -540,8 +538,7 @@ test "chains and adoptions agree with a plain model, in whatever order languages
 ) {
   set_time_limit(2m)
   for requests in histories {
-    scenarios.run(main.main, settings: scenes.admin_settings, () => {
-      admin = log_in("admin")
+    with_admin(admin => {
       var catalog = Catalog {}
       for request in requests {
         catalog.send(admin, request)

@@ -2,8 +2,9 @@
 import io
 import tasks
 import server/scenarios { Reply, TestClient, anonymous }
-import ./main
-import ./scenes { add_language, add_release, log_in, png, put_picture, set_fallback, set_messages }
+import ./scenes {
+  add_language, add_release, log_in, png, put_picture, set_fallback, set_messages, with_server,
+}
 
 with scenarios
 
@@ -11,7 +12,7 @@ with scenarios
 data Desktop { admin: TestClient, ann: TestClient }
 
 fn with_desktop(scene: fn(Desktop)) {
-  scenarios.run(main.main, settings: scenes.admin_settings, () => {
+  with_server(() => {
     (admin, ann) = (log_in("admin"), scenes.sign_up("ann"))
     for tag in ["ca", "es", "en"] { add_language(admin, tag) }
     for tag in ["es", "en"] {

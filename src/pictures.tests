@@ -1,9 +1,8 @@
 import io
 import tasks
 import server/scenarios { TestClient, anonymous }
-import ./main
 import ./scenes {
-  add_language, add_release, add_translator, log_in, png, put_picture, set_messages,
+  add_language, add_release, add_translator, png, put_picture, set_messages, with_admin,
 }
 
 with scenarios
@@ -12,8 +11,7 @@ const menu = "/releases/46/languages/de/pictures/menu"
 
 // Runs a scene for the administrator and Ann, who is on the German team.
 fn with_german_team(scene: fn(TestClient, TestClient)) {
-  scenarios.run(main.main, settings: scenes.admin_settings, () => {
-    admin = log_in("admin")
+  with_admin(admin => {
     for tag in ["de", "fr"] { add_language(admin, tag) }
     add_release(admin, "46", `{"intro":["menu"]}`)
     expect set_messages(admin, "46", "de", `{"open":"Öffnen","Save & quit":"Fertig"}`).status()

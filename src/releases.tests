@@ -1,7 +1,8 @@
 import tasks
 import server/scenarios { anonymous, power_loss, start }
-import ./main
-import ./scenes { add_release, png, post_release, put_picture, set_messages, with_project }
+import ./scenes {
+  add_release, png, post_release, put_picture, set_messages, with_admin, with_project,
+}
 
 with scenarios
 
@@ -60,8 +61,7 @@ test "releases that are added at the same time each find their place" {
 
 test "whatever fails, a release is added in its place or not at all" {
   set_time_limit(5m)
-  scenarios.run(main.main, settings: scenes.admin_settings, () => {
-    admin = scenes.log_in("admin")
+  with_admin(admin => {
     for name in ["9", "10", "1"] { add_release(admin, name, `{}`) }
     reply = simulate(() => post_release(admin, "9.1", "9"))
 

@@ -3,7 +3,12 @@ import json
 import server/scenarios { Reply, TestClient, anonymous, as_user, start }
 import ./main
 
-pub const admin_settings: List<Text> = ["ADMIN_NAME=admin", "ADMIN_PASSWORD=admin password"]
+// Runs a scene on a new server, whose administrator is called admin.
+pub fn with_server(scene: fn()) {
+  scenarios.run(main.main, settings: ["ADMIN_NAME=admin", "ADMIN_PASSWORD=admin password"], scene)
+}
+
+pub fn with_admin(scene: fn(TestClient)) { with_server(() => scene(log_in("admin"))) }
 
 pub fn restart_with_admin(name: Str) {
   start(["ADMIN_NAME={name}", "ADMIN_PASSWORD={name} password"])
@@ -84,9 +89,7 @@ pub data Project { admin: TestClient, translator: TestClient }
 const project_pages =
   `{"intro":["menu","dock"],"files":["menu","saver"],"wifi":["menu","saver","applet"]}`
 
-pub fn with_project(scene: fn(Project)) {
-  scenarios.run(main.main, settings: admin_settings, () => scene(Project.new()))
-}
+pub fn with_project(scene: fn(Project)) { with_server(() => scene(Project.new())) }
 
 fn Project.new() -> Project {
   (admin, translator) = (log_in("admin"), sign_up("ann"))

@@ -1,14 +1,8 @@
 import tasks
 import server/scenarios { TestClient }
-import server/scenarios
-import ./main
-import ./scenes { log_in, post_release, sign_up }
+import ./scenes { log_in, post_release, sign_up, with_server }
 
 with scenarios
-
-fn with_server(scene: fn()) {
-  scenarios.run(main.main, settings: scenes.admin_settings, scene)
-}
 
 test "a new administrator stops an earlier one whose account was stolen" {
   with_server(() => {
