@@ -2,6 +2,7 @@ import codec
 import sha256
 import tasks
 import server/scenarios { Reply, anonymous }
+import ./editions { Edition, catalan, english, spanish }
 import ./scenes { png, set_fallback, set_messages, with_project }
 
 with scenarios
@@ -19,9 +20,9 @@ fn catalan_gets_nothing(release: Str) -> Bool {
 
 test "a picture is carried forward until a message that it shows changes" {
   with_project(project => {
-    project.take_picture("1", "ca", "menu", "message=open&message=save")
-    project.reword("2", "ca", "quit")  // The picture doesn't show this one.
-    project.reword("3", "ca", "save")
+    project.take_picture(catalan("1"), "menu", "message=open&message=save")
+    project.reword(catalan("2"), "quit")  // The picture doesn't show this one.
+    project.reword(catalan("3"), "save")
     expect catalan_gets("1", "ca", "ca menu 1") and catalan_gets("2", "ca", "ca menu 1")
     expect catalan_gets_nothing("3")
   })
@@ -30,20 +31,20 @@ test "a picture is carried forward until a message that it shows changes" {
 test "a substitute comes from the nearest language that has a current picture" {
   with_project(project => {
     for language in ["ca", "es", "en"] {
-      project.take_picture("1", language, "menu", "message=open")
+      project.take_picture(Edition { release: "1", language }, "menu", "message=open")
     }
 
-    project.reword("2", "ca", "open")
+    project.reword(catalan("2"), "open")
     expect catalan_gets("2", "es", "es menu 1")
-    project.reword("2", "es", "open")
+    project.reword(spanish("2"), "open")
     expect catalan_gets("2", "en", "en menu 1")
-    project.reword("2", "en", "open")
+    project.reword(english("2"), "open")
     expect catalan_gets_nothing("2")
 
     // A team's own old picture beats a substitute that was taken for this very release.
-    project.take_picture("3", "es", "menu", "message=open")
+    project.take_picture(spanish("3"), "menu", "message=open")
     expect catalan_gets("3", "ca", "ca menu 1")
-    project.reword("3", "ca", "open")
+    project.reword(catalan("3"), "open")
     expect catalan_gets("3", "es", "es menu 3")
     expect set_fallback(project.admin, "ca", "en").status() == 200
     expect catalan_gets("3", "en", "en menu 1")
@@ -52,15 +53,15 @@ test "a substitute comes from the nearest language that has a current picture" {
 
 test "a correction to a table outdates even the pictures that were taken in its release" {
   with_project(project => {
-    project.take_picture("1", "ca", "menu", "message=open")
-    project.reword("1", "ca", "open")
+    project.take_picture(catalan("1"), "menu", "message=open")
+    project.reword(catalan("1"), "open")
     expect catalan_gets_nothing("1") and catalan_gets("2", "ca", "ca menu 1")
   })
 }
 
 test "a message that's gone, or differs by a space or a capital, isn't the same" {
   with_project(project => {
-    project.take_picture("1", "ca", "menu", "message=open")
+    project.take_picture(catalan("1"), "menu", "message=open")
     for messages in [`{}`, `{"save":"ca open"}`, `{"open":"ca open "}`, `{"open":"ca Open"}`] {
       expect set_messages(project.admin, "2", "ca", messages).status() == 204
       expect catalan_gets_nothing("2")
@@ -70,32 +71,32 @@ test "a message that's gone, or differs by a space or a capital, isn't the same"
 
 test "a release prefers its own picture, then the latest earlier one, then the next later one" {
   with_project(project => {
-    project.take_picture("3", "ca", "menu", "textless=true")
+    project.take_picture(catalan("3"), "menu", "textless=true")
     expect catalan_gets("1", "ca", "ca menu 3")
-    project.take_picture("2", "ca", "menu", "message=open")
+    project.take_picture(catalan("2"), "menu", "message=open")
     expect catalan_gets("1", "ca", "ca menu 2")
-    project.take_picture("1", "ca", "menu", "message=open&message=save")
+    project.take_picture(catalan("1"), "menu", "message=open&message=save")
     for release in ["1", "2", "3"] { expect catalan_gets(release, "ca", "ca menu {release}") }
 
     expect project.translator.delete("/releases/3/languages/ca/pictures/menu").status() == 204
     expect catalan_gets("3", "ca", "ca menu 2")
 
     // Release 2 is retaken under a rewording that's then reverted, which outdates just its own.
-    project.take_picture("3", "ca", "menu", "textless=true")
-    project.reword("2", "ca", "open")
+    project.take_picture(catalan("3"), "menu", "textless=true")
+    project.reword(catalan("2"), "open")
     path = "/releases/2/languages/ca/pictures/menu?message=open"
     expect scenes.put_picture(project.translator, path, "retaken").status() == 200
-    project.reword("2", "ca", "")
+    project.reword(catalan("2"), "")
     expect catalan_gets("2", "ca", "ca menu 1")
   })
 }
 
 test "a manifest labels each figure's picture with its real language" {
   with_project(project => {
-    project.take_picture("1", "ca", "menu", "message=open")
-    project.take_picture("1", "ca", "dock", "message=save")
-    project.take_picture("2", "en", "dock", "message=save")
-    project.reword("3", "ca", "save")
+    project.take_picture(catalan("1"), "menu", "message=open")
+    project.take_picture(catalan("1"), "dock", "message=save")
+    project.take_picture(english("2"), "dock", "message=save")
+    project.reword(catalan("3"), "save")
 
     reply = anonymous().get("/releases/3/languages/ca/manifest")
     expect reply.json_at("chain") == `["ca","es","en"]` and reply.int_at("figures.size") == 4
@@ -120,11 +121,11 @@ test "a manifest labels each figure's picture with its real language" {
 
 test "a manifest's address never gives the picture that replaced it" {
   with_project(project => {
-    project.take_picture("1", "ca", "dock", "message=save")
+    project.take_picture(catalan("1"), "dock", "message=save")
     url = anonymous().get("/releases/2/languages/ca/manifest").text_at("figures.1.picture.url")
 
     // The new picture has wording that release 2 doesn't.
-    project.reword("1", "ca", "save")
+    project.reword(catalan("1"), "save")
     path = "/releases/1/languages/ca/pictures/dock?message=save"
     expect scenes.put_picture(project.translator, path, "retaken").status() == 200
     expect anonymous().get(url).text_at("error") == "replaced"
@@ -146,8 +147,11 @@ fn downloads_during(query: Str, change: concurrent fn() -> Reply) -> List<Reply>
 
 test "a download that loses its picture to a removal or a retake labels the substitute" {
   with_project(project => {
-    for language in ["ca", "es"] { project.take_picture("1", language, "menu", "message=open") }
-    project.reword("1", "ca", "open")  // so that a retake there isn't current in release 2
+    for language in ["ca", "es"] {
+      project.take_picture(Edition { release: "1", language }, "menu", "message=open")
+    }
+
+    project.reword(catalan("1"), "open")  // so that a retake there isn't current in release 2
     path = "/releases/1/languages/ca/pictures/menu"
     is_removal = each(true, false)
     downloads = downloads_during("", () => {
@@ -166,7 +170,7 @@ test "a download that loses its picture to a removal or a retake labels the subs
 
 test "a download that loses the last current picture says that there's none" {
   with_project(project => {
-    project.take_picture("1", "ca", "menu", "message=open")
+    project.take_picture(catalan("1"), "menu", "message=open")
     path = "/releases/1/languages/ca/pictures/menu"
     for reply in downloads_during("", () => project.translator.delete(path)) {
       if reply.status() == 200 {
@@ -180,8 +184,11 @@ test "a download that loses the last current picture says that there's none" {
 
 test "a download that loses its current picture to a removal labels the stopgap" {
   with_project(project => {
-    for language in ["ca", "es"] { project.take_picture("1", language, "menu", "message=open") }
-    project.reword("2", "es", "open")
+    for language in ["ca", "es"] {
+      project.take_picture(Edition { release: "1", language }, "menu", "message=open")
+    }
+
+    project.reword(spanish("2"), "open")
     path = "/releases/1/languages/ca/pictures/menu"
     for reply in downloads_during("?stopgap=true", () => project.translator.delete(path)) {
       label = reply.header("content-language")
@@ -194,11 +201,11 @@ test "a download that loses its current picture to a removal labels the stopgap"
 test "a builder's cached copy is relabeled when the same bytes now come from another language" {
   with_project(project => {
     path = "/releases/1/languages/ca/figures/menu"
-    project.take_picture("1", "ca", "menu", "message=open")
+    project.take_picture(catalan("1"), "menu", "message=open")
     spanish = "/releases/1/languages/es/pictures/menu?message=open"
     expect scenes.put_picture(project.translator, spanish, "ca menu 1").status() == 201
     cached = anonymous().with_header("if-none-match", anonymous().get(path).header("etag"))
-    project.reword("1", "ca", "open")
+    project.reword(catalan("1"), "open")
     expect cached.get(path).header("content-language") == "es"
   })
 }

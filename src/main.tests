@@ -4,6 +4,7 @@ import tasks
 import server/access_test { Customer }
 import server/request_search
 import server/scenarios { Reply, anonymous, day, kill, power_loss, start, wait }
+import ./editions { catalan }
 import ./scenes {
   add_language, add_release, add_translator, log_in, png, put_picture, set_fallback, set_messages,
   set_pages, sign_up, with_admin, with_server,
@@ -200,7 +201,7 @@ test "an upload replaces one whole message table, and a bad one changes nothing"
 test "whatever fails, an upload is saved whole or not at all, and is kept once acknowledged" {
   set_time_limit(5m)
   scenes.with_project(project => {
-    project.take_picture("1", "ca", "menu", "message=open")
+    project.take_picture(catalan("1"), "menu", "message=open")
     path = "/releases/1/languages/ca/pictures/menu"
     replies: List<Reply> = simulate(() => tasks.map_index(2, i => {
       if i == 0 {

@@ -1,5 +1,6 @@
 import tasks
 import server/scenarios { anonymous, power_loss, start }
+import ./editions { catalan }
 import ./scenes {
   add_release, png, post_release, put_picture, set_messages, with_admin, with_project,
 }
@@ -14,8 +15,8 @@ fn menu_in(release: Str) -> List<u8> {
 
 test "a maintenance release gets the screens of its own line, and passes none to a later one" {
   with_project(project => {
-    project.take_picture("1", "ca", "menu", "message=open")
-    project.take_picture("2", "ca", "menu", "message=open&message=save")
+    project.take_picture(catalan("1"), "menu", "message=open")
+    project.take_picture(catalan("2"), "menu", "message=open&message=save")
     add_release(project.admin, "1.1", `{"intro":["menu"]}`, after: "1")
     expect set_messages(project.admin, "1.1", "ca", `{"open":"ca open"}`).status() == 204
     expect listed() == `["1","1.1","2","3"]` and menu_in("1.1") == png("ca menu 1")

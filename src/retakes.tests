@@ -1,4 +1,5 @@
 import server/scenarios { anonymous }
+import ./editions { catalan, english }
 import ./scenes { png, set_messages, set_pages, with_project }
 
 with scenarios
@@ -20,10 +21,10 @@ test "retakes are ranked by that release's pages, and then by name" {
 
 test "a figure stays on the list until its own team has a current picture" {
   with_project(project => {
-    for figure in ["menu", "saver"] { project.take_picture("1", "ca", figure, "message=open") }
-    project.take_picture("1", "ca", "dock", "message=save")
-    project.take_picture("1", "en", "menu", "message=open")
-    project.reword("2", "ca", "open")
+    for figure in ["menu", "saver"] { project.take_picture(catalan("1"), figure, "message=open") }
+    project.take_picture(catalan("1"), "dock", "message=save")
+    project.take_picture(english("1"), "menu", "message=open")
+    project.reword(catalan("2"), "open")
     expect listed_figures("1", "ca") == ["applet"]
 
     expect anonymous().get("/releases/2/languages/ca/retakes").json_at("retakes")
@@ -33,14 +34,14 @@ test "a figure stays on the list until its own team has a current picture" {
         `{"figure":"applet","pages_affected":1,"pages":["wifi"],"reason":"never_taken","substitute":null,"stopgap":null}]`,
       ].join(",")
 
-    project.take_picture("2", "ca", "menu", "message=open")
+    project.take_picture(catalan("2"), "menu", "message=open")
     expect listed_figures("2", "ca") == ["saver", "applet"]
   })
 }
 
 test "a team is told when it's the table that's missing" {
   with_project(project => {
-    project.take_picture("1", "ca", "menu", "message=open")
+    project.take_picture(catalan("1"), "menu", "message=open")
     scenes.add_release(project.admin, "4", `{"intro":["menu"]}`)
     expect anonymous().get("/releases/4/languages/ca/retakes").text_at("retakes.0.reason")
       == "no_table"
@@ -49,10 +50,10 @@ test "a team is told when it's the table that's missing" {
 
 test "a review shows what each picture says, and what the release does" {
   with_project(project => {
-    project.take_picture("1", "ca", "menu", "message=open&message=save&message=quit")
+    project.take_picture(catalan("1"), "menu", "message=open&message=save&message=quit")
     expect set_messages(project.admin, "2", "ca", `{"open":"ca open","save":"Desa"}`).status()
       == 204
-    project.take_picture("2", "ca", "menu", "message=save")
+    project.take_picture(catalan("2"), "menu", "message=save")
 
     reply = anonymous().get("/releases/2/languages/ca/figures/menu/review")
     expect reply.text_at("pictures.0.taken_in") == "2"

@@ -1,6 +1,7 @@
 // Steps that the scenes share. A scene runs the real server on a simulated network, disk and clock.
 import json
 import server/scenarios { Reply, TestClient, anonymous, as_user, start }
+import ./editions { Edition }
 import ./main
 
 // Runs a scene on a new server, whose administrator is called admin.
@@ -82,29 +83,44 @@ pub fn put_picture(translator: TestClient, path: Str, content: Str) -> Reply {
   translator.call_with_bytes("PUT", path, png(content))
 }
 
-// Catalan falls back on Spanish, and that on English. Releases 1, 2 and 3 begin with the same pages
-// and tables, and there are no pictures yet. The translator is on every team.
+// The translator is Ann.
 pub data Project { admin: TestClient, translator: TestClient }
+
+// Runs a scene in which each of these languages falls back on the next, and has the translator on
+// its team. There are no releases yet.
+pub fn with_languages(chain: [Str], scene: fn(Project)) {
+  with_admin(admin => {
+    translator = sign_up("ann")
+    for language in chain {
+      add_language(admin, language)
+      expect admin.put("/languages/{language}/team/ann", "").status() == 204
+    }
+
+    for at in 1..chain.size {
+      expect set_fallback(admin, chain[at - 1], chain[at]).status() == 200
+    }
+
+    scene(Project { admin, translator })
+  })
+}
 
 const project_pages =
   `{"intro":["menu","dock"],"files":["menu","saver"],"wifi":["menu","saver","applet"]}`
 
-pub fn with_project(scene: fn(Project)) { with_server(() => scene(Project.new())) }
-
-fn Project.new() -> Project {
-  (admin, translator) = (log_in("admin"), sign_up("ann"))
-  for release in ["1", "2", "3"] { add_release(admin, release, project_pages) }
-  for language in ["ca", "es", "en"] {
-    add_language(admin, language)
-    expect admin.put("/languages/{language}/team/ann", "").status() == 204
+// Runs a scene in which Catalan falls back on Spanish, and that on English. Releases 1, 2 and 3
+// begin with the same pages and tables, and there are no pictures yet.
+pub fn with_project(scene: fn(Project)) {
+  languages = ["ca", "es", "en"]
+  with_languages(languages, project => {
     for release in ["1", "2", "3"] {
-      expect set_messages(admin, release, language, project_table(language, "")).status() == 204
+      add_release(project.admin, release, project_pages)
+      for language in languages {
+        project.set_table(Edition { release, language }, project_table(language, ""))
+      }
     }
-  }
 
-  expect set_fallback(admin, "ca", "es").status() == 200
-  expect set_fallback(admin, "es", "en").status() == 200
-  Project { admin, translator }
+    scene(project)
+  })
 }
 
 fn project_table(language: Str, reworded: Str) -> Text {
@@ -113,13 +129,26 @@ fn project_table(language: Str, reworded: Str) -> Text {
   }))
 }
 
-// Uploads a table in which just this message differs from the first wording.
-pub fn Project.reword(self, release: Str, language: Str, id: Str) {
-  expect set_messages(@admin, release, language, project_table(language, id)).status() == 204
+// Uploads a table in which just this message differs from the one that `with_project` began with.
+pub fn Project.reword(self, edition: Edition, id: Str) {
+  @set_table(edition, project_table(edition.language, id))
 }
 
-// The picture's content is its language, figure and release, as in "ca menu 1".
-pub fn Project.take_picture(self, release: Str, language: Str, figure: Str, query: Str) {
-  path = "/releases/{release}/languages/{language}/pictures/{figure}?{query}"
-  expect put_picture(@translator, path, "{language} {figure} {release}").status() == 201
+pub fn Project.set_table(self, edition: Edition, messages: Str) {
+  expect set_messages(@admin, edition.release, edition.language, messages).status() == 204
+}
+
+pub fn Project.bar(self, release: Str, ids: List<Text>) {
+  expect set_barred(@admin, release, ids).status() == 204
+}
+
+pub fn Project.upload(self, edition: Edition, figure: Str, query: Str, file: Str) -> Reply {
+  put_picture(@translator, edition.path("pictures/{figure}?{query}"), file)
+}
+
+// Uploads a picture where there's none yet. By default the file's content is its language, figure
+// and release, as in "ca menu 1".
+pub fn Project.take_picture(self, edition: Edition, figure: Str, query: Str, file: Str? = none) {
+  usual = "{edition.language} {figure} {edition.release}"
+  expect @upload(edition, figure, query, file else usual).status() == 201
 }
