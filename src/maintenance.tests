@@ -1,22 +1,9 @@
 // One server goes through maintenance releases, late bars, a removal and changes of administrator.
-import codec
-import json
-import sha256
-import server/scenarios { TestClient, anonymous, kill, start }
-import ./scenes {
-  log_in, png, post_release, put_picture, restart_with_admin, set_messages, with_server,
-}
+import server/scenarios { anonymous, kill, start }
+import ./editions { hash_of, spanish }
+import ./scenes { Project, log_in, png, post_release, restart_with_admin, with_languages }
 
 with scenarios
-
-// Everything is in Spanish, and Ann is on its team.
-data Desktop { admin: TestClient, ann: TestClient }
-
-fn Desktop.new() -> Desktop {
-  admin = log_in("admin")
-  scenes.add_language(admin, "es")
-  Desktop { admin, ann: scenes.add_translator(admin, "es", "ann") }
-}
 
 table messages_of(release: Str) -> Str {
   "47" => `{"open":"Abrir","share":"Compartir","wipe":"Borrar"}`
@@ -24,74 +11,39 @@ table messages_of(release: Str) -> Str {
   else => `{"open":"Abrir","wipe":"Borrar"}`
 }
 
-fn Desktop.add(self, release: Str, after: Str? = none) {
-  scenes.add_release(@admin, release, `{"intro":["menu","note","dock"]}`, after)
-  expect set_messages(@admin, release, "es", messages_of(release)).status() == 204
-}
-
-fn Desktop.upload(self, file: Str, figure: Str, release: Str, query: Str) {
-  path = "/releases/{release}/languages/es/pictures/{figure}?{query}"
-  expect put_picture(@ann, path, file).status() == 201
-}
-
-fn Desktop.bar(self, release: Str, ids: List<Text>) {
-  expect scenes.set_barred(@admin, release, ids).status() == 204
+fn add_in_spanish(project: Project, release: Str, after: Str? = none) {
+  scenes.add_release(project.admin, release, `{"intro":["menu","note","dock"]}`, after)
+  project.set_table(spanish(release), messages_of(release))
 }
 
 fn releases() -> Text { anonymous().get("/releases").json_at("releases") }
 
-// Returns a field of the figure's entry in a manifest, as JSON.
-fn entry(figure: Str, release: Str, field: Str) -> Text {
-  at = ["dock", "menu", "note"].find(figure) else panic("every release has these figures")
-  anonymous().get("/releases/{release}/languages/es/manifest").json_at("figures.{at}.{field}")
-}
-
-// Returns a field of each picture in the figure's review, as JSON.
-fn verdicts(figure: Str, release: Str, field: Str) -> Text {
-  review = anonymous().get("/releases/{release}/languages/es/figures/{figure}/review")
-  List
-    .filled_by(review.int_at("pictures.size"), at => review.json_at("pictures.{at}.{field}"))
-    .join(" ")
-}
-
-fn hash_of(file: Str) -> Text { codec.hex(sha256.sha256(png(file))) }
-
-fn serves(file: Str, figure: Str, release: Str) -> Bool {
-  entry(figure, release, "picture.sha256") == json.quote(hash_of(file))
-    and entry(figure, release, "stopgap") == "null"
-    and anonymous().get("/releases/{release}/languages/es/figures/{figure}").bytes() == png(file)
-}
-
-fn offers_stopgap(file: Str, figure: Str, release: Str) -> Bool {
-  entry(figure, release, "stopgap.sha256") == json.quote(hash_of(file))
-}
-
-fn is_hole(figure: Str, release: Str) -> Bool {
-  entry(figure, release, "picture") == "null" and entry(figure, release, "stopgap") == "null"
-}
-
-fn Desktop.add_a_maintenance_release(self) {
-  for release in ["46", "47"] { @add(release) }
-  @upload("F", "menu", "46", "message=open")
-  @upload("G", "menu", "47", "message=open&message=share")
-  @add("46.1", after: "46")
+fn add_a_maintenance_release(project: Project) {
+  for release in ["46", "47"] { add_in_spanish(project, release) }
+  project.take_picture(spanish("46"), "menu", "message=open", "F")
+  project.take_picture(spanish("47"), "menu", "message=open&message=share", "G")
+  add_in_spanish(project, "46.1", after: "46")
   expect releases() == `["46","46.1","47"]`
-  expect serves("F", "menu", "46.1") and entry("menu", "46.1", "picture.taken_in") == `"46"`
-  expect not anonymous().get("/releases/46.1/languages/es/retakes").contains("menu")
-  expect serves("G", "menu", "47")
+  expect spanish("46.1").serves("menu", "F")
+  expect spanish("46.1").entry("menu", ["picture.taken_in"]) == `"46"`
+  expect not spanish("46.1").retakes().contains("menu")
+  expect spanish("47").serves("menu", "G")
 }
 
-fn Desktop.send_the_old_menu_again(self) {
-  @upload("F", "menu", "46.1", "message=open")
-  @add("48")
-  @add("46.2", after: "46.1")
+fn send_the_old_menu_again(project: Project) {
+  project.take_picture(spanish("46.1"), "menu", "message=open", "F")
+  add_in_spanish(project, "48")
+  add_in_spanish(project, "46.2", after: "46.1")
   expect releases() == `["46","46.1","46.2","47","48"]`
-  expect serves("F", "menu", "46.2") and entry("menu", "46.2", "picture.taken_in") == `"46.1"`
-  expect serves("G", "menu", "48") and verdicts("menu", "48", "superseded_by") == `null "47" "47"`
+  expect spanish("46.2").serves("menu", "F")
+  expect spanish("46.2").entry("menu", ["picture.taken_in"]) == `"46.1"`
+  expect spanish("48").serves("menu", "G")
+  expect spanish("48").verdicts("menu", ["superseded_by"]) == ["null", `"47"`, `"47"`]
 }
 
-fn Desktop.refuse_releases_and_restart(self) {
-  (unknown, again) = (post_release(@admin, "49", "99"), post_release(@admin, "47", "46"))
+fn refuse_releases_and_restart(project: Project) {
+  (unknown, again) =
+    (post_release(project.admin, "49", "99"), post_release(project.admin, "47", "46"))
   expect unknown.status() == 422 and unknown.text_at("error") == "unknown_release"
   expect again.status() == 409 and again.text_at("error") == "exists"
   kill()
@@ -99,45 +51,50 @@ fn Desktop.refuse_releases_and_restart(self) {
   expect releases() == `["46","46.1","46.2","47","48"]`
 }
 
-fn Desktop.bar_before_the_translation(self) {
-  @upload("F", "note", "46", "message=wipe")
-  @upload("G", "dock", "47", "message=wipe")
-  @bar("47", ["wipe"])
+fn bar_before_the_translation(project: Project) {
+  project.take_picture(spanish("46"), "note", "message=wipe", "F")
+  project.take_picture(spanish("47"), "dock", "message=wipe", "G")
+  project.bar("47", ["wipe"])
   for (file, figure) in [("F", "note"), ("G", "dock")] {
-    expect serves(file, figure, "47") and verdicts(figure, "47", "barred_by") == "null"
+    expect spanish("47").serves(figure, file)
+    expect spanish("47").verdicts(figure, ["barred_by"]) == ["null"]
   }
 
-  expect is_hole("note", "48") and verdicts("note", "48", "barred_by") == `"47"`
-  expect offers_stopgap("G", "dock", "48") and entry("dock", "48", "stopgap.changes") == `["wipe"]`
-  @bar("48", ["wipe"])
-  expect is_hole("dock", "48") and verdicts("dock", "48", "barred_by") == `"48"`
+  expect spanish("48").is_hole("note")
+  expect spanish("48").verdicts("note", ["barred_by"]) == [`"47"`]
+  expect spanish("48").stopgap_label("dock", "G") == `"es" false "47" ["wipe"]`
+  project.bar("48", ["wipe"])
+  expect spanish("48").is_hole("dock")
+  expect spanish("48").verdicts("dock", ["barred_by"]) == [`"48"`]
 }
 
-fn Desktop.bar_in_a_maintenance_release(self) {
-  expect set_messages(@admin, "46.2", "es", `{"open":"Abrir","wipe":"Eliminar"}`).status() == 204
-  expect offers_stopgap("F", "note", "46.2")
-  for release in ["47", "48"] { @bar(release, []) }
-  @bar("46.2", ["wipe"])
+fn bar_in_a_maintenance_release(project: Project) {
+  project.set_table(spanish("46.2"), `{"open":"Abrir","wipe":"Eliminar"}`)
+  expect spanish("46.2").stopgap_label("note", "F") == `"es" false "46" ["wipe"]`
+  for release in ["47", "48"] { project.bar(release, []) }
+  project.bar("46.2", ["wipe"])
   for release in ["46.2", "48"] {
-    expect is_hole("note", release) and verdicts("note", release, "barred_by") == `"46.2"`
+    expect spanish(release).is_hole("note")
+    expect spanish(release).verdicts("note", ["barred_by"]) == [`"46.2"`]
   }
 
-  expect serves("F", "note", "47") and offers_stopgap("G", "dock", "48")
+  expect spanish("47").serves("note", "F")
+  expect spanish("48").stopgap_label("dock", "G") == `"es" false "47" ["wipe"]`
 }
 
-fn Desktop.remove_the_note(self) {
+fn remove_the_note(project: Project) {
   path = "/releases/46/languages/es/pictures/note"
   for (query, status, code) in [
     ("sha=00", 400, "unknown_parameter"),
     ("sha256={hash_of("F")}&x=1", 400, "unknown_parameter"),
     ("sha256=00", 409, "replaced"),
   ] {
-    reply = @ann.delete("{path}?{query}")
+    reply = project.translator.delete("{path}?{query}")
     expect reply.status() == status and reply.text_at("error") == code
     expect anonymous().get(path).bytes() == png("F")
   }
 
-  expect @ann.delete("{path}?sha256={hash_of("F")}").status() == 204
+  expect project.translator.delete("{path}?sha256={hash_of("F")}").status() == 204
 }
 
 fn join_and_leave() {
@@ -147,14 +104,14 @@ fn join_and_leave() {
   expect log_in("bo").call("DELETE", "/me", `{"password":"bo password"}`).status() == 204
 }
 
-fn Desktop.change_administrators(self) {
+fn change_administrators(project: Project) {
   restart_with_admin("root")
   root = log_in("root")
-  for client in [@admin, root] { expect client.delete("/coordinators/root").status() == 403 }
+  for client in [project.admin, root] { expect client.delete("/coordinators/root").status() == 403 }
   expect root.delete("/coordinators/admin").status() == 204
-  expect post_release(@admin, "49").status() == 403
+  expect post_release(project.admin, "49").status() == 403
   restart_with_admin("admin")
-  expect post_release(@admin, "49").status() == 403
+  expect post_release(project.admin, "49").status() == 403
 
   restart_with_admin("third")
   expect root.delete("/coordinators/third").status() == 403
@@ -162,15 +119,14 @@ fn Desktop.change_administrators(self) {
 }
 
 test "late releases, late bars, removals and new administrators, in turn on one server" {
-  with_server(() => {
-    desktop = Desktop.new()
-    desktop.add_a_maintenance_release()
-    desktop.send_the_old_menu_again()
-    desktop.refuse_releases_and_restart()
-    desktop.bar_before_the_translation()
-    desktop.bar_in_a_maintenance_release()
-    desktop.remove_the_note()
+  with_languages(["es"], project => {
+    add_a_maintenance_release(project)
+    send_the_old_menu_again(project)
+    refuse_releases_and_restart(project)
+    bar_before_the_translation(project)
+    bar_in_a_maintenance_release(project)
+    remove_the_note(project)
     join_and_leave()
-    desktop.change_administrators()
+    change_administrators(project)
   })
 }
