@@ -10,17 +10,15 @@ fn barred(release: Str) -> List<Text> {
 test "a list replaces just its release's, is sorted by bytes, and survives a restart" {
   with_project(project => {
     expect anonymous().get("/releases/1/barred").body == `{"messages":[]}`
-    for release in ["1", "2"] {
-      expect set_barred(project.admin, release, ["open", "save"]).status() == 204
-    }
+    for release in ["1", "2"] { project.bar(release, ["open", "save"]) }
 
     ids: List<Text> = ["é", "save", "a b", "Z", "a\0", "save", "a", "z"]
-    expect set_barred(project.admin, "2", ids).status() == 204
+    project.bar("2", ids)
     kill()
     start([])
     expect barred("2") == ["Z", "a", "a\0", "a b", "save", "z", "é"]
 
-    expect set_barred(project.admin, "2", []).status() == 204
+    project.bar("2", [])
     expect barred("1") == ["open", "save"] and barred("2").is_empty() and barred("3").is_empty()
   })
 }
@@ -28,7 +26,7 @@ test "a list replaces just its release's, is sorted by bytes, and survives a res
 test "a list may have 1,000 different ids, and one that's refused changes nothing" {
   with_project(project => {
     ids = List.filled_by(1_000, n => n.zero_pad(4))
-    expect set_barred(project.admin, "1", ids + ids).status() == 204
+    project.bar("1", ids + ids)
 
     expect set_barred(project.admin, "1", ids + ["more"]).text_at("error") == "too_many"
     expect set_barred(project.admin, "1", ["x".repeat(513)]).status() == 400
@@ -45,7 +43,7 @@ test "a list may have 1,000 different ids, and one that's refused changes nothin
 test "whatever fails, a list is saved whole or not at all, and is kept once acknowledged" {
   set_time_limit(5m)
   with_project(project => {
-    expect set_barred(project.admin, "1", ["open", "quit"]).status() == 204
+    project.bar("1", ["open", "quit"])
     reply = simulate(() => set_barred(project.admin, "1", ["quit", "save"]))
     if barred("1") != ["quit", "save"] {
       expect barred("1") == ["open", "quit"] and reply.end is not :status(204)

@@ -1,7 +1,11 @@
 import json
 import tasks
 import server/scenarios { TestClient, anonymous, kill, start }
-import ./scenes { add_language, post_language, set_fallback, with_admin }
+import ./editions { Edition }
+import ./scenes {
+  add_language, add_release, add_translator, post_language, put_picture, set_fallback, sign_up,
+  with_admin,
+}
 
 with scenarios
 
@@ -151,7 +155,7 @@ fn add_portuguese_after_its_regions(admin: TestClient) {
   expect add(admin, "pt-MZ", "en") == `["pt-MZ","en"] []`
   unknown = post_language(admin, "pt", "gl")
   expect unknown.status() == 422 and unknown.text_at("error") == "unknown_fallback"
-  expect post_language(scenes.sign_up("bo"), "pt").status() == 403
+  expect post_language(sign_up("bo"), "pt").status() == 403
   expect chain("pt") == "unlisted" and chain("pt-BR") == `["pt-BR"]`
 
   expect add(admin, "pt", "es") == `["pt","es","en"] ["pt-AO","pt-BR"]`
@@ -159,19 +163,15 @@ fn add_portuguese_after_its_regions(admin: TestClient) {
 }
 
 fn borrow_a_portuguese_menu(admin: TestClient) {
-  scenes.add_release(admin, "46", `{"intro":["menu"]}`)
-  ann = scenes.add_translator(admin, "pt", "ann")
+  add_release(admin, "46", `{"intro":["menu"]}`)
+  ann = add_translator(admin, "pt", "ann")
   path = "/releases/46/languages/pt/pictures/menu?textless=true"
-  expect scenes.put_picture(ann, path, "menu").status() == 201
+  expect put_picture(ann, path, "menu").status() == 201
 
-  manifest = anonymous().get("/releases/46/languages/pt-BR/manifest")
-  expect manifest.text_at("figures.0.picture.language") == "pt"
-  expect manifest.json_at("figures.0.picture.is_substitute") == "true"
-  download = anonymous().get("/releases/46/languages/pt-BR/figures/menu")
-  expect download.bytes() == scenes.png("menu") and download.header("content-language") == "pt"
-  retakes = anonymous().get("/releases/46/languages/pt-BR/retakes")
-  expect ["figure", "reason", "substitute"].map(field => retakes.text_at("retakes.0.{field}"))
-    == ["menu", "never_taken", "pt"]
+  brazilian = Edition { release: "46", language: "pt-BR" }
+  expect brazilian.serves("menu", "menu", from: "pt")
+  expect brazilian.entry("menu", ["picture.is_substitute"]) == "true"
+  expect brazilian.retake("menu", ["reason", "substitute"]) == `"never_taken" "pt"`
 }
 
 fn unlink_brazilian_and_restart(admin: TestClient) {

@@ -1,30 +1,17 @@
-import codec
-import sha256
 import tasks
 import server/scenarios { Reply, anonymous }
-import ./editions { Edition, catalan, english, spanish }
-import ./scenes { png, set_fallback, set_messages, with_project }
+import ./editions { Edition, catalan, english, hash_of, spanish }
+import ./scenes { png, put_picture, set_fallback, with_project }
 
 with scenarios
-
-// Whether a builder who asks for the menu in Catalan gets this picture, labeled as `language`.
-fn catalan_gets(release: Str, language: Str, content: Str) -> Bool {
-  reply = anonymous().get("/releases/{release}/languages/ca/figures/menu")
-  reply.bytes() == png(content) and reply.header("content-language") == language
-}
-
-fn catalan_gets_nothing(release: Str) -> Bool {
-  reply = anonymous().get("/releases/{release}/languages/ca/figures/menu")
-  reply.status() == 404 and reply.text_at("error") == "no_current_picture"
-}
 
 test "a picture is carried forward until a message that it shows changes" {
   with_project(project => {
     project.take_picture(catalan("1"), "menu", "message=open&message=save")
     project.reword(catalan("2"), "quit")  // The picture doesn't show this one.
     project.reword(catalan("3"), "save")
-    expect catalan_gets("1", "ca", "ca menu 1") and catalan_gets("2", "ca", "ca menu 1")
-    expect catalan_gets_nothing("3")
+    expect catalan("1").serves("menu", "ca menu 1") and catalan("2").serves("menu", "ca menu 1")
+    expect catalan("3").refuses_download("menu")
   })
 }
 
@@ -35,19 +22,19 @@ test "a substitute comes from the nearest language that has a current picture" {
     }
 
     project.reword(catalan("2"), "open")
-    expect catalan_gets("2", "es", "es menu 1")
+    expect catalan("2").serves("menu", "es menu 1", from: "es")
     project.reword(spanish("2"), "open")
-    expect catalan_gets("2", "en", "en menu 1")
+    expect catalan("2").serves("menu", "en menu 1", from: "en")
     project.reword(english("2"), "open")
-    expect catalan_gets_nothing("2")
+    expect catalan("2").refuses_download("menu")
 
     // A team's own old picture beats a substitute that was taken for this very release.
     project.take_picture(spanish("3"), "menu", "message=open")
-    expect catalan_gets("3", "ca", "ca menu 1")
+    expect catalan("3").serves("menu", "ca menu 1")
     project.reword(catalan("3"), "open")
-    expect catalan_gets("3", "es", "es menu 3")
+    expect catalan("3").serves("menu", "es menu 3", from: "es")
     expect set_fallback(project.admin, "ca", "en").status() == 200
-    expect catalan_gets("3", "en", "en menu 1")
+    expect catalan("3").serves("menu", "en menu 1", from: "en")
   })
 }
 
@@ -55,7 +42,7 @@ test "a correction to a table outdates even the pictures that were taken in its 
   with_project(project => {
     project.take_picture(catalan("1"), "menu", "message=open")
     project.reword(catalan("1"), "open")
-    expect catalan_gets_nothing("1") and catalan_gets("2", "ca", "ca menu 1")
+    expect catalan("1").refuses_download("menu") and catalan("2").serves("menu", "ca menu 1")
   })
 }
 
@@ -63,8 +50,8 @@ test "a message that's gone, or differs by a space or a capital, isn't the same"
   with_project(project => {
     project.take_picture(catalan("1"), "menu", "message=open")
     for messages in [`{}`, `{"save":"ca open"}`, `{"open":"ca open "}`, `{"open":"ca Open"}`] {
-      expect set_messages(project.admin, "2", "ca", messages).status() == 204
-      expect catalan_gets_nothing("2")
+      project.set_table(catalan("2"), messages)
+      expect catalan("2").refuses_download("menu")
     }
   })
 }
@@ -72,22 +59,21 @@ test "a message that's gone, or differs by a space or a capital, isn't the same"
 test "a release prefers its own picture, then the latest earlier one, then the next later one" {
   with_project(project => {
     project.take_picture(catalan("3"), "menu", "textless=true")
-    expect catalan_gets("1", "ca", "ca menu 3")
+    expect catalan("1").serves("menu", "ca menu 3")
     project.take_picture(catalan("2"), "menu", "message=open")
-    expect catalan_gets("1", "ca", "ca menu 2")
+    expect catalan("1").serves("menu", "ca menu 2")
     project.take_picture(catalan("1"), "menu", "message=open&message=save")
-    for release in ["1", "2", "3"] { expect catalan_gets(release, "ca", "ca menu {release}") }
+    for release in ["1", "2", "3"] { expect catalan(release).serves("menu", "ca menu {release}") }
 
     expect project.translator.delete("/releases/3/languages/ca/pictures/menu").status() == 204
-    expect catalan_gets("3", "ca", "ca menu 2")
+    expect catalan("3").serves("menu", "ca menu 2")
 
     // Release 2 is retaken under a rewording that's then reverted, which outdates just its own.
     project.take_picture(catalan("3"), "menu", "textless=true")
     project.reword(catalan("2"), "open")
-    path = "/releases/2/languages/ca/pictures/menu?message=open"
-    expect scenes.put_picture(project.translator, path, "retaken").status() == 200
+    expect project.upload(catalan("2"), "menu", "message=open", "retaken").status() == 200
     project.reword(catalan("2"), "")
-    expect catalan_gets("2", "ca", "ca menu 1")
+    expect catalan("2").serves("menu", "ca menu 1")
   })
 }
 
@@ -98,7 +84,7 @@ test "a manifest labels each figure's picture with its real language" {
     project.take_picture(english("2"), "dock", "message=save")
     project.reword(catalan("3"), "save")
 
-    reply = anonymous().get("/releases/3/languages/ca/manifest")
+    reply = catalan("3").manifest()
     expect reply.json_at("chain") == `["ca","es","en"]` and reply.int_at("figures.size") == 4
     expect reply.json_at("figures.0") == `{"figure":"applet","picture":null,"stopgap":null}`
     for (at, figure, language, taken_in) in [(1, "dock", "en", "2"), (2, "menu", "ca", "1")] {
@@ -111,10 +97,10 @@ test "a manifest labels each figure's picture with its real language" {
       file = anonymous().get(reply.text_at("{label}.url"))
       expect file.bytes() == png("{language} {figure} {taken_in}")
       expect file.header("content-language") == language
-      expect reply.text_at("{label}.sha256") == codec.hex(sha256.sha256(file.bytes()))
+      expect reply.text_at("{label}.sha256") == hash_of("{language} {figure} {taken_in}")
     }
 
-    expect anonymous().get("/releases/4/languages/ca/manifest").status() == 404
+    expect catalan("4").manifest().status() == 404
     expect anonymous().get("/releases/3/languages/de/manifest").status() == 404
   })
 }
@@ -122,12 +108,11 @@ test "a manifest labels each figure's picture with its real language" {
 test "a manifest's address never gives the picture that replaced it" {
   with_project(project => {
     project.take_picture(catalan("1"), "dock", "message=save")
-    url = anonymous().get("/releases/2/languages/ca/manifest").text_at("figures.1.picture.url")
+    url = catalan("2").manifest().text_at("figures.1.picture.url")
 
     // The new picture has wording that release 2 doesn't.
     project.reword(catalan("1"), "save")
-    path = "/releases/1/languages/ca/pictures/dock?message=save"
-    expect scenes.put_picture(project.translator, path, "retaken").status() == 200
+    expect project.upload(catalan("1"), "dock", "message=save", "retaken").status() == 200
     expect anonymous().get(url).text_at("error") == "replaced"
   })
 }
@@ -138,7 +123,7 @@ fn downloads_during(query: Str, change: concurrent fn() -> Reply) -> List<Reply>
   replies = simulate(only: [:slow], () => tasks.map_index(12, i => {
     if i == 0 { return change() }
     scenarios.wait(1ms * (i - 1))
-    anonymous().get("/releases/2/languages/ca/figures/menu{query}")
+    catalan("2").download("menu", query)
   }))
 
   expect replies[0].status() is 200 | 204
@@ -156,7 +141,7 @@ test "a download that loses its picture to a removal or a retake labels the subs
     is_removal = each(true, false)
     downloads = downloads_during("", () => {
       if is_removal { return project.translator.delete(path) }
-      scenes.put_picture(project.translator, "{path}?message=open", "retaken")
+      put_picture(project.translator, "{path}?message=open", "retaken")
     })
 
     for reply in downloads {
@@ -164,7 +149,7 @@ test "a download that loses its picture to a removal or a retake labels the subs
       expect reply.status() == 200 and reply.bytes() == png("{label} menu 1")
     }
 
-    expect catalan_gets("2", "es", "es menu 1")
+    expect catalan("2").serves("menu", "es menu 1", from: "es")
   })
 }
 
@@ -202,8 +187,7 @@ test "a builder's cached copy is relabeled when the same bytes now come from ano
   with_project(project => {
     path = "/releases/1/languages/ca/figures/menu"
     project.take_picture(catalan("1"), "menu", "message=open")
-    spanish = "/releases/1/languages/es/pictures/menu?message=open"
-    expect scenes.put_picture(project.translator, spanish, "ca menu 1").status() == 201
+    project.take_picture(spanish("1"), "menu", "message=open", "ca menu 1")
     cached = anonymous().with_header("if-none-match", anonymous().get(path).header("etag"))
     project.reword(catalan("1"), "open")
     expect cached.get(path).header("content-language") == "es"

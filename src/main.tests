@@ -6,8 +6,8 @@ import server/request_search
 import server/scenarios { Reply, anonymous, day, kill, power_loss, start, wait }
 import ./editions { catalan }
 import ./scenes {
-  add_language, add_release, add_translator, log_in, png, put_picture, set_fallback, set_messages,
-  set_pages, sign_up, with_admin, with_server,
+  add_language, add_release, add_translator, log_in, png, put_picture, set_barred, set_fallback,
+  set_messages, set_pages, sign_up, with_admin, with_project, with_server,
 }
 
 with scenarios
@@ -200,7 +200,7 @@ test "an upload replaces one whole message table, and a bad one changes nothing"
 // This runs many times, with a crash, a power loss, a full disk or a failed sync at each write.
 test "whatever fails, an upload is saved whole or not at all, and is kept once acknowledged" {
   set_time_limit(5m)
-  scenes.with_project(project => {
+  with_project(project => {
     project.take_picture(catalan("1"), "menu", "message=open")
     path = "/releases/1/languages/ca/pictures/menu"
     replies: List<Reply> = simulate(() => tasks.map_index(2, i => {
@@ -282,7 +282,7 @@ fn set_up_team(name: Str) -> Customer {
   add_release(admin, release, `{"intro":["menu","dock"]}`)
   add_release(admin, "{release}.1", `{}`, after: release)
   expect set_messages(admin, release, language, `{"open":"Open"}`).status() == 204
-  expect scenes.set_barred(admin, release, ["open"]).status() == 204
+  expect set_barred(admin, release, ["open"]).status() == 204
 
   translator = add_translator(admin, language, name)
   spare = add_translator(admin, language, "{name}-spare")

@@ -1,7 +1,9 @@
 // One server goes through maintenance releases, late bars, a removal and changes of administrator.
 import server/scenarios { anonymous, kill, start }
 import ./editions { hash_of, spanish }
-import ./scenes { Project, log_in, png, post_release, restart_with_admin, with_languages }
+import ./scenes {
+  Project, add_release, log_in, png, post_release, restart_with_admin, sign_up, with_languages,
+}
 
 with scenarios
 
@@ -12,7 +14,7 @@ table messages_of(release: Str) -> Str {
 }
 
 fn add_in_spanish(project: Project, release: Str, after: Str? = none) {
-  scenes.add_release(project.admin, release, `{"intro":["menu","note","dock"]}`, after)
+  add_release(project.admin, release, `{"intro":["menu","note","dock"]}`, after)
   project.set_table(spanish(release), messages_of(release))
 }
 
@@ -98,7 +100,7 @@ fn remove_the_note(project: Project) {
 }
 
 fn join_and_leave() {
-  bo = scenes.sign_up("bo")
+  bo = sign_up("bo")
   expect bo.call("DELETE", "/me", `{"password":"not the password"}`).status() == 403
   expect bo.delete("/me").status() == 403
   expect log_in("bo").call("DELETE", "/me", `{"password":"bo password"}`).status() == 204

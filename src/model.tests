@@ -5,7 +5,8 @@ import json { Json }
 import sha256
 import server/scenarios { Reply, TestClient, anonymous, kill, start }
 import ./scenes {
-  add_language, png, put_picture, set_fallback, set_messages, set_pages, with_admin,
+  add_language, add_release, png, post_language, put_picture, set_barred, set_fallback,
+  set_messages, set_pages, with_admin,
 }
 
 with scenarios
@@ -193,7 +194,7 @@ fn Model.take_step(edit self, admin: TestClient, step: Step, fresh_content: Str)
     }
     :bar(n, ids) => {
       release = @nth(n)
-      expect scenes.set_barred(admin, release, ids.map(id => "{id.name}")).status() == 204
+      expect set_barred(admin, release, ids.map(id => "{id.name}")).status() == 204
       @barred[release] = ids
     }
     :fall_back(language, some(next)) => {
@@ -332,7 +333,7 @@ fn Model.check(self, release: Release, language: Language) {
 
 // Every edition begins with all the figures and messages, so that most pictures are accepted.
 fn Model.add_release(edit self, admin: TestClient, release: Release, after: Release?) {
-  scenes.add_release(admin, release, `{}`, after)
+  add_release(admin, release, `{}`, after)
   place = if after is some(earlier) { @place(earlier) + 1 } else { @releases.size }
   @releases.insert(place, release)
   expect anonymous().get("/releases").json_at("releases") == json.encode(@releases)
@@ -508,7 +509,7 @@ fn Catalog.add(edit self, locale: Locale, named: Locale?, reply: Reply) {
 fn Catalog.send(edit self, admin: TestClient, request: Request) {
   match request {
     :add(locale, named) => {
-      @add(locale, named, scenes.post_language(admin, locale.tag, named.map(next => next.tag)))
+      @add(locale, named, post_language(admin, locale.tag, named.map(next => next.tag)))
     }
     :add_onto_nth(locale, n) => if not @added.is_empty() {
       @send(admin, :add(locale, @added[Int(n) % @added.size]))

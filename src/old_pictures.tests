@@ -3,7 +3,7 @@ import io
 import tasks
 import server/scenarios { Reply }
 import ./editions { catalan, english, spanish }
-import ./scenes { Project, add_release, put_picture, set_messages, with_languages }
+import ./scenes { Project, add_release, put_picture, set_messages, set_pages, with_languages }
 
 with scenarios
 
@@ -157,7 +157,7 @@ test "an outdated file is refused last, and confirming it gets past no other ref
 
     path = "/releases/47/languages/es/pictures/menu?message=open&{confirm}"
     expect put_picture(project.admin, path, "F").text_at("error") == "not_on_team"
-    expect scenes.set_pages(project.admin, "47", `{}`).status() == 204
+    expect set_pages(project.admin, "47", `{}`).status() == 204
     expect put_picture(project.translator, path, "F").text_at("error") == "unknown_figure"
   })
 }

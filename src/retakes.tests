@@ -1,21 +1,21 @@
 import server/scenarios { anonymous }
-import ./editions { catalan, english }
-import ./scenes { png, set_messages, set_pages, with_project }
+import ./editions { Edition, catalan, english }
+import ./scenes { add_release, png, set_pages, with_project }
 
 with scenarios
 
-fn listed_figures(release: Str, language: Str) -> List<Text> {
-  reply = anonymous().get("/releases/{release}/languages/{language}/retakes")
+fn listed_figures(edition: Edition) -> List<Text> {
+  reply = edition.retakes()
   List.filled_by(reply.int_at("retakes.size"), at => reply.text_at("retakes.{at}.figure"))
 }
 
 test "retakes are ranked by that release's pages, and then by name" {
   with_project(project => {
-    expect listed_figures("1", "ca") == ["menu", "saver", "applet", "dock"]
+    expect listed_figures(catalan("1")) == ["menu", "saver", "applet", "dock"]
     expect set_pages(project.admin, "2", `{"a":["menu","menu","menu","saver"],"b":["saver"]}`)
         .status()
       == 204
-    expect listed_figures("2", "ca") == ["saver", "menu"]
+    expect listed_figures(catalan("2")) == ["saver", "menu"]
   })
 }
 
@@ -25,9 +25,9 @@ test "a figure stays on the list until its own team has a current picture" {
     project.take_picture(catalan("1"), "dock", "message=save")
     project.take_picture(english("1"), "menu", "message=open")
     project.reword(catalan("2"), "open")
-    expect listed_figures("1", "ca") == ["applet"]
+    expect listed_figures(catalan("1")) == ["applet"]
 
-    expect anonymous().get("/releases/2/languages/ca/retakes").json_at("retakes")
+    expect catalan("2").retakes().json_at("retakes")
       == [
         `[{"figure":"menu","pages_affected":3,"pages":["files","intro","wifi"],"reason":"outdated","substitute":"en","stopgap":null}`,
         `{"figure":"saver","pages_affected":2,"pages":["files","wifi"],"reason":"outdated","substitute":null,"stopgap":"ca"}`,
@@ -35,27 +35,25 @@ test "a figure stays on the list until its own team has a current picture" {
       ].join(",")
 
     project.take_picture(catalan("2"), "menu", "message=open")
-    expect listed_figures("2", "ca") == ["saver", "applet"]
+    expect listed_figures(catalan("2")) == ["saver", "applet"]
   })
 }
 
 test "a team is told when it's the table that's missing" {
   with_project(project => {
     project.take_picture(catalan("1"), "menu", "message=open")
-    scenes.add_release(project.admin, "4", `{"intro":["menu"]}`)
-    expect anonymous().get("/releases/4/languages/ca/retakes").text_at("retakes.0.reason")
-      == "no_table"
+    add_release(project.admin, "4", `{"intro":["menu"]}`)
+    expect catalan("4").retakes().text_at("retakes.0.reason") == "no_table"
   })
 }
 
 test "a review shows what each picture says, and what the release does" {
   with_project(project => {
     project.take_picture(catalan("1"), "menu", "message=open&message=save&message=quit")
-    expect set_messages(project.admin, "2", "ca", `{"open":"ca open","save":"Desa"}`).status()
-      == 204
+    project.set_table(catalan("2"), `{"open":"ca open","save":"Desa"}`)
     project.take_picture(catalan("2"), "menu", "message=save")
 
-    reply = anonymous().get("/releases/2/languages/ca/figures/menu/review")
+    reply = catalan("2").review("menu")
     expect reply.text_at("pictures.0.taken_in") == "2"
       and reply.json_at("pictures.0.is_current") == "true"
     expect reply.json_at("pictures.1.is_current") == "false"

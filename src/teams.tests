@@ -1,13 +1,13 @@
 import tasks
 import server/scenarios { TestClient }
-import ./scenes { log_in, post_release, sign_up, with_server }
+import ./scenes { log_in, post_release, restart_with_admin, sign_up, with_server }
 
 with scenarios
 
 test "a new administrator stops an earlier one whose account was stolen" {
   with_server(() => {
     thief = log_in("admin")
-    scenes.restart_with_admin("root")
+    restart_with_admin("root")
     root = log_in("root")
     expect thief.delete("/coordinators/root").status() == 403
     expect root.delete("/coordinators/admin").status() == 204
@@ -18,7 +18,7 @@ test "a new administrator stops an earlier one whose account was stolen" {
 
 test "when two administrators dismiss each other at once, the later one wins" {
   with_server(() => {
-    scenes.restart_with_admin("root")
+    restart_with_admin("root")
     (names, clients) = (["admin", "root"], [log_in("admin"), log_in("root")])
     statuses = simulate(only: [], () => {
       tasks.map_index(2, i => clients[i].delete("/coordinators/{names[1 - i]}").status())
@@ -66,7 +66,7 @@ fn Roster.status_for(self, by: Person, person: Person, may: Bool) -> Int {
 fn Roster.take_step(edit self, step: Step) {
   match step {
     :restart_with(person) => {
-      scenes.restart_with_admin(person.name)
+      restart_with_admin(person.name)
       if not @used.has(person) and not @clients.has(person) { @add_administrator(person) }
       @used.push(person)
     }
@@ -115,7 +115,7 @@ test "just the later administrators can take one's rights, however they come and
     }
 
     // Whatever went before, one more administrator can dismiss everybody.
-    scenes.restart_with_admin("last")
+    restart_with_admin("last")
     last = log_in("last")
     for person in roster.clients.keys() {
       expect last.delete("/coordinators/{person.name}").status() == 204
