@@ -6,55 +6,43 @@ the pictures from the release before that one.
 It takes over a minute. Run `stet build`, and then `slow/many_stopgaps.py tmp/main`.
 """
 import json
-import os
-import subprocess
 import sys
-import tempfile
 import time
-import urllib.request
+from pathlib import Path
 
-PNG = b"\x89PNG\r\n\x1a\n\0\0\0\rIHDR"
-PORT = os.environ.get("PORT", "8091")
+sys.path.insert(0, str(Path(__file__).resolve().parent.parent / "test"))
+from harness import PNG, Server
+
 FIGURES = [f"f{n}" for n in range(5_000)]
 LAST = 999
 SHOWN = [f"{n:03}".ljust(150, "x") for n in range(200)]  # These nearly fill a request's head.
 QUERY = "&".join(f"message={id}" for id in SHOWN) + "&confirm=true"
-headers = {}
 
-
-def call(method, path, body=None):
-    """Raises an HTTPError for any refusal."""
-    request = urllib.request.Request(f"http://127.0.0.1:{PORT}{path}", body, headers, method=method)
-    if isinstance(body, dict):
-        request.data = json.dumps(body).encode()
-        request.add_header("content-type", "application/json")
-    with urllib.request.urlopen(request, timeout=60) as reply:
-        return reply.read()
+server = Server(sys.argv[1], signed_in_reads=True)
+call = server.call
 
 
 def read(address):
     began = time.monotonic()
-    content = call("GET", f"/releases/{LAST}/languages/de/{address}")
+    _, content = server.send("GET", f"/releases/{LAST}/languages/de/{address}")
     print(f"{time.monotonic() - began:5.1f} s  {len(content):11,} bytes  {address}", flush=True)
     return content
 
 
 def set_up():
-    login = call("POST", "/login", {"name": "admin", "password": "a long password"})
-    headers["authorization"] = f"Bearer {json.loads(login)['token']}"
-    call("POST", "/languages", {"tag": "de", "name": "Deutsch"})
-    call("PUT", "/languages/de/team/admin")
+    call("POST", "/languages", {"tag": "de", "name": "Deutsch"}, 201)
+    call("PUT", "/languages/de/team/admin", status=204)
     barred = SHOWN + [f"{n:03}".ljust(512, "y") for n in range(800)]
     for release in range(LAST + 1):
         edition = f"/releases/{release}/languages/de"
         figures = FIGURES if release in (LAST - 1, LAST) else FIGURES[:1]
-        call("POST", "/releases", {"name": str(release)})
-        call("PUT", f"/releases/{release}/pages", {"pages": {"intro": figures}})
-        call("PUT", f"{edition}/messages", {"messages": dict.fromkeys(SHOWN, str(release == LAST))})
+        call("POST", "/releases", {"name": str(release)}, 201)
+        call("PUT", f"/releases/{release}/pages", {"pages": {"intro": figures}}, 204)
+        call("PUT", f"{edition}/messages", {"messages": dict.fromkeys(SHOWN, str(release == LAST))}, 204)
         if release != LAST:
-            call("PUT", f"/releases/{release}/barred", {"messages": barred})
+            call("PUT", f"/releases/{release}/barred", {"messages": barred}, 204)
             for figure in figures:
-                call("PUT", f"{edition}/pictures/{figure}?{QUERY}", PNG)
+                call("PUT", f"{edition}/pictures/{figure}?{QUERY}", PNG, 201)
 
 
 def check_reads():
@@ -66,15 +54,6 @@ def check_reads():
     assert [f["stopgap"]["changes"] for f in figures] == [SHOWN] * len(FIGURES)
 
 
-with tempfile.TemporaryDirectory() as data:
-    settings = {"ADMIN_NAME": "admin", "ADMIN_PASSWORD": "a long password", "PORT": PORT, "DATA": data}
-    server = subprocess.Popen(
-        [sys.argv[1]], env=os.environ | settings, stdout=subprocess.PIPE, stderr=subprocess.DEVNULL
-    )
-    try:
-        assert server.stdout.readline(), "the server didn't start"
-        set_up()
-        check_reads()
-    finally:
-        server.kill()
-        server.wait()
+with server:
+    set_up()
+    check_reads()

@@ -3,14 +3,11 @@
 
 It prints how long each large request took.
 """
-import http.client
-import json
 import os
-import subprocess
-import time
 from concurrent.futures import ThreadPoolExecutor
 
-PNG = b"\x89PNG\r\n\x1a\n\0\0\0\rIHDR"
+from harness import PNG, Server
+
 FIGURES = 5_000
 LANGUAGES = 500
 MESSAGES = 50_000
@@ -20,38 +17,8 @@ PICTURE_BYTES = 10 << 20
 # How many figures get a picture with the most messages. All 5,000 are too slow for every run.
 PICTURES = int(os.environ.get("PICTURES", 200))
 
-
-def start():
-    settings = {"ADMIN_NAME": "admin", "ADMIN_PASSWORD": "a long password"}
-    server = subprocess.Popen(
-        [os.environ["PROGRAM"]],
-        env=os.environ | settings,
-        stdout=subprocess.PIPE,
-        stderr=open("server.log", "a"),
-    )
-    assert server.stdout.readline(), "the server didn't start"
-    return server
-
-
-def send(method, path, body=None, status=200):
-    headers = {"authorization": f"Bearer {token}"} if token and method != "GET" else {}
-    if isinstance(body, dict):
-        body, headers["content-type"] = json.dumps(body), "application/json"
-    connection = http.client.HTTPConnection("127.0.0.1", os.environ["PORT"], timeout=120)
-    began = time.monotonic()
-    connection.request(method, path, body, headers)
-    reply = connection.getresponse()
-    content = reply.read()
-    connection.close()
-    if (took := time.monotonic() - began) > 0.2:
-        print(f"{took:5.1f} s  {method} {path[:60]}", flush=True)
-    assert reply.status == status, (method, path[:80], reply.status, content[:200])
-    return reply, content
-
-
-def call(method, path, body=None, status=200):
-    reply, content = send(method, path, body, status)
-    return json.loads(content) if "json" in reply.getheader("content-type", "") else content
+server = Server(os.environ["PROGRAM"], log="server.log", report_over=0.2, timeout=120)
+call, send = server.call, server.send
 
 
 def message_id(number):
@@ -234,10 +201,7 @@ def check_results(largest):
     assert read_table("/releases/2/languages/de/messages") == table("reworded")["messages"]
 
 
-token = None
-server = start()
-try:
-    token = call("POST", "/login", {"name": "admin", "password": "a long password"})["token"]
+with server:
     load_catalog()
     replace_heaviest_table()
     replace_heaviest_barred_list()
@@ -252,11 +216,6 @@ try:
 
     # What was acknowledged is really on the disk.
     server.kill()
-    server.wait()
-    server = start()
+    server.start()
     check_results(largest)
-
-    server.terminate()
-    assert server.wait(30) == 0, "the server didn't stop cleanly"
-finally:
-    server.kill()
+    server.stop()
