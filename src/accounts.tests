@@ -1,5 +1,5 @@
 import json
-import server/scenarios { anonymous, wait }
+import server/scenarios { anonymous, day, wait }
 import ./scenes { sign_up, with_server }
 
 with scenarios
@@ -10,6 +10,15 @@ test "just after logging in, a wrong password or none doesn't delete the account
     expect ann.call("DELETE", "/me", `{"password":"not the password"}`).status() == 403
     expect admin.delete("/me").status() == 403
     expect admin.put("/coordinators/ann", "").status() == 204
+  })
+}
+
+test "an old session needs the password to delete the account" {
+  with_server(() => {
+    ann = sign_up("ann")
+    wait(day)
+    expect ann.delete("/me").status() == 403
+    expect ann.call("DELETE", "/me", `{"password":"ann password"}`).status() == 204
   })
 }
 

@@ -1,11 +1,19 @@
 import tasks
 import server/scenarios { anonymous, power_loss, start }
 import ./editions { catalan }
-import ./scenes { add_release, post_release, with_admin, with_project }
+import ./scenes { add_language, add_release, post_release, set_pages, with_admin, with_project }
 
 with scenarios
 
 fn listed() -> Text { anonymous().get("/releases").json_at("releases") }
+
+test "releases are listed by their places, and not by their names" {
+  with_admin(admin => {
+    for name in ["9", "10"] { add_release(admin, name, `{}`) }
+    expect admin.post("/releases", `{"name":"9"}`).text_at("error") == "exists"
+    expect anonymous().get("/releases").json_at("releases") == `["9","10"]`
+  })
+}
 
 test "a maintenance release gets the screens of its own line, and passes none to a later one" {
   with_project(project => {
@@ -65,5 +73,38 @@ test "whatever fails, a release is added in its place or not at all" {
     if listed() != `["9","9.1","10","10.1","1"]` {
       expect listed() == `["9","10","10.1","1"]` and reply.end is not :status(201)
     }
+  })
+}
+
+test "an upload of pages replaces that release's, and counts a figure once on each" {
+  with_admin(admin => {
+    for name in ["4", "46"] { add_release(admin, name, `{"intro":["dock"]}`) }
+    expect set_pages(admin, "4", `{"net/wifi":["menu","menu"]}`).status() == 204
+    expect set_pages(admin, "4", `{"intro":["../dock"]}`).status() == 400
+    expect set_pages(admin, "4", `{"intro":["dock"],"intro":["menu"]}`).status() == 400
+    expect set_pages(admin, "5", `{}`).text_at("error") == "unknown_release"
+    expect anonymous().get("/releases/4/pages").json_at("pages") == `{"net/wifi":["menu"]}`
+    expect anonymous().get("/releases/46/pages").json_at("pages") == `{"intro":["dock"]}`
+  })
+}
+
+test "whatever fails, an upload of pages is saved whole or not at all, and is kept once acknowledged" {
+  set_time_limit(5m)
+  with_admin(admin => {
+    // The upload drops a figure, keeps one, moves one and adds one.
+    earlier = `{"intro":["dock","menu"],"wifi":["saver"]}`
+    later = `{"wifi":["applet"],"intro":["menu"],"files":["saver"]}`
+    for name in ["4", "46"] { add_release(admin, name, earlier) }
+    reply = simulate(() => set_pages(admin, "4", later))
+
+    saved = anonymous().get("/releases/4/pages").json_at("pages")
+    if saved != later { expect saved == earlier and reply.end is not :status(204) }
+
+    // A failed sync can leave bytes that only seem to be saved, until the power fails.
+    add_language(admin, "de")
+    power_loss()
+    start([])
+    expect anonymous().get("/releases/4/pages").json_at("pages") == saved
+    expect anonymous().get("/releases/46/pages").json_at("pages") == earlier
   })
 }

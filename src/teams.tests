@@ -1,8 +1,72 @@
 import tasks
-import server/scenarios { TestClient }
-import ./scenes { log_in, post_release, restart_with_admin, sign_up, with_server }
+import server/scenarios { TestClient, anonymous, wait }
+import ./scenes {
+  add_language, add_release, log_in, post_release, restart_with_admin, set_pages, sign_up,
+  with_admin, with_server,
+}
 
 with scenarios
+
+test "a team has those whom a coordinator added, until they're removed or leave" {
+  with_admin(admin => {
+    add_language(admin, "de")
+    (ann, bo) =
+      (scenes.add_translator(admin, "de", "ann"), scenes.add_translator(admin, "de", "bo"))
+    expect admin.get("/languages/de/team").json_at("translators") == `["ann","bo"]`
+    expect admin.put("/languages/fr/team/ann", "").text_at("error") == "unknown_language"
+    expect ann.delete("/languages/de/team/bo").status() == 403
+
+    expect admin.delete("/languages/de/team/ann").status() == 204
+    expect bo.call("DELETE", "/me", `{"password":"bo password"}`).status() == 204
+    _ = sign_up("bo")  // Someone else takes the name, but not the seat.
+    expect admin.get("/languages/de/team").json_at("translators") == "[]"
+  })
+}
+
+test "a member who signed up with an e-mail address can join a team, and coordinate" {
+  with_admin(admin => {
+    add_language(admin, "de")
+    ann = scenes.add_translator(admin, "de", "ann@example.org")
+    expect admin.get("/languages/de/team").json_at("translators") == `["ann@example.org"]`
+    expect admin.put("/coordinators/ann@example.org", "").status() == 204
+    add_language(ann, "fr")
+  })
+}
+
+test "only an administrator appoints and dismisses coordinators" {
+  with_server(() => {
+    (admin, cora, ann) = (log_in("admin"), sign_up("cora"), sign_up("ann"))
+    expect ann.put("/coordinators/ann", "").status() == 403
+    expect admin.put("/coordinators/nobody", "").text_at("error") == "unknown_member"
+    expect admin.put("/coordinators/cora", "").status() == 204
+    add_language(cora, "de")
+    expect cora.put("/coordinators/ann", "").status() == 403
+    expect cora.delete("/coordinators/admin").status() == 403
+    expect admin.delete("/coordinators/admin").status() == 403
+
+    expect admin.delete("/coordinators/cora").status() == 204
+    expect cora.post("/languages", `{"tag":"fr","name":"French"}`).status() == 403
+  })
+}
+
+test "a coordinator who is dismissed during an upload saves nothing" {
+  with_server(() => {
+    (admin, cora) = (log_in("admin"), sign_up("cora"))
+    add_release(admin, "46", `{}`)
+    expect admin.put("/coordinators/cora", "").status() == 204
+    statuses = tasks.map_index(2, i => {
+      if i == 0 {
+        return set_pages(cora.with_slow_body(10s), "46", `{"intro":["menu"]}`).status()
+      }
+
+      wait(5s)
+      admin.delete("/coordinators/cora").status()
+    })
+
+    // The store finds that the request's sign-in is out of date, which it answers with 401.
+    expect statuses == [401, 204] and anonymous().get("/releases/46/pages").json_at("pages") == `{}`
+  })
+}
 
 test "a new administrator stops an earlier one whose account was stolen" {
   with_server(() => {
