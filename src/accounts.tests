@@ -13,6 +13,15 @@ test "just after logging in, a wrong password or none doesn't delete the account
   })
 }
 
+test "after a refused deletion, a member can log in again and leave" {
+  with_server(() => {
+    bo = sign_up("bo")
+    expect bo.call("DELETE", "/me", `{"password":"not the password"}`).status() == 403
+    expect bo.delete("/me").status() == 403
+    expect scenes.log_in("bo").call("DELETE", "/me", `{"password":"bo password"}`).status() == 204
+  })
+}
+
 test "an old session needs the password to delete the account" {
   with_server(() => {
     ann = sign_up("ann")

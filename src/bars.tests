@@ -1,5 +1,6 @@
 import server/scenarios { anonymous, kill, start }
-import ./scenes { set_barred, with_project }
+import ./editions { spanish }
+import ./scenes { Project, set_barred, with_languages, with_project }
 
 with scenarios
 
@@ -48,5 +49,48 @@ test "whatever fails, a list is saved whole or not at all, and is kept once ackn
     if barred("1") != ["quit", "save"] {
       expect barred("1") == ["open", "quit"] and reply.end is not :status(204)
     }
+  })
+}
+
+fn bar_before_the_translation(project: Project) {
+  project.take_picture(spanish("46"), "note", "message=wipe", "F")
+  project.take_picture(spanish("47"), "dock", "message=wipe", "G")
+  project.bar("47", ["wipe"])
+  for (file, figure) in [("F", "note"), ("G", "dock")] {
+    expect spanish("47").serves(figure, file)
+    expect spanish("47").verdicts(figure, ["barred_by"]) == ["null"]
+  }
+
+  expect spanish("48").is_hole("note")
+  expect spanish("48").verdicts("note", ["barred_by"]) == [`"47"`]
+  expect spanish("48").stopgap_label("dock", "G") == `"es" false "47" ["wipe"]`
+  project.bar("48", ["wipe"])
+  expect spanish("48").is_hole("dock")
+  expect spanish("48").verdicts("dock", ["barred_by"]) == [`"48"`]
+}
+
+fn bar_in_a_maintenance_release(project: Project) {
+  project.set_table(spanish("46.2"), `{"open":"Abrir","wipe":"Eliminar"}`)
+  expect spanish("46.2").stopgap_label("note", "F") == `"es" false "46" ["wipe"]`
+  for release in ["47", "48"] { project.bar(release, []) }
+  project.bar("46.2", ["wipe"])
+  for release in ["46.2", "48"] {
+    expect spanish(release).is_hole("note")
+    expect spanish(release).verdicts("note", ["barred_by"]) == [`"46.2"`]
+  }
+
+  expect spanish("47").serves("note", "F")
+  expect spanish("48").stopgap_label("dock", "G") == `"es" false "47" ["wipe"]`
+}
+
+test "a bar covers the pictures from before its release, even if that's a maintenance release" {
+  with_languages(["es"], project => {
+    for release in ["46", "47", "48"] { project.add_spanish_release(release) }
+    project.add_spanish_release("46.1", after: "46")
+    project.add_spanish_release("46.2", after: "46.1")
+    kill()
+    start([])
+    bar_before_the_translation(project)
+    bar_in_a_maintenance_release(project)
   })
 }

@@ -1,8 +1,10 @@
 import io
 import tasks
 import server/scenarios { TestClient, anonymous }
+import ./editions { hash_of, spanish }
 import ./scenes {
   add_language, add_release, add_translator, png, put_picture, set_messages, with_admin,
+  with_languages,
 }
 
 with scenarios
@@ -64,6 +66,25 @@ test "a removal with a misspelled guard is refused, and keeps the picture" {
     reply = ann.delete("{menu}?sha=00")
     expect reply.status() == 400 and reply.text_at("error") == "unknown_parameter"
     expect anonymous().get("{menu}?sha=00").bytes() == png("kept")
+  })
+}
+
+test "a removal needs the right hash, with no other parameter beside it" {
+  with_languages(["es"], project => {
+    project.add_spanish_release("46")
+    project.take_picture(spanish("46"), "note", "message=wipe", "F")
+    path = "/releases/46/languages/es/pictures/note"
+    for (query, status, code) in [
+      ("sha=00", 400, "unknown_parameter"),
+      ("sha256={hash_of("F")}&x=1", 400, "unknown_parameter"),
+      ("sha256=00", 409, "replaced"),
+    ] {
+      reply = project.translator.delete("{path}?{query}")
+      expect reply.status() == status and reply.text_at("error") == code
+      expect anonymous().get(path).bytes() == png("F")
+    }
+
+    expect project.translator.delete("{path}?sha256={hash_of("F")}").status() == 204
   })
 }
 

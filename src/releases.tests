@@ -1,7 +1,9 @@
 import tasks
-import server/scenarios { anonymous, power_loss, start }
-import ./editions { catalan }
-import ./scenes { add_language, add_release, post_release, set_pages, with_admin, with_project }
+import server/scenarios { anonymous, kill, power_loss, start }
+import ./editions { catalan, spanish }
+import ./scenes {
+  add_language, add_release, post_release, set_pages, with_admin, with_languages, with_project,
+}
 
 with scenarios
 
@@ -25,6 +27,37 @@ test "a maintenance release gets the screens of its own line, and passes none to
 
     project.take_picture(catalan("1.1"), "menu", "message=open", "ca menu 1")
     expect catalan("3").serves("menu", "ca menu 2")
+  })
+}
+
+test "a line of maintenance releases keeps its place, through later releases and a restart" {
+  with_languages(["es"], project => {
+    for release in ["46", "47"] { project.add_spanish_release(release) }
+    project.take_picture(spanish("46"), "menu", "message=open", "F")
+    project.take_picture(spanish("47"), "menu", "message=open&message=share", "G")
+    project.add_spanish_release("46.1", after: "46")
+    expect listed() == `["46","46.1","47"]`
+    expect spanish("46.1").serves("menu", "F")
+    expect spanish("46.1").entry("menu", ["picture.taken_in"]) == `"46"`
+    expect not spanish("46.1").retakes().contains("menu")
+    expect spanish("47").serves("menu", "G")
+
+    project.take_picture(spanish("46.1"), "menu", "message=open", "F")
+    project.add_spanish_release("48")
+    project.add_spanish_release("46.2", after: "46.1")
+    expect listed() == `["46","46.1","46.2","47","48"]`
+    expect spanish("46.2").serves("menu", "F")
+    expect spanish("46.2").entry("menu", ["picture.taken_in"]) == `"46.1"`
+    expect spanish("48").serves("menu", "G")
+    expect spanish("48").verdicts("menu", ["superseded_by"]) == ["null", `"47"`, `"47"`]
+
+    (unknown, again) =
+      (post_release(project.admin, "49", "99"), post_release(project.admin, "47", "46"))
+    expect unknown.status() == 422 and unknown.text_at("error") == "unknown_release"
+    expect again.status() == 409 and again.text_at("error") == "exists"
+    kill()
+    start([])
+    expect listed() == `["46","46.1","46.2","47","48"]`
   })
 }
 

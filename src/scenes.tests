@@ -1,7 +1,7 @@
 // Steps that the scenes share. A scene runs the real server on a simulated network, disk and clock.
 import json
 import server/scenarios { Reply, TestClient, anonymous, as_user, start }
-import ./editions { Edition }
+import ./editions { Edition, spanish }
 import ./main
 
 // Runs a scene on a new server, whose administrator is called admin.
@@ -151,4 +151,17 @@ pub fn Project.upload(self, edition: Edition, figure: Str, query: Str, file: Str
 pub fn Project.take_picture(self, edition: Edition, figure: Str, query: Str, file: Str? = none) {
   usual = "{edition.language} {figure} {edition.release}"
   expect @upload(edition, figure, query, file else usual).status() == 201
+}
+
+table spanish_table(release: Str) -> Str {
+  "47" => `{"open":"Abrir","share":"Compartir","wipe":"Borrar"}`
+  "48" => `{"open":"Abrir","share":"Compartir","wipe":"Archivar"}`
+  else => `{"open":"Abrir","wipe":"Borrar"}`
+}
+
+// Adds a release with three figures and a Spanish table. Release 47 adds `share` to that of 46 and
+// its maintenance releases, and 48 rewords `wipe`.
+pub fn Project.add_spanish_release(self, release: Str, after: Str? = none) {
+  add_release(@admin, release, `{"intro":["menu","note","dock"]}`, after)
+  @set_table(spanish(release), spanish_table(release))
 }

@@ -80,6 +80,22 @@ test "a new administrator stops an earlier one whose account was stolen" {
   })
 }
 
+test "each administrator can dismiss the one before, and a restart doesn't undo that" {
+  with_admin(admin => {
+    restart_with_admin("root")
+    root = log_in("root")
+    for client in [admin, root] { expect client.delete("/coordinators/root").status() == 403 }
+    expect root.delete("/coordinators/admin").status() == 204
+    expect post_release(admin, "49").status() == 403
+    restart_with_admin("admin")
+    expect post_release(admin, "49").status() == 403
+
+    restart_with_admin("third")
+    expect root.delete("/coordinators/third").status() == 403
+    expect log_in("third").delete("/coordinators/root").status() == 204
+  })
+}
+
 test "when two administrators dismiss each other at once, the later one wins" {
   with_server(() => {
     restart_with_admin("root")
