@@ -1,5 +1,5 @@
 import server/scenarios { anonymous, kill, start }
-import ./editions { spanish }
+import ./editions { Edition, catalan, spanish }
 import ./scenes { Project, set_barred, with_languages, with_project }
 
 with scenarios
@@ -49,6 +49,50 @@ test "whatever fails, a list is saved whole or not at all, and is kept once ackn
     if barred("1") != ["quit", "save"] {
       expect barred("1") == ["open", "quit"] and reply.end is not :status(204)
     }
+  })
+}
+
+fn menu_barred_by(release: Str) -> Text {
+  catalan(release).review("menu").json_at("pictures.0.barred_by")
+}
+
+test "a picture's own release only bars wording that its table no longer has" {
+  with_project(project => {
+    project.take_picture(catalan("1"), "menu", "message=open&message=save")
+    project.reword(catalan("3"), "open")
+    project.bar("1", ["open"])
+    expect menu_barred_by("3") == "null"
+
+    // Release 2 still has the picture's wording, which mustn't hide the bar in the one before.
+    project.reword(catalan("1"), "open")
+    expect menu_barred_by("3") == `"1"` and menu_barred_by("2") == "null"
+
+    project.bar("2", ["open"])
+    project.set_table(catalan("2"), `{}`)
+    expect menu_barred_by("3") == `"2"` and menu_barred_by("1") == `"1"`
+  })
+}
+
+test "a bar reaches a language that only rewords the message in a later release" {
+  with_project(project => {
+    project.take_picture(catalan("1"), "menu", "message=open")
+    project.bar("2", ["open"])
+    project.reword(catalan("3"), "open")
+    expect menu_barred_by("2") == "null" and menu_barred_by("3") == `"2"`
+    expect catalan("3").download("menu", "?stopgap=true").status() == 404
+  })
+}
+
+test "each language's picture is barred by its own tables" {
+  with_project(project => {
+    for language in ["ca", "es"] {
+      project.take_picture(Edition { release: "1", language }, "applet", "message=open")
+      project.reword(Edition { release: "3", language }, "open")
+    }
+
+    project.reword(catalan("1"), "open")
+    project.bar("1", ["open"])
+    expect catalan("3").manifest().text_at("figures.0.stopgap.language") == "es"
   })
 }
 

@@ -1,39 +1,8 @@
-import server/scenarios { anonymous }
-import ./editions { Edition, catalan, spanish }
-import ./scenes { png, with_project }
+import server/scenarios { anonymous, kill, start }
+import ./editions { Edition, catalan, english, spanish }
+import ./scenes { Project, add_release, png, set_barred, with_languages, with_project }
 
 with scenarios
-
-fn menu_barred_by(release: Str) -> Text {
-  catalan(release).review("menu").json_at("pictures.0.barred_by")
-}
-
-test "a picture's own release only bars wording that its table no longer has" {
-  with_project(project => {
-    project.take_picture(catalan("1"), "menu", "message=open&message=save")
-    project.reword(catalan("3"), "open")
-    project.bar("1", ["open"])
-    expect menu_barred_by("3") == "null"
-
-    // Release 2 still has the picture's wording, which mustn't hide the bar in the one before.
-    project.reword(catalan("1"), "open")
-    expect menu_barred_by("3") == `"1"` and menu_barred_by("2") == "null"
-
-    project.bar("2", ["open"])
-    project.set_table(catalan("2"), `{}`)
-    expect menu_barred_by("3") == `"2"` and menu_barred_by("1") == `"1"`
-  })
-}
-
-test "a bar reaches a language that only rewords the message in a later release" {
-  with_project(project => {
-    project.take_picture(catalan("1"), "menu", "message=open")
-    project.bar("2", ["open"])
-    project.reword(catalan("3"), "open")
-    expect menu_barred_by("2") == "null" and menu_barred_by("3") == `"2"`
-    expect catalan("3").download("menu", "?stopgap=true").status() == 404
-  })
-}
 
 test "a stopgap is labeled as a picture is, with its changes, and its url outlasts a bar" {
   with_project(project => {
@@ -52,20 +21,7 @@ test "a stopgap is labeled as a picture is, with its changes, and its url outlas
   })
 }
 
-test "each language's picture is barred by its own tables" {
-  with_project(project => {
-    for language in ["ca", "es"] {
-      project.take_picture(Edition { release: "1", language }, "applet", "message=open")
-      project.reword(Edition { release: "3", language }, "open")
-    }
-
-    project.reword(catalan("1"), "open")
-    project.bar("1", ["open"])
-    expect catalan("3").manifest().text_at("figures.0.stopgap.language") == "es"
-  })
-}
-
-test "stopgap takes the values that textless does, and unless it's true a download is as before" {
+test "stopgap takes the values that textless does, and only true gets a stopgap or a status" {
   with_project(project => {
     project.take_picture(catalan("1"), "menu", "message=open")
     project.reword(catalan("2"), "open")
@@ -85,7 +41,7 @@ test "stopgap takes the values that textless does, and unless it's true a downlo
   })
 }
 
-test "a download still ignores any other query" {
+test "a download ignores any parameter but stopgap" {
   with_project(project => {
     project.take_picture(catalan("1"), "menu", "message=open")
     query = each("", "v=1&v=2", "stopgaps=true", "v=%ff", "%zz", "&=&")
@@ -103,5 +59,120 @@ test "a builder's cached copy is relabeled once it's only a stopgap, and refused
     expect cached.get(path).header("picture-status") == "stopgap"
     project.bar("2", ["open"])
     expect cached.get(path).text_at("error") == "no_current_picture"
+  })
+}
+
+// The steps below fill a manual's holes over three releases, as wording changes and is barred.
+fn add_three_releases(project: Project) {
+  for release in ["45", "46", "47"] {
+    add_release(project.admin, release, `{"intro":["menu","note","bar","dock"]}`)
+  }
+
+  for (language, release, messages) in [
+    ("es", "45", `{"open":"Abrir","quit":"Salir","save":"Guardar","wipe":"Borrar"}`),
+    ("es", "46", `{"open":"Abre","quit":"Cerrar","save":"Guardar…","wipe":"Archivar"}`),
+    ("es", "47", `{"open":"Abrir","quit":"Salir","save":"Guardar…","wipe":"Archivar…"}`),
+    ("en", "45", `{"open":"Open","quit":"Quit","save":"Save","wipe":"Delete"}`),
+    ("en", "46", `{"open":"Open","quit":"Quit","save":"Save…","wipe":"Archive"}`),
+    ("en", "47", `{"open":"Open","quit":"Quit","save":"Save…","wipe":"Archive"}`),
+  ] {
+    project.set_table(Edition { release, language }, messages)
+  }
+}
+
+fn reword_a_menu(project: Project) {
+  project.take_picture(spanish("45"), "menu", "message=save&message=open", "F")
+  project.take_picture(english("45"), "menu", "message=save&message=open", "H")
+  expect spanish("45").serves("menu", "F")
+  expect spanish("45").served_as("menu", "F") == "es current"
+  expect spanish("46").stopgap_label("menu", "F") == `"es" false "45" ["open","save"]`
+  expect catalan("46").stopgap_label("menu", "F") == `"es" true "45" ["open","save"]`
+}
+
+fn download_the_old_menu(project: Project) {
+  for query in ["", "?stopgap=false"] { expect spanish("46").refuses_download("menu", query) }
+  expect spanish("46").download("menu", "?stopgap=maybe").status() == 400
+  for edition in [spanish("46"), catalan("46")] {
+    expect edition.served_as("menu", "F") == "es stopgap"
+  }
+
+  expect spanish("46").retake("menu", ["reason", "substitute", "stopgap"]) == `"outdated" null "es"`
+  again = project.upload(spanish("46"), "menu", "message=save&message=open", "F")
+  expect again.status() == 409 and again.text_at("error") == "outdated_file"
+}
+
+fn retake_the_menu(project: Project) {
+  project.take_picture(spanish("46"), "menu", "message=save&message=open", "G")
+  expect spanish("47").stopgap_label("menu", "G") == `"es" false "46" ["open"]`
+  project.take_picture(english("47"), "menu", "message=save&message=open", "J")
+  expect spanish("47").serves("menu", "J", from: "en")
+  expect spanish("47").retake("menu", ["reason", "substitute", "stopgap"]) == `"outdated" "en" null`
+}
+
+fn bar_a_dock_from_an_earlier_release(project: Project) {
+  project.take_picture(spanish("45"), "dock", "message=open&message=quit&message=wipe", "F")
+  project.take_picture(spanish("46"), "dock", "message=open&message=quit&message=wipe", "G")
+  expect spanish("47").stopgap_label("dock", "F") == `"es" false "45" ["wipe"]`
+  project.bar("46", ["wipe"])
+  expect spanish("47").stopgap_label("dock", "G") == `"es" false "46" ["open","quit","wipe"]`
+  expect spanish("47").verdicts("dock", ["taken_in", "is_current", "barred_by"])
+    == [`"46" false null`, `"45" false "46"`]
+  expect anonymous().get("/releases/47/barred").json_at("messages") == "[]"
+}
+
+fn bar_a_rewording_that_is_reverted(project: Project) {
+  project.bar("46", ["quit"])
+  expect spanish("47").stopgap_label("dock", "F") == `"es" false "45" ["wipe"]`
+  expect spanish("46").verdicts("dock", ["taken_in", "is_current", "barred_by"])
+    == [`"46" true null`, `"45" false "46"`]
+  expect spanish("46").download("dock").bytes() == png("G")
+  project.bar("46", [])
+}
+
+fn bar_each_language_in_turn(project: Project) {
+  project.take_picture(spanish("45"), "bar", "message=save", "F")
+  project.take_picture(spanish("46"), "bar", "message=open&message=quit&message=save", "G")
+  project.take_picture(english("45"), "bar", "message=open&message=quit&message=save", "H")
+  expect spanish("47").stopgap_label("bar", "G") == `"es" false "46" ["open","quit"]`
+  project.bar("47", ["quit"])
+  expect spanish("47").stopgap_label("bar", "H") == `"en" true "45" ["save"]`
+  project.bar("47", ["save", "quit", "save"])
+  expect spanish("47").is_hole("bar") and spanish("47").served_as("menu", "J") == "en current"
+}
+
+fn correct_the_table_of_a_note(project: Project) {
+  project.take_picture(spanish("47"), "note", "message=wipe", "F")
+  expect spanish("46").is_hole("note")
+  corrected = `{"open":"Abrir","quit":"Salir","save":"Guardar…"}`
+  project.set_table(spanish("47"), corrected)
+  expect spanish("47").stopgap_label("note", "F") == `"es" false "47" ["wipe"]`
+}
+
+fn refuse_lists_and_restart(project: Project) {
+  expect set_barred(project.translator, "47", []).status() == 403
+  expect set_barred(anonymous(), "47", []).status() == 401
+  expect set_barred(project.admin, "47", [""]).status() == 400
+  too_many = set_barred(project.admin, "47", List.filled_by(1_001, n => "{n}"))
+  expect too_many.status() == 422 and too_many.text_at("error") == "too_many"
+  expect set_barred(project.admin, "99", []).status() == 404
+
+  kill()
+  start([])
+  expect anonymous().get("/releases/47/barred").body == `{"messages":["quit","save"]}`
+  expect spanish("47").is_hole("bar")
+  project.bar("47", List.filled_by(1_000, n => n.zero_pad(4).repeat(128)))
+}
+
+test "over three releases, each hole gets the best stopgap that isn't barred" {
+  with_languages(["ca", "es", "en"], project => {
+    add_three_releases(project)
+    reword_a_menu(project)
+    download_the_old_menu(project)
+    retake_the_menu(project)
+    bar_a_dock_from_an_earlier_release(project)
+    bar_a_rewording_that_is_reverted(project)
+    bar_each_language_in_turn(project)
+    correct_the_table_of_a_note(project)
+    refuse_lists_and_restart(project)
   })
 }
