@@ -165,3 +165,20 @@ pub fn Project.add_spanish_release(self, release: Str, after: Str? = none) {
   add_release(@admin, release, `{"intro":["menu","note","dock"]}`, after)
   @set_table(spanish(release), spanish_table(release))
 }
+
+// Runs a scene with the languages of `with_project`, and only Spanish tables. Release 46 rewords
+// `save`, and 47 reverts that, but rewords `open` and `share`.
+pub fn with_reworded_releases(scene: fn(Project)) {
+  with_languages(["ca", "es", "en"], project => {
+    for (release, messages) in [
+      ("45", `{"open":"Abrir","share":"Compartir","save":"Guardar","quit":"Salir"}`),
+      ("46", `{"open":"Abrir","share":"Compartir","save":"Guardar…","quit":"Salir"}`),
+      ("47", `{"open":"Abre","share":"Enviar","save":"Guardar","quit":"Salir"}`),
+    ] {
+      add_release(project.admin, release, `{"intro":["menu","note","bar","dock"]}`)
+      project.set_table(spanish(release), messages)
+    }
+
+    scene(project)
+  })
+}

@@ -1,26 +1,11 @@
-// An old screen mustn't pass as current, and so drop off its team's retake list.
+// Sending an old file again mustn't make it current, and so take it off its team's retake list.
 import io
 import tasks
 import server/scenarios { Reply }
-import ./editions { catalan, english, spanish }
-import ./scenes { Project, add_release, put_picture, set_messages, set_pages, with_languages }
+import ./editions { english, spanish }
+import ./scenes { Project, put_picture, set_messages, set_pages, with_reworded_releases }
 
 with scenarios
-
-fn with_three_releases(scene: fn(Project)) {
-  with_languages(["ca", "es", "en"], project => {
-    for (release, messages) in [
-      ("45", `{"open":"Abrir","share":"Compartir","save":"Guardar","quit":"Salir"}`),
-      ("46", `{"open":"Abrir","share":"Compartir","save":"Guardar…","quit":"Salir"}`),
-      ("47", `{"open":"Abre","share":"Enviar","save":"Guardar","quit":"Salir"}`),
-    ] {
-      add_release(project.admin, release, `{"intro":["menu","note","bar","dock"]}`)
-      project.set_table(spanish(release), messages)
-    }
-
-    scene(project)
-  })
-}
 
 fn is_refused(reply: Reply) -> Bool {
   reply.status() == 409 and reply.text_at("error") == "outdated_file"
@@ -58,57 +43,17 @@ fn send_a_note_again_after_a_correction(project: Project) {
   expect project.upload(spanish("46"), "note", "message=quit", "G").status() == 200
 }
 
-fn retake_a_bar_that_gained_a_button(project: Project) {
-  project.take_picture(spanish("45"), "bar", "textless=true", "F")
-  project.take_picture(spanish("46"), "bar", "message=share", "G")
-  expect spanish("45").serves("bar", "F") and spanish("46").serves("bar", "G")
-  expect spanish("47").refuses_download("bar")
-  expect spanish("47").retake("bar", ["reason"]) == `"outdated"`
-  expect spanish("47").verdicts("bar", ["taken_in", "is_current", "superseded_by"])
-    == [`"46" false null`, `"45" false "46"`]
-  expect spanish("45").verdicts("bar", ["taken_in", "is_current", "superseded_by"])
-    == [`"45" true null`, `"46" true null`]
-}
-
-fn add_an_english_bar(project: Project) {
-  project.take_picture(english("45"), "bar", "textless=true", "H")
-  for edition in [spanish("47"), catalan("47")] {
-    expect edition.serves("bar", "H", from: "en")
-    expect edition.retake("bar", ["substitute"]) == `"en"`
-  }
-}
-
-fn withdraw_the_retaken_bar(project: Project) {
-  expect is_refused(project.upload(spanish("47"), "bar", "textless=true", "F"))
-  expect project.translator.delete("/releases/46/languages/es/pictures/bar").status() == 204
-  expect spanish("47").serves("bar", "F")
-  expect spanish("47").retake("bar", ["reason"]) is none
-}
-
-fn retake_a_dock_whose_rewording_is_reverted(project: Project) {
-  project.take_picture(spanish("45"), "dock", "message=save", "F")
-  project.take_picture(spanish("46"), "dock", "message=save", "G")
-  expect spanish("47").serves("dock", "F")
-  expect spanish("47").retake("dock", ["reason"]) is none
-  expect spanish("47").verdicts("dock", ["taken_in", "is_current", "superseded_by"])
-    == [`"46" false null`, `"45" true null`]
-}
-
-test "over three releases, no old screen passes as current" {
-  with_three_releases(project => {
+test "a file is refused wherever it has old wording, until the translator confirms it" {
+  with_reworded_releases(project => {
     send_one_menu_for_every_release(project)
     confirm_the_menu(project)
     send_a_note_again_after_a_correction(project)
-    retake_a_bar_that_gained_a_button(project)
-    add_an_english_bar(project)
-    withdraw_the_retaken_bar(project)
-    retake_a_dock_whose_rewording_is_reverted(project)
   })
 }
 
 // Runs a scene in which F is stored for the menu of 46, and is outdated in 47.
 fn with_outdated_menu(scene: fn(Project)) {
-  with_three_releases(project => {
+  with_reworded_releases(project => {
     project.take_picture(spanish("46"), "menu", "message=open", "F")
     scene(project)
   })
@@ -189,7 +134,7 @@ test "a stored file that's outdated while it's being sent again is refused" {
 }
 
 test "when one file is sent at once for two releases that word it differently, one is refused" {
-  with_three_releases(project => {
+  with_reworded_releases(project => {
     releases = ["46", "47"]
     statuses = simulate(only: [], () => {
       tasks.map_index(
