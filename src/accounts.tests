@@ -1,8 +1,33 @@
 import json
 import server/scenarios { anonymous, day, wait }
-import ./scenes { sign_up, with_server }
+import ./editions { spanish }
+import ./scenes { put_picture, sign_up, with_illustrated_manual, with_server }
 
 with scenarios
+
+test "logging out ends that session, and no other" {
+  with_illustrated_manual(project => {
+    path = spanish("46").path("pictures/menu?message=open")
+    expect put_picture(project.translator, path, "new").status() == 200
+
+    (first, second) = (project.translator, scenes.log_in("ann"))
+    expect first.post("/logout", "").status() == 204
+    expect put_picture(first, path, "new").status() == 401
+    expect put_picture(second, path, "new").status() == 200
+  })
+}
+
+test "a team's pictures stay when their translator deletes the account" {
+  with_illustrated_manual(project => {
+    edition = spanish("46")
+    expect project.upload(edition, "menu", "message=open", "new").status() == 200
+    manifest = edition.manifest().body
+
+    expect project.translator.call("DELETE", "/me", `{"password":"ann password"}`).status() == 204
+    expect edition.manifest().body == manifest
+    expect edition.retakes().json_at("retakes") == "[]" and edition.serves("menu", "new")
+  })
+}
 
 test "just after logging in, a wrong password or none doesn't delete the account" {
   with_server(() => {

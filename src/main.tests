@@ -11,6 +11,10 @@ import ./scenes {
 
 with scenarios
 
+test "anyone may ask whether the server is ready" {
+  with_server(() => { expect anonymous().get("/healthz").status() == 200 })
+}
+
 // This runs many times, with a crash, a power loss, a full disk or a failed sync at each write.
 test "whatever fails, an upload is saved whole or not at all, and is kept once acknowledged" {
   set_time_limit(5m)

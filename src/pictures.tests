@@ -3,8 +3,8 @@ import tasks
 import server/scenarios { TestClient, anonymous }
 import ./editions { hash_of, spanish }
 import ./scenes {
-  add_language, add_release, add_translator, png, put_picture, set_messages, with_admin,
-  with_languages,
+  add_language, add_release, add_translator, gif, jpeg, png, put_picture, set_messages, set_pages,
+  webp, with_admin, with_illustrated_manual, with_languages,
 }
 
 with scenarios
@@ -40,6 +40,48 @@ test "a translator adds, replaces and removes a picture" {
 
     expect ann.delete(menu).status() == 204
     expect ann.delete(menu).status() == 404 and anonymous().get(menu).status() == 404
+  })
+}
+
+test "a GIF, a JPEG and a WebP are each labeled and served as what they are" {
+  with_illustrated_manual(_ => {
+    for (figure, file, media_type) in [
+      ("dock", gif, "image/gif"),
+      ("menu", jpeg, "image/jpeg"),
+      ("note", webp, "image/webp"),
+    ] {
+      expect spanish("46").entry(figure, ["picture.media_type"]) == json.quote(media_type)
+      reply = spanish("46").download(figure)
+      expect reply.header("content-type") == media_type and reply.bytes() == file
+    }
+  })
+}
+
+test "a replacement may have another format, and its If-Match is ignored" {
+  with_illustrated_manual(project => {
+    ann = project.translator.with_header("if-match", `"wrong"`)
+    expect put_picture(ann, spanish("46").path("pictures/menu?message=open"), "new").status() == 200
+    expect spanish("46").serves("menu", "new")
+    expect spanish("46").entry("menu", ["picture.media_type"]) == `"image/png"`
+  })
+}
+
+test "a picture stays when the pages drop its figure, and is served once they show it again" {
+  with_illustrated_manual(project => {
+    edition = spanish("46")
+    expect set_pages(project.admin, "46", `{"intro":["dock","menu"]}`).status() == 204
+    manifest = edition.manifest()
+    expect manifest.int_at("figures.size") == 2
+    expect [0, 1].map(at => manifest.text_at("figures.{at}.figure")) == ["dock", "menu"]
+    refusal = edition.download("note")
+    expect refusal.status() == 404 and refusal.text_at("error") == "unknown_figure"
+
+    review = edition.review("note")
+    expect review.int_at("pictures.size") == 1
+    expect anonymous().get(review.text_at("pictures.0.url")).bytes() == webp
+
+    expect set_pages(project.admin, "46", `{"intro":["dock","menu","note"]}`).status() == 204
+    expect edition.download("note").bytes() == webp
   })
 }
 

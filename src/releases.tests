@@ -121,6 +121,14 @@ test "an upload of pages replaces that release's, and counts a figure once on ea
   })
 }
 
+test "a page that shows no figure isn't kept" {
+  with_admin(admin => {
+    add_release(admin, "46", `{"intro":["dock","menu","note"],"legal":[]}`)
+    saved = anonymous().get("/releases/46/pages")
+    expect saved.json_at("pages") == `{"intro":["dock","menu","note"]}`
+  })
+}
+
 test "whatever fails, an upload of pages is saved whole or not at all, and is kept once acknowledged" {
   set_time_limit(5m)
   with_admin(admin => {

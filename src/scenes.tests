@@ -78,6 +78,11 @@ pub fn png(content: Str) -> List<u8> {
   concat([signature, content])
 }
 
+// These begin as files of their formats do.
+pub const gif: List<u8> = concat(["GIF89a", "a dock"])
+pub const jpeg: List<u8> = [0xff, 0xd8, 0xff, 0xe0, 0, 16, 'J', 'F', 'I', 'F', 0, 1, 1]
+pub const webp: List<u8> = concat(["RIFF\0\0\0\0WEBPVP8 ", "a note"])
+
 // `path` ends with the query that names the visible messages.
 pub fn put_picture(translator: TestClient, path: Str, content: Str) -> Reply {
   translator.call_with_bytes("PUT", path, png(content))
@@ -177,6 +182,20 @@ pub fn with_reworded_releases(scene: fn(Project)) {
     ] {
       add_release(project.admin, release, `{"intro":["menu","note","bar","dock"]}`)
       project.set_table(spanish(release), messages)
+    }
+
+    scene(project)
+  })
+}
+
+// Runs a scene in which the Spanish manual of release 46 has a GIF for `dock`, a JPEG for `menu`
+// and a WebP for `note`. Each shows `open`.
+pub fn with_illustrated_manual(scene: fn(Project)) {
+  with_languages(["es"], project => {
+    project.add_spanish_release("46")
+    for (figure, file) in [("dock", gif), ("menu", jpeg), ("note", webp)] {
+      path = spanish("46").path("pictures/{figure}?message=open")
+      expect project.translator.call_with_bytes("PUT", path, file).status() == 201
     }
 
     scene(project)

@@ -1,5 +1,5 @@
 import tasks
-import server/scenarios { TestClient, anonymous, wait }
+import server/scenarios { TestClient, anonymous, start, wait }
 import ./scenes {
   add_language, add_release, log_in, post_release, restart_with_admin, set_pages, sign_up,
   with_admin, with_server,
@@ -93,6 +93,22 @@ test "each administrator can dismiss the one before, and a restart doesn't undo 
     restart_with_admin("third")
     expect root.delete("/coordinators/third").status() == 403
     expect log_in("third").delete("/coordinators/root").status() == 204
+  })
+}
+
+test "a new ADMIN_PASSWORD changes nothing, and dismissing an administrator undoes no appointment" {
+  with_admin(admin => {
+    cora = sign_up("cora")
+    expect admin.put("/coordinators/cora", "").status() == 204
+
+    start(["ADMIN_NAME=admin", "ADMIN_PASSWORD=another password"])
+    for (password, status) in [("another+password", 401), ("admin+password", 200)] {
+      expect anonymous().post("/login", "name=admin&password={password}", :form).status() == status
+    }
+
+    restart_with_admin("root")
+    expect log_in("root").delete("/coordinators/admin").status() == 204
+    expect post_release(cora, "47").status() == 201
   })
 }
 
