@@ -7,7 +7,7 @@ import server/attachments
 import server/http { Anyone, Request, Response, SignedIn }
 import server/marks
 import server/rules
-import server/saved_state { Database }
+import server/saved_state { Database, Tx }
 import server/verbs { Verbs }
 import ./access
 import ./choice { Choice }
@@ -31,6 +31,20 @@ pub fn add_routes(edit router: http.Router<Text>) {
       group.write_stream("PUT /releases/:release/languages/:language/pictures/:figure", upload)
     },
   )
+}
+
+// Where a team keeps its picture of a figure. `release` is the one that it's taken in.
+pub data Address { release: Text, language: Text, figure: Text }
+
+pub fn Address.key(self) -> (Text, Text, Text) { (@language, @figure, @release) }
+
+pub spec fn Address.picture_in(self, state: State) -> Picture? {
+  state.pictures.row((@language, @figure, @release))
+}
+
+// Whether every other address has the same picture as it had, or still has none.
+pub spec fn Address.is_only_change(self, was: State, now: State) -> Bool {
+  now.pictures.differs_only_at(was.pictures, (@language, @figure, @release))
 }
 
 // The messages that are visible in a picture, as in ?message=ok&message=cancel. With `confirm`, the
@@ -72,24 +86,21 @@ fn refuse_unknown_parameters(request: Request, known: [Str], message: error.Sent
   }
 }
 
-spec fn has_messages(state: State, release: Text, language: Text, ids: [MessageId]) -> Bool {
-  every id in ids { state.messages.row((release, language, id)) is not none }
-}
-
-// Whether the team has these bytes stored for the figure, from any release.
-spec fn has_copy(state: State, language: Text, figure: Text, sha256: Text) -> Bool {
-  any taken_in: Text {
-    state.pictures.row((language, figure, taken_in))?.file.sha256 == sha256
+spec fn has_messages(state: State, address: Address, ids: [MessageId]) -> Bool {
+  every id in ids {
+    state.messages.row((address.release, address.language, id)) is not none
   }
 }
 
-spec fn has_current_copy(
-  state: State,
-  release: Text,
-  language: Text,
-  figure: Text,
-  sha256: Text,
-) -> Bool {
+// Whether the team has these bytes stored for the figure, from any release.
+spec fn has_copy(state: State, address: Address, sha256: Text) -> Bool {
+  any taken_in: Text {
+    state.pictures.row((address.language, address.figure, taken_in))?.file.sha256 == sha256
+  }
+}
+
+spec fn has_current_copy(state: State, address: Address, sha256: Text) -> Bool {
+  Address { release, language, figure } = address
   any taken_in: Text {
     state.pictures.row((language, figure, taken_in))?.file.sha256 == sha256
       and choice.is_current_at(state, release, language, figure, taken_in)
@@ -97,17 +108,11 @@ spec fn has_current_copy(
 }
 
 // Whether the team has these bytes stored for the figure, but no copy is current in the release.
-fn is_outdated_file(
-  state: State,
-  release: Text,
-  language: Text,
-  figure: Text,
-  sha256: Text,
-) -> Bool {
+fn is_outdated_file(state: State, address: Address, sha256: Text) -> Bool {
   claim result
-    == (has_copy(state, language, figure, sha256)
-      and not has_current_copy(state, release, language, figure, sha256))
+    == (has_copy(state, address, sha256) and not has_current_copy(state, address, sha256))
 
+  Address { release, language, figure } = address
   var is_stored = false
   candidates = choice.candidates(state, release, language, figure)
   for at, candidate in candidates {
@@ -128,7 +133,8 @@ fn is_outdated_file(
 // An error in the usual form. An `error.Error` can't have a path in its message.
 data OutdatedFile is Json { error: Text, message: Text }
 
-fn refuse_outdated(release: Text, language: Text, figure: Text) -> Response {
+fn refuse_outdated(address: Address) -> Response {
+  Address { release, language, figure } = address
   review = "/releases/{release}/languages/{language}/figures/{figure}/review"
   message = "Your team already has this file for the figure, and it isn't current in this release. "
     + "See {review} for why. If it's right after all, send it again with confirm=true."
@@ -139,35 +145,37 @@ fn refuse_outdated(release: Text, language: Text, figure: Text) -> Response {
 // that's kept, but every other refusal has to come before an outdated file's.
 fn require_room(
   state: State,
-  key: (Text, Text, Text),
+  address: Address,
   file: attachments.File,
   bytes_used: Size,
   quota: attachments.Options,
 ) {
-  replaced = state.pictures.get(key)?.file.blob.size
+  replaced = state.pictures.get(address.key())?.file.blob.size
   growth = file.blob.size - (replaced else 0)
   if growth > 0 and bytes_used + growth > quota.max_bytes_per_owner {
     fail error.forbidden(code: "over_quota")
   }
 
-  if replaced is none and state.pictures.count_under(key.0) >= quota.max_files_per_owner {
+  if replaced is none
+      and state.pictures.count_under(address.language) >= quota.max_files_per_owner {
     fail error.new(507, code: "too_many_files")
   }
 }
 
 // Returns what these messages say now, which is taken to be what the picture shows. Returns none if
 // the table lacks one of them.
-fn wording_of(state: State, release: Text, language: Text, ids: [MessageId]) -> List<Message>? {
-  claim (result is not none) == has_messages(state, release, language, ids)
+fn wording_of(state: State, address: Address, ids: [MessageId]) -> List<Message>? {
+  claim (result is not none) == has_messages(state, address, ids)
   claim if result is some(wording) {
     wording.size == ids.size
-      and state.has_wording(release, language, wording)
+      and state.has_wording(address.release, address.language, wording)
       and every i in 0..ids.size { wording[i].id == ids[i] }
   }
 
   var wording = List<Message>()
   for id in ids {
-    wording.push(Message { id, text: try state.messages.get((release, language, id)) })
+    text = try state.messages.get((address.release, address.language, id))
+    wording.push(Message { id, text })
   }
 
   wording
@@ -176,18 +184,29 @@ fn wording_of(state: State, release: Text, language: Text, ids: [MessageId]) -> 
 // An error in the usual form, which also names the ids, since a picture may have dozens.
 data UnknownMessages is Json { error: Text, message: Text, ids: List<Text> }
 
-fn refuse_unknown(state: State, release: Text, language: Text, ids: [MessageId]) -> Response {
+fn refuse_unknown(state: State, address: Address, ids: [MessageId]) -> Response {
   var unknown = List<Text>()
   for id in ids {
-    if not state.messages.has((release, language, id)) { unknown.push(id) }
+    if not state.messages.has((address.release, address.language, id)) { unknown.push(id) }
   }
 
   message = "This release's table for the language lacks these messages."
   http.json(422, json.encode(UnknownMessages { error: "unknown_message", message, ids: unknown }))
 }
 
+// A file that has arrived, with what its translator said about it.
+data Upload {
+  address: Address,
+  ids: [MessageId],
+  file: attachments.File,
+  media_type: Text,
+  is_confirmed: Bool,
+}
+
 data Uploaded is Json { sha256: Text, wording: List<Message> }
 
+// This checks the query, the address and the translator before the file arrives. `save` makes the
+// refusals that come after that.
 fn upload(
   caller: SignedIn<Text>,
   edit out: http.Stream,
@@ -197,9 +216,9 @@ fn upload(
   figure: Name,
   visible: Visible,
 ) {
-  claim before save(_, saved_release, saved_language, saved_figure, saved_ids, _, _, _) {
-    (saved_release, saved_language, saved_figure) == (release, language, figure)
-      and every id: MessageId { saved_ids.has(id) == visible.message.has(id) }
+  claim before save(_, _, sent) {
+    sent.address == Address { release, language, figure }
+      and every id: MessageId { sent.ids.has(id) == visible.message.has(id) }
   }
 
   refuse_unknown_parameters(
@@ -208,6 +227,7 @@ fn upload(
     "The only parameters are `message`, `textless` and `confirm`.",
   )
   ids = visible.ids()
+  address = Address { release, language, figure }
   attachments.receive_only(
     [:png, :jpeg, :gif, :webp],
     request,
@@ -224,82 +244,64 @@ fn upload(
     },
     (state, tx, file, file_type) => {
       claim if succeeds {
-        save(file: file, media_type: file_type.media_type, is_confirmed: visible.confirm) returned _
+        any save(_, _, sent) returned _ {
+          sent.file == file
+            and sent.media_type == file_type.media_type
+            and sent.is_confirmed == visible.confirm
+        }
       }
 
       // Unless it's confirmed, sending a stored file again never makes it current here.
       claim if not visible.confirm
-          and has_copy(old state, language, figure, file.sha256)
-          and has_current_copy(state, release, language, figure, file.sha256) {
-        has_current_copy(old state, release, language, figure, file.sha256)
+          and has_copy(old state, address, file.sha256)
+          and has_current_copy(state, address, file.sha256) {
+        has_current_copy(old state, address, file.sha256)
       }
 
       // The library has just run the tests above, but a proof of the rules can't see that.
-      state.require_release(release)
-      access.require_translator(state, tx, language)
-      reply = save(
-        edit state,
-        release,
-        language,
-        figure,
-        ids,
-        file,
-        file_type.media_type,
-        visible.confirm,
-      )
-      if reply.status == 409 {
-        require_room(
-          state,
-          (language, figure, release),
-          file,
-          tx.files.bytes_used_by(language),
-          team_quota,
-        )
-      }
-
-      reply
+      state.require_release(address.release)
+      access.require_translator(state, tx, address.language)
+      media_type = file_type.media_type
+      save(edit state, tx, Upload { address, ids, file, media_type, is_confirmed: visible.confirm })
     },
   )
 }
 
-// Stores the picture, unless the release's table lacks one of its messages, or it's an outdated
-// file that the translator hasn't confirmed.
-fn save(
-  edit state: State,
-  release: Text,
-  language: Text,
-  figure: Text,
-  ids: [MessageId],
-  file: attachments.File,
-  media_type: Text,
-  is_confirmed: Bool,
-) -> Response {
-  claim if not has_messages(old state, release, language, ids) {
-    result.status == 422 and identical(state, old state)
-  } else if not is_confirmed
-      and has_copy(old state, language, figure, file.sha256)
-      and not has_current_copy(old state, release, language, figure, file.sha256) {
-    result.status == 409 and identical(state, old state)
+// Stores the picture, unless it's refused for one of these, in this order:
+// 1. The release's table lacks one of its messages.
+// 2. Its team is out of room. For a picture that's stored, the library tests that afterward.
+// 3. It's an outdated file that the translator hasn't confirmed.
+fn save(edit state: State, tx: Tx, sent: Upload) -> Response {
+  claim if not has_messages(old state, sent.address, sent.ids) {
+    succeeds and result.status == 422 and identical(state, old state)
+  } else if not sent.is_confirmed
+      and has_copy(old state, sent.address, sent.file.sha256)
+      and not has_current_copy(old state, sent.address, sent.file.sha256) {
+    identical(state, old state) and if succeeds { result.status == 409 }
   } else {
-    result.status is 200 | 201
-      and state.pictures.row((language, figure, release)) is some(picture)
-      and picture.file == file
-      and picture.media_type == media_type
-      and picture.wording.size == ids.size
-      and (every i in 0..ids.size { picture.wording[i].id == ids[i] })
-      and state.has_wording(release, language, picture.wording)
-      and state.pictures.differs_only_at((old state).pictures, (language, figure, release))
+    succeeds
+      and result.status is 200 | 201
+      and sent.address.picture_in(state) is some(picture)
+      and picture.file == sent.file
+      and picture.media_type == sent.media_type
+      and picture.wording.size == sent.ids.size
+      and (every i in 0..sent.ids.size { picture.wording[i].id == sent.ids[i] })
+      and state.has_wording(sent.address.release, sent.address.language, picture.wording)
+      and sent.address.is_only_change(old state, state)
       and identical(state, State { ..old state, pictures: state.pictures })
   }
 
-  key = (language, figure, release)
-  status: u16 = if state.pictures.has(key) { 200 } else { 201 }
-  wording = wording_of(state, release, language, ids)
-    else return refuse_unknown(state, release, language, ids)
-  if not is_confirmed and is_outdated_file(state, release, language, figure, file.sha256) {
-    return refuse_outdated(release, language, figure)
+  claim if fails { require_room failed _ }
+
+  Upload { address, ids, file, media_type, is_confirmed } = sent
+  wording = wording_of(state, address, ids) else return refuse_unknown(state, address, ids)
+  if not is_confirmed and is_outdated_file(state, address, file.sha256) {
+    require_room(state, address, file, tx.files.bytes_used_by(address.language), team_quota)
+    return refuse_outdated(address)
   }
 
+  key = address.key()
+  status: u16 = if state.pictures.has(key) { 200 } else { 201 }
   state.pictures.put(key, Picture { wording, file, media_type })
   http.json_of(status, Uploaded { sha256: file.sha256, wording })
 }
@@ -309,15 +311,8 @@ data Expected { sha256: Text? }
 Expected is http.Query { null_is_none = false }  // An empty hash matches no picture.
 
 // Whether there's a picture at this address.
-spec fn Expected.is_stored(
-  self,
-  state: State,
-  release: Text,
-  language: Text,
-  figure: Text,
-) -> Bool {
-  state.pictures.row((language, figure, release)) is some(stored)
-    and (@sha256 is none or @sha256 == stored.file.sha256)
+spec fn Expected.is_stored(self, state: State, address: Address) -> Bool {
+  address.picture_in(state) is some(stored) and (@sha256 is none or @sha256 == stored.file.sha256)
 }
 
 fn remove(
@@ -329,31 +324,29 @@ fn remove(
   expected: Expected,
 ) -> Response {
   refuse_unknown_parameters(request, ["sha256"], "The only parameter is `sha256`.")
+  address = Address { release, language, figure }
   database.write(request, caller, (state, tx) => {
     claim succeeds
-      == ((old state).has_edition(release, language)
-        and (old state).seats.row((language, tx.user_id)) is not none
-        and expected.is_stored(old state, release, language, figure))
+      == ((old state).has_edition(address.release, address.language)
+        and (old state).seats.row((address.language, tx.user_id)) is not none
+        and expected.is_stored(old state, address))
     claim if succeeds {
-      state.pictures.row((language, figure, release)) is none
-        and state.pictures.differs_only_at((old state).pictures, (language, figure, release))
+      address.picture_in(state) is none and address.is_only_change(old state, state)
     }
 
-    state.require_edition(release, language)
-    access.require_translator(state, tx, language)
-    _ = find(state, release, language, figure, expected)
-    state.pictures.remove((language, figure, release))
+    state.require_edition(address.release, address.language)
+    access.require_translator(state, tx, address.language)
+    _ = find(state, address, expected)
+    state.pictures.remove(address.key())
     http.empty(204)
   })
 }
 
-fn find(state: State, release: Text, language: Text, figure: Text, expected: Expected) -> Picture {
-  claim succeeds == expected.is_stored(state, release, language, figure)
-  claim if succeeds {
-    state.pictures.row((language, figure, release)) == some(result)
-  }
+fn find(state: State, address: Address, expected: Expected) -> Picture {
+  claim succeeds == expected.is_stored(state, address)
+  claim if succeeds { address.picture_in(state) == some(result) }
 
-  picture = state.pictures.get((language, figure, release))
+  picture = state.pictures.get(address.key())
     else fail error.new(404, "There's no such picture.", code: "unknown_picture")
   if expected.sha256 is some(sha256) and sha256 != picture.file.sha256 {
     fail error.conflict("That picture has been replaced.", code: "replaced")
@@ -377,14 +370,15 @@ fn download(
   figure: Name,
   expected: Expected,
 ) {
+  address = Address { release, language, figure }
   send(request, edit out, state => {
-    claim succeeds == expected.is_stored(state, release, language, figure)
+    claim succeeds == expected.is_stored(state, address)
     claim if succeeds {
       result.choice.language == language
-        and state.pictures.row((language, figure, release)) == some(result.choice.picture)
+        and address.picture_in(state) == some(result.choice.picture)
     }
 
-    picture = find(state, release, language, figure, expected)
+    picture = find(state, address, expected)
     Download { choice: Choice { language, taken_in: release, picture }, status: none }
   })
 }

@@ -275,7 +275,8 @@ test "a team has room for a file up to its quota, less the picture that it repla
   ] {
     quota = attachments.Options { max_bytes_per_owner: bytes, max_files_per_owner: files }
     var refusal = 200
-    require_room(state, ("de", "menu", release), file, 3, quota) catch e { refusal = e.status }
+    address = Address { release, language: "de", figure: "menu" }
+    require_room(state, address, file, 3, quota) catch e { refusal = e.status }
     expect refusal == status
   }
 }
