@@ -6,8 +6,9 @@ import server/http { Anyone, Request }
 import server/verbs { Verbs }
 import ./chains
 import ./choice { Choice }
+import ./downloads { Download }
 import ./names { Name, Tag }
-import ./pictures { Download }
+import ./pictures
 import ./state { database, State }
 import ./stopgaps { Memo }
 
@@ -217,7 +218,7 @@ fn download_chosen(
   figure: Name,
   wanted: Wanted,
 ) {
-  pictures.send(request, edit out, state => {
+  downloads.send(request, edit out, state => {
     claim if succeeds { (result.status is not none) == wanted.stopgap }
     claim if succeeds and result.status is some(:stopgap) {
       is_right_stopgap(result.choice, state, release, language, figure)

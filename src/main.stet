@@ -19,18 +19,20 @@ import ./releases
 import ./tables
 import ./bars
 import ./pictures
+import ./quota
+import ./downloads
 import ./builders
 import ./retakes
 import ./state { database }
 
-// No route sends an attachment without the label that `pictures.send` gives it.
-claim never uses attachments.show except [pictures.send]
+// No route sends an attachment without the label that `downloads.send` gives it.
+claim never uses attachments.show except [downloads.send]
 claim never uses attachments.send
 
 // No route deletes an account but the one that asks for its password.
 claim never uses members.remove_account except [accounts.leave]
 
-const store_options = saved_state.Options { files: pictures.team_quota }
+const store_options = saved_state.Options { files: quota.per_team }
 
 fn add_routes(edit router: http.Router<Text>) {
   accounts.add_routes(edit router)

@@ -5,20 +5,19 @@ import json { Json }
 import url
 import server/attachments
 import server/http { Anyone, Request, Response, SignedIn }
-import server/marks
 import server/rules
-import server/saved_state { Database, Tx }
+import server/saved_state { Tx }
 import server/verbs { Verbs }
 import ./access
 import ./choice { Choice }
+import ./downloads { Download }
 import ./names { MessageId, Name, Tag }
+import ./outdated_files
+import ./quota
 import ./state { database, Message, Picture, State }
 
 const max_picture_bytes = 10 << 20
 const max_messages_shown = 200
-
-// A file's owner is its language's team.
-pub const team_quota = attachments.Options { max_bytes_per_owner: 16 << 30 }
 
 pub fn add_routes(edit router: http.Router<Text>) {
   router.stream("GET /releases/:release/languages/:language/pictures/:figure", download)
@@ -92,44 +91,6 @@ spec fn has_messages(state: State, address: Address, ids: [MessageId]) -> Bool {
   }
 }
 
-// Whether the team has these bytes stored for the figure, from any release.
-spec fn has_copy(state: State, address: Address, sha256: Text) -> Bool {
-  any taken_in: Text {
-    state.pictures.row((address.language, address.figure, taken_in))?.file.sha256 == sha256
-  }
-}
-
-spec fn has_current_copy(state: State, address: Address, sha256: Text) -> Bool {
-  Address { release, language, figure } = address
-  any taken_in: Text {
-    state.pictures.row((language, figure, taken_in))?.file.sha256 == sha256
-      and choice.is_current_at(state, release, language, figure, taken_in)
-  }
-}
-
-// Whether the team has these bytes stored for the figure, but no copy is current in the release.
-fn is_outdated_file(state: State, address: Address, sha256: Text) -> Bool {
-  claim result
-    == (has_copy(state, address, sha256) and not has_current_copy(state, address, sha256))
-
-  Address { release, language, figure } = address
-  var is_stored = false
-  candidates = choice.candidates(state, release, language, figure)
-  for at, candidate in candidates {
-    invariant is_stored == any i in 0..at { candidates[i].choice.picture.file.sha256 == sha256 }
-    invariant every i in 0..at {
-      candidates[i].choice.picture.file.sha256 != sha256
-        or not choice.is_current_at(state, release, language, figure, candidates[i].choice.taken_in)
-    }
-
-    if candidate.choice.picture.file.sha256 != sha256 { continue }
-    if candidate.is_current(state, release) { return false }
-    is_stored = true
-  }
-
-  is_stored
-}
-
 // An error in the usual form. An `error.Error` can't have a path in its message.
 data OutdatedFile is Json { error: Text, message: Text }
 
@@ -139,27 +100,6 @@ fn refuse_outdated(address: Address) -> Response {
   message = "Your team already has this file for the figure, and it isn't current in this release. "
     + "See {review} for why. If it's right after all, send it again with confirm=true."
   http.json(409, json.encode(OutdatedFile { error: "outdated_file", message }))
-}
-
-// Fails as saving the file would if its team is out of room. The library only tests that for a file
-// that's kept, but every other refusal has to come before an outdated file's.
-fn require_room(
-  state: State,
-  address: Address,
-  file: attachments.File,
-  bytes_used: Size,
-  quota: attachments.Options,
-) {
-  replaced = state.pictures.get(address.key())?.file.blob.size
-  growth = file.blob.size - (replaced else 0)
-  if growth > 0 and bytes_used + growth > quota.max_bytes_per_owner {
-    fail error.forbidden(code: "over_quota")
-  }
-
-  if replaced is none
-      and state.pictures.count_under(address.language) >= quota.max_files_per_owner {
-    fail error.new(507, code: "too_many_files")
-  }
 }
 
 // Returns what these messages say now, which is taken to be what the picture shows. Returns none if
@@ -253,9 +193,9 @@ fn upload(
 
       // Unless it's confirmed, sending a stored file again never makes it current here.
       claim if not visible.confirm
-          and has_copy(old state, address, file.sha256)
-          and has_current_copy(state, address, file.sha256) {
-        has_current_copy(old state, address, file.sha256)
+          and outdated_files.has_copy(old state, address, file.sha256)
+          and outdated_files.has_current_copy(state, address, file.sha256) {
+        outdated_files.has_current_copy(old state, address, file.sha256)
       }
 
       // The library has just run the tests above, but a proof of the rules can't see that.
@@ -275,8 +215,8 @@ fn save(edit state: State, tx: Tx, sent: Upload) -> Response {
   claim if not has_messages(old state, sent.address, sent.ids) {
     succeeds and result.status == 422 and identical(state, old state)
   } else if not sent.is_confirmed
-      and has_copy(old state, sent.address, sent.file.sha256)
-      and not has_current_copy(old state, sent.address, sent.file.sha256) {
+      and outdated_files.has_copy(old state, sent.address, sent.file.sha256)
+      and not outdated_files.has_current_copy(old state, sent.address, sent.file.sha256) {
     identical(state, old state) and if succeeds { result.status == 409 }
   } else {
     succeeds
@@ -291,12 +231,18 @@ fn save(edit state: State, tx: Tx, sent: Upload) -> Response {
       and identical(state, State { ..old state, pictures: state.pictures })
   }
 
-  claim if fails { require_room failed _ }
+  claim if fails { quota.require_room failed _ }
 
   Upload { address, ids, file, media_type, is_confirmed } = sent
   wording = wording_of(state, address, ids) else return refuse_unknown(state, address, ids)
-  if not is_confirmed and is_outdated_file(state, address, file.sha256) {
-    require_room(state, address, file, tx.files.bytes_used_by(address.language), team_quota)
+  if not is_confirmed and outdated_files.is_outdated(state, address, file.sha256) {
+    quota.require_room(
+      state,
+      address,
+      file,
+      tx.files.bytes_used_by(address.language),
+      quota.per_team,
+    )
     return refuse_outdated(address)
   }
 
@@ -371,7 +317,7 @@ fn download(
   expected: Expected,
 ) {
   address = Address { release, language, figure }
-  send(request, edit out, state => {
+  downloads.send(request, edit out, state => {
     claim succeeds == expected.is_stored(state, address)
     claim if succeeds {
       result.choice.language == language
@@ -381,46 +327,4 @@ fn download(
     picture = find(state, address, expected)
     Download { choice: Choice { language, taken_in: release, picture }, status: none }
   })
-}
-
-pub type Status = current | stopgap
-
-// Only a builder who would take a stopgap is told the status.
-pub data Download { choice: Choice, status: Status? }
-
-// Sends the picture that `look_up` finds, labeled with the language that it's in and any status.
-pub fn send(
-  request: Request,
-  edit out: http.Stream,
-  look_up: pure fn(State) -> Download fails error.Error allowing marks.Rows,
-) {
-  claim before attachments.show(_, _, file, media_type, _) {
-    last Database<State>.read<Download>(_, _, _) returned found
-      and (file, media_type) == (found.choice.picture.file, found.choice.picture.media_type)
-      and last http.add_response_header("content-language", found.choice.language) returned _
-      and if found.status is some(status) {
-        last http.add_response_header("picture-status", status.name) returned _
-      }
-  }
-
-  claim if succeeds { attachments.show returned _ }
-
-  var last_try: (attachments.File, error.Error)? = none
-  loop {
-    Download { choice: chosen, status } = database.read(request, look_up)
-    (file, media_type) = (chosen.picture.file, chosen.picture.media_type)
-    if last_try is some((tried, e)) and tried == file { fail e }
-
-    http.add_response_header("content-language", chosen.language)
-    if status is some(known) { http.add_response_header("picture-status", known.name) }
-    attachments.show(request, database.upload_folder(), file, media_type, edit out) catch e {
-      // A file is deleted as soon as it's replaced, which may be between the lookup and opening it.
-      has_begun = out.status() != 0
-      if e.status != 503 or has_begun { fail e }
-      last_try = (file, e)
-      continue
-    }
-
-    return
-  }
 }

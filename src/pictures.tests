@@ -1,45 +1,32 @@
-import io
 import tasks
-import server/scenarios { TestClient, anonymous }
+import server/scenarios { anonymous }
 import ./editions { hash_of, spanish }
 import ./scenes {
-  add_language, add_release, add_translator, gif, jpeg, png, put_picture, set_messages, set_pages,
-  webp, with_admin, with_illustrated_manual, with_languages,
+  add_language, add_translator, german_menu, gif, jpeg, png, put_picture, set_messages, set_pages,
+  webp, with_german_team, with_illustrated_manual, with_languages,
 }
 
 with scenarios
 
-const menu = "/releases/46/languages/de/pictures/menu"
-
-// Runs a scene for the administrator and Ann, who is on the German team.
-fn with_german_team(scene: fn(TestClient, TestClient)) {
-  with_admin(admin => {
-    for tag in ["de", "fr"] { add_language(admin, tag) }
-    add_release(admin, "46", `{"intro":["menu"]}`)
-    expect set_messages(admin, "46", "de", `{"open":"Öffnen","Save & quit":"Fertig"}`).status()
-      == 204
-    scene(admin, add_translator(admin, "de", "ann"))
-  })
-}
-
 test "a translator adds, replaces and removes a picture" {
   with_german_team((_, ann) => {
-    added = put_picture(ann, "{menu}?message=open&message=Save%20%26%20quit&message=open", "first")
+    added =
+      put_picture(ann, "{german_menu}?message=open&message=Save%20%26%20quit&message=open", "first")
     expect added.status() == 201
     expect added.json_at("wording")
       == `[{"id":"open","text":"Öffnen"},{"id":"Save & quit","text":"Fertig"}]`
 
-    first = anonymous().get(menu)
+    first = anonymous().get(german_menu)
     expect first.bytes() == png("first")
     expect first.header("content-type") == "image/png" and first.header("content-language") == "de"
     cached = anonymous().with_header("if-none-match", first.header("etag"))
-    expect cached.get(menu).status() == 304
+    expect cached.get(german_menu).status() == 304
 
-    expect put_picture(ann, "{menu}?textless=true", "second").status() == 200
-    expect cached.get(menu).bytes() == png("second")
+    expect put_picture(ann, "{german_menu}?textless=true", "second").status() == 200
+    expect cached.get(german_menu).bytes() == png("second")
 
-    expect ann.delete(menu).status() == 204
-    expect ann.delete(menu).status() == 404 and anonymous().get(menu).status() == 404
+    expect ann.delete(german_menu).status() == 204
+    expect ann.delete(german_menu).status() == 404 and anonymous().get(german_menu).status() == 404
   })
 }
 
@@ -87,27 +74,27 @@ test "a picture stays when the pages drop its figure, and is served once they sh
 
 test "removing a picture by its url doesn't remove the one that replaced it" {
   with_german_team((admin, ann) => {
-    expect put_picture(ann, "{menu}?message=open", "Ann's").status() == 201
+    expect put_picture(ann, "{german_menu}?message=open", "Ann's").status() == 201
     review = anonymous().get("/releases/46/languages/de/figures/menu/review")
     eva = add_translator(admin, "de", "eva")
-    expect put_picture(eva, "{menu}?message=open", "Eva's").status() == 200
+    expect put_picture(eva, "{german_menu}?message=open", "Eva's").status() == 200
 
     expect ann.delete(review.text_at("pictures.0.url")).status() == 409
-    expect ann.delete("{menu}?sha256=").status() == 409
-    expect anonymous().get(menu).bytes() == png("Eva's")
+    expect ann.delete("{german_menu}?sha256=").status() == 409
+    expect anonymous().get(german_menu).bytes() == png("Eva's")
 
     latest = anonymous().get("/releases/46/languages/de/figures/menu/review")
     expect ann.delete(latest.text_at("pictures.0.url")).status() == 204
-    expect anonymous().get(menu).status() == 404
+    expect anonymous().get(german_menu).status() == 404
   })
 }
 
 test "a removal with a misspelled guard is refused, and keeps the picture" {
   with_german_team((_, ann) => {
-    expect put_picture(ann, "{menu}?message=open", "kept").status() == 201
-    reply = ann.delete("{menu}?sha=00")
+    expect put_picture(ann, "{german_menu}?message=open", "kept").status() == 201
+    reply = ann.delete("{german_menu}?sha=00")
     expect reply.status() == 400 and reply.text_at("error") == "unknown_parameter"
-    expect anonymous().get("{menu}?sha=00").bytes() == png("kept")
+    expect anonymous().get("{german_menu}?sha=00").bytes() == png("kept")
   })
 }
 
@@ -149,10 +136,10 @@ test "a picture is only removed if all that the query says is understood, and tr
 ) {
   with_german_team((_, ann) => {
     for query in queries {
-      hash = put_picture(ann, "{menu}?message=open", "kept").text_at("sha256")
+      hash = put_picture(ann, "{german_menu}?message=open", "kept").text_at("sha256")
       pairs =
         query.map(((name, is_right)) => "{name.spelling}={if is_right { hash } else { "00" }}")
-      path = "{menu}?{pairs.join("&")}"
+      path = "{german_menu}?{pairs.join("&")}"
       reply = ann.delete(path)
       if query.any(((name, _)) => name is not :hash | :escaped_hash) {
         expect reply.status() == 400
@@ -164,24 +151,24 @@ test "a picture is only removed if all that the query says is understood, and tr
         }
       }
 
-      expect anonymous().get(menu).status() == if reply.status() == 204 { 404 } else { 200 }
+      expect anonymous().get(german_menu).status() == if reply.status() == 204 { 404 } else { 200 }
     }
   })
 }
 
 test "nobody outside the team can replace or remove its picture" {
   with_german_team((admin, ann) => {
-    expect put_picture(ann, "{menu}?message=open", "ours").status() == 201
+    expect put_picture(ann, "{german_menu}?message=open", "ours").status() == 201
     bo = add_translator(admin, "fr", "bo")
     expect admin.delete("/languages/de/team/ann").status() == 204
     for outsider in [admin, ann, bo] {
-      expect put_picture(outsider, "{menu}?message=open", "theirs").text_at("error")
+      expect put_picture(outsider, "{german_menu}?message=open", "theirs").text_at("error")
         == "not_on_team"
-      expect outsider.delete(menu).text_at("error") == "not_on_team"
+      expect outsider.delete(german_menu).text_at("error") == "not_on_team"
     }
 
-    expect put_picture(anonymous(), "{menu}?message=open", "theirs").status() == 401
-    expect anonymous().get(menu).bytes() == png("ours")
+    expect put_picture(anonymous(), "{german_menu}?message=open", "theirs").status() == 401
+    expect anonymous().get(german_menu).bytes() == png("ours")
   })
 }
 
@@ -189,39 +176,42 @@ test "a translator who is removed during an upload saves nothing" {
   with_german_team((admin, ann) => {
     statuses = tasks.map_index(2, i => {
       if i == 0 {
-        return put_picture(ann.with_slow_body(10s), "{menu}?message=open", "late ".repeat(99))
-          .status()
+        return put_picture(
+          ann.with_slow_body(10s),
+          "{german_menu}?message=open",
+          "late ".repeat(99),
+        ).status()
       }
 
       scenarios.wait(5s)
       admin.delete("/languages/de/team/ann").status()
     })
 
-    expect statuses == [403, 204] and anonymous().get(menu).status() == 404
+    expect statuses == [403, 204] and anonymous().get(german_menu).status() == 404
   })
 }
 
 test "an upload needs a known figure, known messages and a real picture" {
   with_german_team((_, ann) => {
-    expect put_picture(ann, menu, "x").text_at("error") == "messages_needed"
-    expect put_picture(ann, "{menu}?message=open&textless=true", "x").text_at("error")
+    expect put_picture(ann, german_menu, "x").text_at("error") == "messages_needed"
+    expect put_picture(ann, "{german_menu}?message=open&textless=true", "x").text_at("error")
       == "messages_needed"
-    expect put_picture(ann, "{menu}?message=a&message=open&message=b", "x").json_at("ids")
+    expect put_picture(ann, "{german_menu}?message=a&message=open&message=b", "x").json_at("ids")
       == `["a","b"]`
-    expect put_picture(ann, "{menu}s?message=open", "x").text_at("error") == "unknown_figure"
-    expect ann.call_with_bytes("PUT", "{menu}?message=open", "<svg></svg>").status() == 415
+    expect put_picture(ann, "{german_menu}s?message=open", "x").text_at("error") == "unknown_figure"
+    expect ann.call_with_bytes("PUT", "{german_menu}?message=open", "<svg></svg>").status() == 415
 
     too_many = List.filled_by(201, i => "message={i}").join("&")
-    expect put_picture(ann, "{menu}?{too_many}", "x").text_at("error") == "too_many"
-    expect anonymous().get(menu).status() == 404
+    expect put_picture(ann, "{german_menu}?{too_many}", "x").text_at("error") == "too_many"
+    expect anonymous().get(german_menu).status() == 404
   })
 }
 
 test "a misspelled parameter is refused, since the message that it names would be lost" {
   with_german_team((_, ann) => {
     query = each("message=open&mesage=save", "textless=true&messages=open", "message=open&%20quit")
-    expect put_picture(ann, "{menu}?{query}", "x").text_at("error") == "unknown_parameter"
-    expect anonymous().get(menu).status() == 404
+    expect put_picture(ann, "{german_menu}?{query}", "x").text_at("error") == "unknown_parameter"
+    expect anonymous().get(german_menu).status() == 404
   })
 }
 
@@ -243,7 +233,7 @@ test "each message that a picture names can outdate it, however alike their ids 
     usual = Map.of(ids, id => (id, "usual"))
     expect set_messages(admin, "46", "de", json.encode(usual)).status() == 204
     query = ids.map(id => "message={id.percent_encode()}").join("&")
-    expect put_picture(ann, "{menu}?{query}", "x").int_at("wording.size") == ids.size
+    expect put_picture(ann, "{german_menu}?{query}", "x").int_at("wording.size") == ids.size
 
     chosen = "/releases/46/languages/de/figures/menu"
     for id in ids {
@@ -258,38 +248,18 @@ test "each message that a picture names can outdate it, however alike their ids 
   })
 }
 
-test "a team has room for a file up to its quota, less the picture that it replaces" {
-  var state = State {}
-  for language in ["de", "fr"] {
-    picture = Picture { wording: [], file: attachments.fake_file("old"), media_type: "image/png" }
-    state.pictures.put((language, "menu", "46"), picture)
-  }
-
-  file = attachments.fake_file("newer")
-  for (release, bytes, files, status) in [
-    ("47", 8, 2, 200),
-    ("47", 7, 2, 403),
-    ("47", 8, 1, 507),
-    ("46", 5, 1, 200),
-    ("46", 4, 1, 403),
-  ] {
-    quota = attachments.Options { max_bytes_per_owner: bytes, max_files_per_owner: files }
-    var refusal = 200
-    address = Address { release, language: "de", figure: "menu" }
-    require_room(state, address, file, 3, quota) catch e { refusal = e.status }
-    expect refusal == status
-  }
-}
-
 // main.tests races these two uploads under faults, but its runs are too long to try every fault.
 test "under each fault, a lone picture or table is saved whole or not at all" {
   set_time_limit(5m)
   with_german_team((admin, ann) => {
-    expect put_picture(ann, "{menu}?message=open", "first").status() == 201
+    expect put_picture(ann, "{german_menu}?message=open", "first").status() == 201
     path = "/releases/46/languages/de/messages"
     is_picture = each(true, false)
     reply = simulate(() => {
-      if is_picture { return put_picture(ann, "{menu}?textless=true", "second") }
+      if is_picture {
+        return put_picture(ann, "{german_menu}?textless=true", "second")
+      }
+
       set_messages(admin, "46", "de", `{"help":"Hilfe","open":"Auf"}`)
     })
 
@@ -299,7 +269,7 @@ test "under each fault, a lone picture or table is saved whole or not at all" {
     scenarios.start([])
 
     review = anonymous().get("/releases/46/languages/de/figures/menu/review")
-    picture = (anonymous().get(menu).bytes(), review.int_at("pictures.0.messages.size"))
+    picture = (anonymous().get(german_menu).bytes(), review.int_at("pictures.0.messages.size"))
     if not is_picture or picture != (png("second"), 0) {
       expect picture == (png("first"), 1) and reply.end is not :status(200)
     }
@@ -309,36 +279,5 @@ test "under each fault, a lone picture or table is saved whole or not at all" {
       expect messages == `{"Save & quit":"Fertig","open":"Öffnen"}`
         and reply.end is not :status(204)
     }
-  })
-}
-
-test "a download that races with replacements gets one whole picture" {
-  with_german_team((admin, ann) => {
-    eva = add_translator(admin, "de", "eva")
-    expect put_picture(ann, "{menu}?message=open", "first").status() == 201
-    replies = simulate(only: [], () => tasks.map_index(3, i => match i {
-      0 => put_picture(ann, "{menu}?message=open", "Ann's")
-      1 => put_picture(eva, "{menu}?message=open", "Eva's")
-      else => anonymous().get(menu)
-    }))
-
-    expect replies.all(reply => reply.status() == 200)
-    expect [png("first"), png("Ann's"), png("Eva's")].has(replies[2].bytes())
-    expect replies[2].header("content-language") == "de"
-    expect [png("Ann's"), png("Eva's")].has(anonymous().get(menu).bytes())
-  })
-}
-
-test "a download whose file is really lost fails, and isn't tried forever" {
-  with_german_team((_, ann) => {
-    expect put_picture(ann, "{menu}?message=open", "lost").status() == 201
-    for name in io.list_names("data/blobs") {
-      path = "data/blobs/{name}"
-      if scenarios.read_file_bytes(path) is some(stored) and stored.starts_with(png("lost")) {
-        scenarios.remove_file(path)
-      }
-    }
-
-    expect anonymous().get(menu).status() == 503
   })
 }

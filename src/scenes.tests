@@ -201,3 +201,17 @@ pub fn with_illustrated_manual(scene: fn(Project)) {
     scene(project)
   })
 }
+
+pub const german_menu = "/releases/46/languages/de/pictures/menu"
+
+// Runs a scene for the administrator and Ann, who is on the German team but not the French one.
+// Release 46 has just a menu.
+pub fn with_german_team(scene: fn(TestClient, TestClient)) {
+  with_languages(["de"], project => {
+    add_language(project.admin, "fr")
+    add_release(project.admin, "46", `{"intro":["menu"]}`)
+    german = Edition { release: "46", language: "de" }
+    project.set_table(german, `{"open":"Öffnen","Save & quit":"Fertig"}`)
+    scene(project.admin, project.translator)
+  })
+}

@@ -41,15 +41,6 @@ test "stopgap takes the values that textless does, and only true gets a stopgap 
   })
 }
 
-test "a download ignores any parameter but stopgap" {
-  with_project(project => {
-    project.take_picture(catalan("1"), "menu", "message=open")
-    query = each("", "v=1&v=2", "stopgaps=true", "v=%ff", "%zz", "&=&")
-    reply = catalan("1").download("menu", "?{query}")
-    expect reply.bytes() == png("ca menu 1") and not reply.contains("picture-status")
-  })
-}
-
 test "a builder's cached copy is relabeled once it's only a stopgap, and refused once it's barred" {
   with_project(project => {
     project.take_picture(catalan("1"), "menu", "message=open")
