@@ -19,6 +19,7 @@ import ./releases
 import ./tables
 import ./bars
 import ./pictures
+import ./uploads
 import ./quota
 import ./downloads
 import ./builders
@@ -42,6 +43,7 @@ fn add_routes(edit router: http.Router<Text>) {
   tables.add_routes(edit router)
   bars.add_routes(edit router)
   pictures.add_routes(edit router)
+  uploads.add_routes(edit router)
   builders.add_routes(edit router)
   retakes.add_routes(edit router)
   router.health("/healthz", () => true)
