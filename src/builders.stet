@@ -4,13 +4,15 @@ import format
 import json { Json }
 import server/http { Anyone, Request }
 import server/verbs { Verbs }
+import ./bars { BarCache }
 import ./chains
+import ./changes
 import ./choice { Choice }
 import ./downloads { Download }
 import ./names { Name, Tag }
 import ./pictures
 import ./state { database, State }
-import ./stopgaps { Memo }
+import ./stopgaps
 
 pub fn add_routes(edit router: http.Router<Text>) {
   // The largest manual takes seconds to check, so this may compute until its time limit. With
@@ -85,7 +87,7 @@ spec fn Entry.has_right_stopgap(
     and label.is_substitute == (label.language != language)
     and stopgaps.is_source(state, release, chain, @figure, label.language)
     and stopgaps.wins(state, release, label.language, @figure, label.taken_in)
-    and stopgaps.are_changes(stopgap.changes, state, release, label.language, picture)
+    and changes.are_changes(stopgap.changes, state, release, label.language, picture)
 }
 
 fn label_of(chosen: Choice, language: Text, figure: Text) -> Label {
@@ -101,14 +103,14 @@ fn label_of(chosen: Choice, language: Text, figure: Text) -> Label {
 
 fn entry(
   state: State,
-  edit memo: Memo,
+  edit cache: BarCache,
   release: Text,
   language: Text,
   chain: [Text],
   figure: Text,
 ) -> Entry {
-  proved require stopgaps.is_true(memo, state, release)
-  claim stopgaps.is_true(memo, state, release)
+  proved require cache.is_valid(state, release)
+  claim cache.is_valid(state, release)
   claim result.figure == figure and result.is_honest(state, release, language, chain)
   claim result.has_right_stopgap(state, release, language, chain)
 
@@ -116,7 +118,7 @@ fn entry(
     return Entry { figure, picture: label_of(chosen, language, figure), stopgap: none }
   }
 
-  stopgap = stopgaps.choose(state, edit memo, release, chain, figure)
+  stopgap = stopgaps.choose(state, edit cache, release, chain, figure)
     else return Entry { figure, picture: none, stopgap: none }
   label = format.Flat(label_of(stopgap.choice, language, figure))
   Entry { figure, picture: none, stopgap: StopgapLabel { label, changes: stopgap.changes } }
@@ -139,16 +141,16 @@ fn manifest(state: State, release: Text, language: Text) -> Manifest {
 
   chain = chains.chain_of(state.languages, language)
   keys = state.figures.all().under(release).keys()
-  var figures = List<Entry>(), memo = Memo()
+  var figures = List<Entry>(), cache = BarCache()
   for at, (_, figure) in keys {
-    invariant figures.size == at and stopgaps.is_true(memo, state, release)
+    invariant figures.size == at and cache.is_valid(state, release)
     invariant every i in 0..at {
       figures[i].figure == keys[i].1 and figures[i].is_honest(state, release, language, chain)
     }
 
     invariant every listed in figures { listed.has_right_stopgap(state, release, language, chain) }
 
-    figures.push(entry(state, edit memo, release, language, chain, figure))
+    figures.push(entry(state, edit cache, release, language, chain, figure))
   }
 
   Manifest { release, language, chain, figures }
@@ -238,9 +240,9 @@ fn download_chosen(
       return Download { choice: chosen, status: if wanted.stopgap { :current } else { none } }
     }
 
-    var memo = Memo()
+    var cache = BarCache()
     if wanted.stopgap
-        and stopgaps.choose(state, edit memo, release, chain, figure) is some(stopgap) {
+        and stopgaps.choose(state, edit cache, release, chain, figure) is some(stopgap) {
       return Download { choice: stopgap.choice, status: :stopgap }
     }
 

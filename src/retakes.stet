@@ -2,11 +2,12 @@
 import json { Json }
 import server/http { Anyone, Request }
 import server/verbs { Verbs }
+import ./bars { BarCache }
 import ./chains
 import ./choice
 import ./names { Name, Tag }
 import ./pictures
-import ./stopgaps { Memo }
+import ./stopgaps
 import ./state { database, Picture, State }
 
 pub fn add_routes(edit router: http.Router<Text>) {
@@ -63,15 +64,15 @@ fn reason_for(state: State, release: Text, language: Text, figure: Text) -> Reas
 // Returns none if the language has a current picture of its own.
 fn retake_for(
   state: State,
-  edit memo: Memo,
+  edit cache: BarCache,
   release: Text,
   language: Text,
   chain: [Text],
   figure: Text,
   pages: List<Text>,
 ) -> Retake? {
-  proved require chain.size > 0 and chain[0] == language and stopgaps.is_true(memo, state, release)
-  claim stopgaps.is_true(memo, state, release)
+  proved require chain.size > 0 and chain[0] == language and cache.is_valid(state, release)
+  claim cache.is_valid(state, release)
   claim (result is none) == choice.has_current(state, release, language, figure)
   claim if result is some(retake) {
     retake.figure == figure
@@ -85,7 +86,7 @@ fn retake_for(
   if choice.choose_in_language(state, release, language, figure) is not none { return none }
   substitute = choice.choose(state, release, chain[1..], figure)?.language
   stopgap = if substitute is none {
-    stopgaps.choose(state, edit memo, release, chain, figure)
+    stopgaps.choose(state, edit cache, release, chain, figure)
   } else {
     none
   }
@@ -138,9 +139,9 @@ fn ranked_retakes(state: State, release: Text, language: Text) -> List<Retake> {
 
   chain = chains.chain_of(state.languages, language)
   rows = state.figures.all().under(release).to_list()
-  var retakes = List<Retake>(), memo = Memo()
+  var retakes = List<Retake>(), cache = BarCache()
   for at, ((_, name), figure) in rows {
-    invariant stopgaps.is_true(memo, state, release)
+    invariant cache.is_valid(state, release)
     invariant every retake in retakes { retake.is_right(state, release, language, chain) }
     invariant every retake in retakes {
       every i in at..rows.size { retake.figure < rows[i].0.1 }
@@ -155,7 +156,7 @@ fn ranked_retakes(state: State, release: Text, language: Text) -> List<Retake> {
         or any retake in retakes { retake.figure == rows[i].0.1 }
     }
 
-    if retake_for(state, edit memo, release, language, chain, name, figure.pages) is some(retake) {
+    if retake_for(state, edit cache, release, language, chain, name, figure.pages) is some(retake) {
       retakes.push(retake)
     }
   }
@@ -206,13 +207,13 @@ fn compare(state: State, release: Text, language: Text, picture: Picture) -> Lis
 fn review(_: Anyone, request: Request, release: Name, language: Tag, figure: Name) -> Review {
   database.read(request, state => {
     state.require_edition(release, language)
-    var memo = Memo()
+    var cache = BarCache()
     verdicts = choice.candidates(state, release, language, figure).map(candidate => Verdict {
       taken_in: candidate.choice.taken_in,
       url: pictures.url_of(candidate.choice, figure),
       is_current: candidate.is_current(state, release),
       superseded_by: candidate.superseded_by,
-      barred_by: stopgaps.barred_by(state, edit memo, release, candidate.choice),
+      barred_by: bars.barred_by(state, edit cache, release, candidate.choice),
       messages: compare(state, release, language, candidate.choice.picture),
     })
 

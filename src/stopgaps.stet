@@ -1,171 +1,8 @@
 // Which outdated picture may fill a hole in a manual.
+import ./bars { BarCache }
+import ./changes { are_changes, changes_of, count_changes }
 import ./choice { Choice, position, position_of }
-import ./state { Message, Picture, State }
-
-spec fn differs(state: State, release: Text, language: Text, shown: Message) -> Bool {
-  state.messages.row((release, language, shown.id)) != some(shown.text)
-}
-
-// Whether release `by` bars, in this one, a picture that was taken in `taken_in`. A picture's own
-// release only bars wording that its table no longer has.
-spec fn bars(
-  state: State,
-  release: Text,
-  language: Text,
-  by: Text,
-  taken_in: Text,
-  picture: Picture,
-) -> Bool {
-  position_of(state, taken_in) <= position_of(state, by) <= position_of(state, release)
-    and any shown in picture.wording {
-      state.bars.row((by, shown.id)) is not none
-        and differs(state, release, language, shown)
-        and (position_of(state, taken_in) < position_of(state, by)
-          or differs(state, taken_in, language, shown))
-    }
-}
-
-fn is_changed(state: State, release: Text, language: Text, shown: Message) -> Bool {
-  claim result == differs(state, release, language, shown)
-
-  state.messages.get((release, language, shown.id)) != some(shown.text)
-}
-
-spec fn is_lister(state: State, release: Text, id: Text, name: Text) -> Bool {
-  state.bars.row((name, id)) is not none and position_of(state, name) <= position_of(state, release)
-}
-
-// Whether `found` is the latest release, up to this one, that lists the message. It's none if no
-// such release does.
-spec fn is_latest_lister(found: Text?, state: State, release: Text, id: Text) -> Bool {
-  (if found is some(latest) { is_lister(state, release, id, latest) }) and every name: Text {
-    if is_lister(state, release, id, name) {
-      found is some(latest) and position_of(state, name) <= position_of(state, latest)
-    }
-  }
-}
-
-fn find_latest_lister(state: State, release: Text, id: Text) -> Text? {
-  claim is_latest_lister(result, state, release, id)
-
-  wanted = position(state, release)
-  keys = state.bars.all_with_key(it => it.message, id).keys()
-  var latest: Text? = none
-  for at, (name, _) in keys {
-    invariant if latest is some(kept) { is_lister(state, release, id, kept) }
-    invariant every i in 0..at {
-      if is_lister(state, release, id, keys[i].0) {
-        latest is some(kept) and position_of(state, keys[i].0) <= position_of(state, kept)
-      }
-    }
-
-    if position(state, latest else name) <= position(state, name) <= wanted { latest = name }
-  }
-
-  latest
-}
-
-// Each message's latest lister, as far as one read has looked them up. It may ask about a message
-// for thousands of pictures, and 1,000 releases may list it.
-pub type Memo = Map<Text, Text?>
-
-pub spec fn is_true(memo: Memo, state: State, release: Text) -> Bool {
-  every id: Text {
-    if memo.get(id) is some(found) { is_latest_lister(found, state, release, id) }
-  }
-}
-
-fn latest_lister(state: State, edit memo: Memo, release: Text, id: Text) -> Text? {
-  proved require is_true(memo, state, release)
-  claim is_true(memo, state, release)
-  claim is_latest_lister(result, state, release, id)
-
-  if state.bars.count_by(it => it.message, id) == 0 { return none }
-  memo.get_or_insert_by(id, () => find_latest_lister(state, release, id))
-}
-
-// Returns the latest release that bars the picture in this one.
-pub fn barred_by(state: State, edit memo: Memo, release: Text, chosen: Choice) -> Text? {
-  proved require is_true(memo, state, release)
-  claim is_true(memo, state, release)
-  claim if result is some(by) {
-    bars(state, release, chosen.language, by, chosen.taken_in, chosen.picture)
-  }
-
-  claim every name: Text {
-    if bars(state, release, chosen.language, name, chosen.taken_in, chosen.picture) {
-      result is some(by) and position_of(state, name) <= position_of(state, by)
-    }
-  }
-
-  var latest: Text? = none
-  for at, shown in chosen.picture.wording {
-    invariant every i in 0..at {
-      every name: Text {
-        done = chosen.picture.wording[i]
-        if is_lister(state, release, done.id, name)
-            and position_of(state, chosen.taken_in) <= position_of(state, name)
-            and differs(state, release, chosen.language, done)
-            and (position_of(state, chosen.taken_in) < position_of(state, name)
-              or differs(state, chosen.taken_in, chosen.language, done)) {
-          latest is some(by) and position_of(state, name) <= position_of(state, by)
-        }
-      }
-    }
-
-    by = latest_lister(state, edit memo, release, shown.id) else continue
-    if position(state, by) < position(state, latest else chosen.taken_in) { continue }
-    is_later = position(state, by) > position(state, chosen.taken_in)
-    if (is_later or is_changed(state, chosen.taken_in, chosen.language, shown))
-        and is_changed(state, release, chosen.language, shown) {
-      latest = by
-    }
-  }
-
-  latest
-}
-
-spec fn count_changes(state: State, release: Text, language: Text, wording: [Message]) -> Int {
-  wording.count(shown => differs(state, release, language, shown))
-}
-
-// Whether these are just the picture's changes, in order.
-pub spec fn are_changes(
-  ids: [Text],
-  state: State,
-  release: Text,
-  language: Text,
-  picture: Picture,
-) -> Bool {
-  ids.is_sorted()
-    and ids.size == count_changes(state, release, language, picture.wording)
-    and every id: Text {
-      ids.has(id) == any shown in picture.wording {
-        shown.id == id and differs(state, release, language, shown)
-      }
-    }
-}
-
-fn changes_of(state: State, release: Text, chosen: Choice) -> List<Text> {
-  claim are_changes(result, state, release, chosen.language, chosen.picture)
-
-  var ids = List<Text>()
-  for at, shown in chosen.picture.wording {
-    invariant ids.size
-      == count_changes(state, release, chosen.language, chosen.picture.wording[..at])
-    invariant every id: Text {
-      ids.has(id) == any i in 0..at {
-        chosen.picture.wording[i].id == id
-          and differs(state, release, chosen.language, chosen.picture.wording[i])
-      }
-    }
-
-    if is_changed(state, release, chosen.language, shown) { ids.push(shown.id) }
-  }
-
-  ids.sort()
-  ids
-}
+import ./state { State }
 
 pub data Stopgap { choice: Choice, changes: List<Text> }
 
@@ -183,7 +20,9 @@ spec fn qualifies(
     and (every later: Text {
       not choice.supersedes(state, release, language, figure, later, taken_in)
     })
-    and every by: Text { not bars(state, release, language, by, taken_in, picture) }
+    and every by: Text {
+      not bars.is_barred_by(state, release, language, by, taken_in, picture)
+    }
 }
 
 spec fn has_qualified(state: State, release: Text, language: Text, figure: Text) -> Bool {
@@ -239,13 +78,13 @@ pub spec fn Stopgap.is_stored(self, state: State, release: Text, figure: Text) -
 
 fn choose_in_language(
   state: State,
-  edit memo: Memo,
+  edit cache: BarCache,
   release: Text,
   language: Text,
   figure: Text,
 ) -> Stopgap? {
-  proved require is_true(memo, state, release)
-  claim is_true(memo, state, release)
+  proved require cache.is_valid(state, release)
+  claim cache.is_valid(state, release)
   claim (result is not none) == has_qualified(state, release, language, figure)
   claim if result is some(stopgap) {
     stopgap.choice.language == language
@@ -283,7 +122,7 @@ fn choose_in_language(
     // The latest release comes first, so it wins a tie.
     changes = changes_of(state, release, candidate.choice)
     if best is some(leader) and leader.changes.size <= changes.size { continue }
-    if barred_by(state, edit memo, release, candidate.choice) is none {
+    if bars.barred_by(state, edit cache, release, candidate.choice) is none {
       best = Stopgap { choice: candidate.choice, changes }
     }
   }
@@ -307,14 +146,14 @@ pub spec fn is_source(
 // Returns the stopgap for a figure that has no current picture along the chain.
 pub fn choose(
   state: State,
-  edit memo: Memo,
+  edit cache: BarCache,
   release: Text,
   chain: [Text],
   figure: Text,
 ) -> Stopgap? {
-  proved require is_true(memo, state, release)
+  proved require cache.is_valid(state, release)
   proved require choice.is_nearest(state, release, chain, figure, none)
-  claim is_true(memo, state, release)
+  claim cache.is_valid(state, release)
   claim is_source(state, release, chain, figure, result?.choice.language)
   claim if result is some(stopgap) {
     stopgap.is_stored(state, release, figure)
@@ -345,10 +184,10 @@ pub fn choose(
   }
 
   for at, language in chain {
-    invariant is_true(memo, state, release)
+    invariant cache.is_valid(state, release)
     invariant every nearer in 0..at { not has_qualified(state, release, chain[nearer], figure) }
 
-    if choose_in_language(state, edit memo, release, language, figure) is some(stopgap) {
+    if choose_in_language(state, edit cache, release, language, figure) is some(stopgap) {
       return stopgap
     }
   }
