@@ -11,7 +11,7 @@ import ./choice { Choice }
 import ./downloads { Download }
 import ./names { Name, Tag }
 import ./pictures
-import ./state { database, State }
+import ./state { database, Picture, State }
 import ./stopgaps
 
 pub fn add_routes(edit router: http.Router<Text>) {
@@ -46,30 +46,37 @@ data Label is Json {
 
 data StopgapLabel is Json { label: format.Flat<Label>, changes: List<Text> }
 
-// Whether the url names the labeled picture: its release, language, figure and hash.
-spec fn Label.is_addressed_right(self, figure: Text) -> Bool {
-  @url == "/releases/{@taken_in}/languages/{@language}/pictures/{figure}?sha256={@sha256}"
+// The picture that the label names, if there's one.
+spec fn Label.picture_in(self, state: State, figure: Text) -> Picture? {
+  state.pictures.row((@language, figure, @taken_in))
 }
 
-// Whether the entry names the best current picture by its real language, or rightly has none.
-spec fn Entry.is_honest(self, state: State, release: Text, language: Text, chain: [Text]) -> Bool {
-  label = @picture
-    else return every tag in chain { not choice.has_current(state, release, tag, @figure) }
-  state.pictures.row((label.language, @figure, label.taken_in)) is some(picture)
-    and picture.file.sha256 == label.sha256
-    and picture.media_type == label.media_type
-    and label.is_addressed_right(@figure)
+// Whether it names a stored picture of the figure, and all that it tells a builder of `language`
+// about that picture is true.
+spec fn Label.is_true(self, state: State, language: Text, figure: Text) -> Bool {
+  @picture_in(state, figure) is some(picture)
+    and @is_substitute == (@language != language)
+    and @media_type == picture.media_type
+    and @sha256 == picture.file.sha256
+    and @url == "/releases/{@taken_in}/languages/{@language}/pictures/{figure}?sha256={@sha256}"
+}
+
+// Whether the entry has a true label for the best current picture, or rightly has none.
+spec fn Entry.has_right_picture(
+  self,
+  state: State,
+  release: Text,
+  language: Text,
+  chain: [Text],
+) -> Bool {
+  label = @picture else return choice.is_nearest(state, release, chain, @figure, none)
+  label.is_true(state, language, @figure)
+    and choice.is_nearest(state, release, chain, @figure, label.language)
     and choice.is_current_at(state, release, label.language, @figure, label.taken_in)
     and choice.is_preferred(state, release, label.language, @figure, label.taken_in)
-    and label.is_substitute == (label.language != language)
-    and any at in 0..chain.size {
-      chain[at] == label.language and every nearer in 0..at {
-        not choice.has_current(state, release, chain[nearer], @figure)
-      }
-    }
 }
 
-// Whether the entry names the figure's stopgap by its real language, or rightly has none.
+// Whether the entry has a true label for the figure's stopgap, or rightly has none.
 spec fn Entry.has_right_stopgap(
   self,
   state: State,
@@ -80,14 +87,16 @@ spec fn Entry.has_right_stopgap(
   stopgap = @stopgap else return stopgaps.is_source(state, release, chain, @figure, none)
   label = stopgap.label.value
   @picture is none
-    and state.pictures.row((label.language, @figure, label.taken_in)) is some(picture)
-    and picture.file.sha256 == label.sha256
-    and picture.media_type == label.media_type
-    and label.is_addressed_right(@figure)
-    and label.is_substitute == (label.language != language)
+    and label.is_true(state, language, @figure)
     and stopgaps.is_source(state, release, chain, @figure, label.language)
     and stopgaps.wins(state, release, label.language, @figure, label.taken_in)
+    and label.picture_in(state, @figure) is some(picture)
     and changes.are_changes(stopgap.changes, state, release, label.language, picture)
+}
+
+spec fn Entry.is_honest(self, state: State, release: Text, language: Text, chain: [Text]) -> Bool {
+  @has_right_picture(state, release, language, chain)
+    and @has_right_stopgap(state, release, language, chain)
 }
 
 fn label_of(chosen: Choice, language: Text, figure: Text) -> Label {
@@ -112,7 +121,6 @@ fn entry(
   proved require cache.is_valid(state, release)
   claim cache.is_valid(state, release)
   claim result.figure == figure and result.is_honest(state, release, language, chain)
-  claim result.has_right_stopgap(state, release, language, chain)
 
   if choice.choose(state, release, chain, figure) is some(chosen) {
     return Entry { figure, picture: label_of(chosen, language, figure), stopgap: none }
@@ -130,7 +138,6 @@ spec fn Manifest.is_honest(self, state: State, release: Text, language: Text) ->
     and chains.is_chain(state.languages, language, @chain)
     and @figures.all_distinct(listed => listed.figure)
     and (every listed in @figures { listed.is_honest(state, release, language, @chain) })
-    and (every listed in @figures { listed.has_right_stopgap(state, release, language, @chain) })
     and every figure: Text {
       state.figures.has((release, figure)) == any listed in @figures { listed.figure == figure }
     }
@@ -147,8 +154,6 @@ fn manifest(state: State, release: Text, language: Text) -> Manifest {
     invariant every i in 0..at {
       figures[i].figure == keys[i].1 and figures[i].is_honest(state, release, language, chain)
     }
-
-    invariant every listed in figures { listed.has_right_stopgap(state, release, language, chain) }
 
     figures.push(entry(state, edit cache, release, language, chain, figure))
   }

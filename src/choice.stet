@@ -268,21 +268,8 @@ pub fn choose_in_language(state: State, release: Text, language: Text, figure: T
 // Returns a current picture from the first language of the chain that has one. Each is judged by
 // the table of its own language.
 pub fn choose(state: State, release: Text, chain: [Text], figure: Text) -> Choice? {
-  claim if result is some(choice) { choice.is_right_for(state, release, figure) }
-  claim if result is some(choice) {
-    any at in 0..chain.size {
-      chain[at] == choice.language
-        and every nearer in 0..at { not has_current(state, release, chain[nearer], figure) }
-    }
-  }
-
-  claim if result is some(choice) {
-    is_preferred(state, release, choice.language, figure, choice.taken_in)
-  }
-
-  claim if result is none {
-    every language in chain { not has_current(state, release, language, figure) }
-  }
+  claim if result is some(choice) { choice.is_best(state, release, chain, figure) }
+  claim if result is none { is_nearest(state, release, chain, figure, none) }
 
   for language in chain {
     if choose_in_language(state, release, language, figure) is some(choice) { return choice }
