@@ -142,58 +142,98 @@ pub fn State.remove_member(edit self, edit tx: Tx, _member_id: Str) {
   for language in @languages.all().keys() { @seats.remove((language, tx.user_id)) }
 }
 
+// Whether no row was added, edited or removed.
+fn is_unchanged<K: store.SavedKey, V: Equal + Copy + Owned, In: store.Place<V>, By: store.Indexes<K, V>>(
+  before: store.Table<K, V, In, By>,
+  after: store.Table<K, V, In, By>,
+) -> Bool {
+  after.all_changes(before, (_, _, _) => false)
+}
+
+// The catalog is every table but `seats` and `pictures`, which have rules of their own.
+fn keeps_catalog(before: State, after: State) -> Bool {
+  // A new table won't compile until it's listed here.
+  State { languages, releases, figures, messages, bars, seats: _, pictures: _ } = after
+  is_unchanged(before.languages, languages)
+    and is_unchanged(before.releases, releases)
+    and is_unchanged(before.figures, figures)
+    and is_unchanged(before.messages, messages)
+    and is_unchanged(before.bars, bars)
+}
+
+// Whether the teams are as they were, except that this member may have left some.
+fn only_leaves_teams(before: State, after: State, member_id: Text) -> Bool {
+  after.seats.all_changes(
+    before.seats,
+    ((_, holder), _, now) => holder == member_id and now is none,
+  )
+}
+
+fn only_changes_own_pictures(before: State, after: State, member_id: Text) -> Bool {
+  after.pictures.all_changes(
+    before.pictures,
+    ((language, _, _), _, _) => before.seats.has((language, member_id)),
+  )
+}
+
+// Pictures are ranked by their releases' order. The proof has this as `keeps_order_of`.
+fn keeps_releases_in_order(before: State, after: State) -> Bool {
+  none_moved_or_removed = after.releases.all_old_rows(before.releases, _ => false)
+  none_moved_or_removed or after.lists_in_order(before.releases_in_order())
+}
+
+fn adds_no_language(before: State, after: State) -> Bool {
+  after.languages.all_changes(before.languages, (_, was, _) => was is not none)
+}
+
+// Whether each language that had a fallback still has the same one.
+fn keeps_fallbacks(before: State, after: State) -> Bool {
+  after.languages.all_changes(before.languages, (_, was, now) => {
+    was?.fallback is none or now?.fallback == was?.fallback
+  })
+}
+
 pub State is saved_state.Stored {
   keeps_members = true
   keeps_files = true
 
   // This runs after every change, whichever route made it. If a rule is broken, nothing is saved.
   fn rules(before: State, after: State, edit tx: Tx) {
-    // A new table won't compile until it's listed here.
-    State { languages, seats, releases, figures, messages, pictures, bars } = after
     is_coordinator = tx.role >= access.coordinator_role
-
-    keeps_catalog = languages.all_changes(before.languages, (_, _, _) => false)
-      and releases.all_changes(before.releases, (_, _, _) => false)
-      and figures.all_changes(before.figures, (_, _, _) => false)
-      and messages.all_changes(before.messages, (_, _, _) => false)
-      and bars.all_changes(before.bars, (_, _, _) => false)
-    kept_catalog =
-      tx.keeps_rule("only a coordinator changes the catalog", is_coordinator or keeps_catalog)
+    kept_catalog = tx.keeps_rule(
+      "only a coordinator changes the catalog",
+      is_coordinator or keeps_catalog(before, after),
+    )
     proved require kept_catalog
 
-    only_leaves = seats.all_changes(
-      before.seats,
-      ((_, member), _, seat) => member == tx.user_id and seat is none,
+    kept_seats = tx.keeps_rule(
+      "only a coordinator chooses a team",
+      is_coordinator or only_leaves_teams(before, after, tx.user_id),
     )
-    kept_seats = tx.keeps_rule("only a coordinator chooses a team", is_coordinator or only_leaves)
     proved require kept_seats
 
-    only_own_team = pictures.all_changes(
-      before.pictures,
-      ((language, _, _), _, _) => before.seats.has((language, tx.user_id)),
+    kept_own_team = tx.keeps_rule(
+      "only a language's team changes its pictures",
+      only_changes_own_pictures(before, after, tx.user_id),
     )
-    kept_own_team = tx.keeps_rule("only a language's team changes its pictures", only_own_team)
     proved require kept_own_team
 
-    // Pictures are ranked by their releases' order. This is proved below, as `keeps_order_of`.
-    releases_stay = releases.all_old_rows(before.releases, _ => false)
-      or after.lists_in_order(before.releases_in_order())
-    tx.guard_rule("releases are never reordered or removed", releases_stay)
+    tx.guard_rule("releases are never reordered or removed", keeps_releases_in_order(before, after))
 
-    adds_no_language = languages.all_changes(before.languages, (_, was, _) => was is not none)
-    fallbacks_stay = languages.all_changes(before.languages, (_, was, now) => {
-      was?.fallback is none or now?.fallback == was?.fallback
-    })
-
-    kept_fallbacks =
-      tx.keeps_rule("adding a language replaces no fallback", adds_no_language or fallbacks_stay)
+    kept_fallbacks = tx.keeps_rule(
+      "adding a language replaces no fallback",
+      adds_no_language(before, after) or keeps_fallbacks(before, after),
+    )
     proved require kept_fallbacks
 
     if not tx.skips_proof {
       proved require after.keeps_order_of(before)
 
       // Each of these is true of a new server, and no route can make it false.
-      proved require if chains.has_no_loops(before.languages) { chains.has_no_loops(languages) }
+      proved require if chains.has_no_loops(before.languages) {
+        chains.has_no_loops(after.languages)
+      }
+
       proved require if before.has_ordered_releases() { after.has_ordered_releases() }
       proved require if before.has_dated_pictures() { after.has_dated_pictures() }
       proved require if before.has_dated_bars() { after.has_dated_bars() }
