@@ -4,6 +4,7 @@ import server/members { Member, Members }
 import server/saved_state { Tx }
 import ./state { State }
 
+pub const member_role = 0  // A translator's rights come from their seats, and not from a role.
 pub const coordinator_role = 1
 
 // An administrator is a coordinator who may also appoint and dismiss the others. This is the lowest

@@ -25,19 +25,23 @@ fn find_member(tx: Tx, name: Str) -> Member {
 }
 
 fn appoint(caller: Staff<Text>, request: Request, name: Str) -> Response {
-  set_role(caller, request, name, access.coordinator_role)
-}
-
-fn dismiss(caller: Staff<Text>, request: Request, name: Str) -> Response {
-  set_role(caller, request, name, 0)
-}
-
-fn set_role(caller: Staff<Text>, request: Request, name: Str, role: Int) -> Response {
   database.write(request, caller, (_, tx) => {
     access.require_administrator(tx)
     member = find_member(tx, name)
-    if role == access.coordinator_role { access.require_appointable(member) }
-    members.set_role(edit tx, member.id, role, members.as_staff(caller), database)
+    access.require_appointable(member)
+    permission = members.as_staff(caller)
+    members.set_role(edit tx, member.id, access.coordinator_role, permission, database)
+    http.empty(204)
+  })
+}
+
+// server/members refuses this unless the caller outranks the member.
+fn dismiss(caller: Staff<Text>, request: Request, name: Str) -> Response {
+  database.write(request, caller, (_, tx) => {
+    access.require_administrator(tx)
+    member = find_member(tx, name)
+    permission = members.as_staff(caller)
+    members.set_role(edit tx, member.id, access.member_role, permission, database)
     http.empty(204)
   })
 }
