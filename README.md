@@ -1,26 +1,35 @@
 # Translated Help Screenshots
 
-An HTTP service that stores a manual's localized screenshots, detects which show outdated wording,
-and serves the best current one along each language's fallback chain.
+Volunteers illustrate a desktop's manual in dozens of languages, and their screenshots age whenever a
+button's wording changes. This HTTP service stores the screenshots and finds those that show outdated
+wording. Where a language has no good one, it serves a substitute from a related language.
 
-A *figure* is a place for a screenshot in the manual. A *picture* is one team's screenshot of a
-figure, taken in one release. It's *current* in any release where each message that it shows still
-has the same text, unless it's *superseded* there. It's superseded if the team has a picture of the
-figure from a later release, up to the requested one, that shows a message which it doesn't.
-Where nothing along the chain is current, a builder can ask for a *stopgap*, which is an outdated
-picture that's labeled as one.
+Three kinds of people use it:
+- **Coordinators** add languages and choose each one's team. For every release of the desktop, they
+  upload the manual's pages and each language's table of messages.
+- **Translators** upload screenshots for their team's language, and name the messages that each shows.
+  Their *retake list* tells them which to take next, with those on the most pages first.
+- **Builders** of the documentation ask for a *manifest*, which lists the files chosen for one release
+  and language, and then download those. They need no account.
 
-## Running it
+A *figure* is a place for a screenshot in the manual. A *picture* is one team's screenshot of a figure,
+taken in one release. It's only *current* in releases where each message that it shows has the same
+text. A language may name one other as its *fallback*, and following those gives its *chain*, such as
+Catalan, Spanish and English. A manual gets each figure from the first language along the chain that
+has a current picture, labeled with that picture's real language.
+
+## Getting started
+
+Build the server and start it:
 
     stet build
     ADMIN_NAME=admin ADMIN_PASSWORD='a long password' tmp/main
 
 It listens on `HOST` and `PORT` (127.0.0.1:8080), and keeps its data in `DATA` (data/). The first
-start makes the administrator, who is also a coordinator. If that account is lost, deleted or stolen,
-start the server with an `ADMIN_NAME` that hasn't been used and that no member has. That adds another
-administrator, who can dismiss any earlier one by `DELETE /coordinators/:name`. The dismissed account
-stays on its teams. Whoever it appointed or put on a team stays too, and must be removed by name. No
-route lists the coordinators. With any PNG as menu.png:
+start makes the *administrator*, a coordinator who can also appoint others.
+
+Run the rest in another terminal, in an empty folder. First a coordinator sets up two languages, a
+team and two releases. Then Ann uploads a Spanish picture of release 46.
 
 ```sh
 api=http://127.0.0.1:8080
@@ -28,7 +37,6 @@ token() { curl -s $api/$1 -d name=$2 -d 'password=a long password' | sed 's/.*"t
 admin="Authorization: Bearer $(token login admin)"
 ann="Authorization: Bearer $(token join ann)"
 
-# A coordinator adds languages, a team, and each release's pages and messages.
 curl $api/languages -H "$admin" --json '{"tag":"es","name":"Español"}'
 curl $api/languages -H "$admin" --json '{"tag":"ca","name":"Català","fallback":"es"}'
 curl -X PUT $api/languages/es/team/ann -H "$admin"
@@ -39,14 +47,113 @@ for release in 46 47; do
     --json '{"messages":{"open":"Abrir","save":"Guardar"}}'
 done
 
-# A translator uploads a Spanish picture of release 46, and names the messages in it.
+# This PNG of one pixel stands in for a screenshot.
+echo iVBORw0KGgoAAAANSUhEUgAAAAEAAAABCAAAAAA6fptVAAAACklEQVR4nGNgAAAAAgABSK+kcQAAAABJRU5ErkJggg== |
+  base64 -d > menu.png
 curl -T menu.png "$api/releases/46/languages/es/pictures/menu?message=open&message=save" -H "$ann"
+```
 
-# It's carried forward to 47, where it stands in for Catalan, with Content-Language: es.
+Now a builder asks what the Catalan manual of release 47 should show.
+
+```sh
 curl $api/releases/47/languages/ca/manifest
-curl $api/releases/47/languages/ca/figures/menu -D - -o chosen.png
+```
+
+The wording hasn't changed, so Ann's picture is carried forward, and stands in for a Catalan one. The
+answers here are wrapped, and their hashes are shortened.
+
+```json
+{"release":"47","language":"ca","chain":["ca","es"],"figures":[
+  {"figure":"menu",
+   "picture":{"language":"es","is_substitute":true,"taken_in":"46","media_type":"image/png",
+     "sha256":"eaa4a94e…","url":"/releases/46/languages/es/pictures/menu?sha256=eaa4a94e…"},
+   "stopgap":null}]}
+```
+
+The builder can download the file by that `url`, or by its figure. Either way it comes with
+`Content-Language: es`.
+
+```sh
+curl -s $api/releases/47/languages/ca/figures/menu -D - -o chosen.png
+```
+
+The Catalan team is told that it still has this picture to take.
+
+```sh
 curl $api/releases/47/languages/ca/retakes
 ```
+```json
+{"retakes":[{"figure":"menu","pages_affected":1,"pages":["intro"],"reason":"never_taken",
+  "substitute":"es","stopgap":null}]}
+```
+
+## Using it
+
+The examples in this part go on from the one above.
+
+### Which picture a manual gets
+
+A team has at most one picture of a figure for each release. If several are current, a release prefers
+its own, then the latest earlier one, and then the next later one.
+
+A screen can also gain a button without any rewording. So a picture isn't current where it's
+*superseded*. That's when the team has a picture of the figure from a later release, up to the
+requested one, that shows a message which it doesn't.
+
+### Filling a manual's holes
+
+Where nothing along the chain is current, a manifest has no `picture`, but may have a *stopgap*. That's
+an outdated picture, whose `changes` name the messages that it shows whose text is now different or
+missing. A picture *qualifies* as a stopgap if it's from the requested release or an earlier one, and is
+neither superseded nor barred (below). The first language along the chain that has one supplies it.
+Among that language's, the fewest changes win, and then the latest release.
+
+```sh
+# Release 47 rewords `save`, so nothing is current for the menu.
+curl -X PUT $api/releases/47/languages/es/messages -H "$admin" \
+  --json '{"messages":{"open":"Abrir","save":"Archivar"}}'
+
+# A builder takes each figure's picture or else its stopgap, and reports what to warn readers of.
+curl -s $api/releases/47/languages/ca/manifest | python3 -c '
+import json, sys, urllib.request
+for entry in json.load(sys.stdin)["figures"]:
+    figure, label = entry["figure"], entry["picture"] or entry["stopgap"]
+    if label:
+        urllib.request.urlretrieve(sys.argv[1] + label["url"], figure)
+    if not entry["picture"]:
+        print(figure, "has old wording in {language}: {changes}".format(**label) if label else "is a hole")
+' $api
+
+# Or it asks for one figure, and gets Picture-Status: stopgap with Content-Language: es.
+curl -s "$api/releases/47/languages/ca/figures/menu?stopgap=true" -D - -o chosen.png
+
+# If the old wording would mislead, a coordinator bars it from this release on, which leaves a hole.
+curl -X PUT $api/releases/47/barred -H "$admin" --json '{"messages":["save"]}'
+```
+
+The builder's script prints `menu has old wording in es: ['save']`. A stopgap is still outdated, so its
+figure stays on the retake list.
+
+A release's list of barred messages applies to its own manuals and those of later releases, and only
+affects stopgaps. It *bars* an earlier release's picture wherever one of those messages is among its
+changes, even in a language that only rewords the message later. A picture from the listing release is
+only barred if that message is among its changes there too, and a later one isn't barred. So a release
+that rewords the message again should list it again.
+
+### Sending a file again
+
+An upload gets 409 `outdated_file`, and nothing is saved, if the team already has those very bytes
+for that figure, from any release, and no such copy is current in the upload's release. The picture
+that it would replace counts as a copy, and the messages that it names make no difference. The
+figure's review says why. If the old file is right, as when a table's typo was mended, send it with
+`confirm=true`. Every other refusal comes before this one, and `confirm` gets past no other.
+
+Where a copy is current, the file may be sent again with any messages, and needs no `confirm`. That's
+how a translator corrects the list. Take care: leaving one out can make the file current in a release
+that has reworded or barred that message.
+
+The service can't read a picture. So a file isn't recognized once it's re-encoded, or no longer
+stored, or sent for another figure or language.
 
 ### Maintenance releases
 
@@ -67,7 +174,7 @@ dropped from the end of its own. For sr-Latn-RS that's sr-Latn, or else sr. Addi
 two kinds of link, so a region and its base can be added in either order:
 - If it names no `fallback`, it falls back on its base, if it has one.
 - It *adopts* each language that has no fallback and whose base it now is. They fall back on it, and
-  the reply lists them in `adopted`. A fallback that a language already has is never changed.
+  the reply lists them in `adopted`. That includes one whose fallback a coordinator deleted.
 
 ```sh
 curl $api/languages -H "$admin" --json '{"tag":"pt-BR","name":"Português do Brasil"}'
@@ -75,47 +182,26 @@ curl $api/languages -H "$admin" --json '{"tag":"pt","name":"Português"}'      #
 curl $api/languages -H "$admin" --json '{"tag":"pt-PT","name":"Português europeu"}'  # falls back on pt
 ```
 
+A fallback that a language already has is never changed, so adding zh, zh-Hant-TW and zh-Hant in that
+order leaves zh-Hant-TW on zh.
+
 Since a chain can't loop, a language doesn't adopt the one that its own chain ends at. If pt were
 added with the fallback pt-BR, then pt-BR would be left with none.
 
 These are ordinary fallbacks, which a coordinator may replace or delete. They're only made when a
 language is added, so a pt-BR that an older server stored beside pt has to be linked by hand.
 
-### Filling a manual's holes
+### A lost or stolen administrator's account
 
-Each entry of a manifest has a `picture`, or else perhaps a `stopgap`. That's labeled in the same way,
-and its `changes` name the messages that it shows whose text is now different or missing. It comes from
-the nearest language that has a picture which qualifies, as NOTES.md defines, and has the fewest
-changes there. To go on from above:
+If the administrator's account is lost, deleted or stolen, start the server with a new `ADMIN_NAME`
+and its `ADMIN_PASSWORD`. That adds another administrator. The name must be one that hasn't been used
+for this before, and that no member has. Each is tried only once, and adds nobody if a member has it
+then, so choose one that a thief can't guess.
 
-```sh
-# Release 47 rewords `save`, so nothing is current for the menu.
-curl -X PUT $api/releases/47/languages/es/messages -H "$admin" \
-  --json '{"messages":{"open":"Abrir","save":"Archivar"}}'
-
-# A builder takes each figure's picture or else its stopgap, and reports what to warn readers of.
-curl -s $api/releases/47/languages/ca/manifest | python3 -c '
-import json, sys, urllib.request
-for entry in json.load(sys.stdin)["figures"]:
-    figure, label = entry["figure"], entry["picture"] or entry["stopgap"]
-    if label:
-        urllib.request.urlretrieve(sys.argv[1] + label["url"], figure)
-    if not entry["picture"]:
-        print(figure, "has old wording in {language}: {changes}".format(**label) if label else "is a hole")
-' $api
-
-# Or it asks for one figure, and gets Picture-Status: stopgap with Content-Language: es.
-curl "$api/releases/47/languages/ca/figures/menu?stopgap=true" -D - -o chosen.png
-
-# If the old wording would mislead, a coordinator bars it from this release on, which leaves a hole.
-curl -X PUT $api/releases/47/barred -H "$admin" --json '{"messages":["save"]}'
-```
-
-A stopgap is still outdated, so its figure stays on the retake list.
-
-A bar covers every picture that was taken before its release, even in a language that only rewords the
-message later. But old wording in a picture that's taken in that release or a later one may escape,
-unless the release that rewords it lists the id again.
+The new administrator can dismiss any earlier one by `DELETE /coordinators/:name`. That undoes none of
+their appointments, and leaves them on their own teams. So take a stolen account off its teams as well.
+Whoever it appointed or put on a team must also be removed by name. You can list each team, but no
+route lists the coordinators.
 
 ## Routes
 
@@ -134,7 +220,7 @@ unless the release that rewords it lists the id again.
 | `PUT /releases/:release/pages` | a coordinator | `{"pages": {page: [figure]}}` replaces all the pages |
 | `PUT /releases/:release/barred` | a coordinator | `{"messages": [id]}` replaces the list of messages whose old wording no stopgap may show, for all languages |
 | `PUT …/messages` | a coordinator | `{"messages": {id: text}}` replaces the whole table |
-| `PUT …/pictures/:figure` | the team | A PNG, JPEG, GIF or WebP, with `?message=ID` for each visible message, or `?textless=true`. An outdated file gets 409 without `confirm=true` (below). Any other parameter gets 400 |
+| `PUT …/pictures/:figure` | the team | A PNG, JPEG, GIF or WebP, with `?message=ID` for each visible message, or `?textless=true`. An outdated file gets 409 without `confirm=true`. Any other parameter gets 400 |
 | `DELETE …/pictures/:figure` | the team | Removes the picture that was taken in that release. With `?sha256=`, 409 once it's replaced. Any other parameter gets 400 |
 | `GET /languages`, `/releases`, `/releases/:release/pages` | anyone | What was uploaded, and each language's `chain` |
 | `GET /releases/:release/barred` | anyone | That list, sorted by bytes |
@@ -146,24 +232,42 @@ unless the release that rewords it lists the id again.
 | `GET …/pictures/:figure` | anyone | The very file that was taken in that release, current or not. With `?sha256=`, 409 once it's replaced |
 | `GET /healthz` | anyone | Whether the server is ready |
 
-### Sending a file again
+## Limits and speed
 
-An upload gets 409 `outdated_file`, and nothing is saved, if the team already has those very bytes
-for that figure, from any release, and no such copy is current in the upload's release. The picture
-that it would replace counts as a copy, and the messages that it names make no difference. The
-figure's review says why. If the old file is right, as when a table's typo was mended, send it with
-`confirm=true`.
+NOTES.md lists the limits, and test/largest.py sends the largest requests to the built server. These
+times are for four cores:
+- A table of 50,000 messages is saved in about a second.
+- A manifest of 5,000 pictures with 200 messages each takes about 4 seconds.
+- An upload for a figure that has 1,000 such pictures takes under half a second.
+- With 500 languages, the slowest adoption takes about 30 ms.
+- A manifest of 5,000 stopgaps with 200 changes each, behind 999 full barred lists, is 155 MB and
+  takes about 9 seconds. Barred lists are kept in memory, and there the server peaks at 1.8 GB.
 
-Where a copy is current, the file may be sent again with any messages, and needs no `confirm`. Take
-care: leaving one out can make it current in a release that has reworded or barred that message.
+That last case is slow/many_stopgaps.py. Beside it, slow/long_reads.py tries reads that end near the
+usual CPU limit. Each takes over a minute, so run them by hand, as in `slow/long_reads.py tmp/main`.
 
-The service can't read a picture. So a file isn't recognized once it's re-encoded, or no longer
-stored, or sent for another figure or language.
+## What's proved, and what's only tested
 
-## What's proved
+In short, it's proved that:
+- A manual gets the nearest current picture along its chain, labeled with its real language.
+- An outdated picture is only chosen as a labeled stopgap, when nothing is current. A barred one isn't.
+- A retake list has just the figures that the team has no current picture of, with the most pages first.
+- No fallback chain loops.
+- Only a language's team changes its pictures, and only coordinators change the languages, releases,
+  pages, tables and barred lists.
 
-The numbers are those of the rules in NOTES.md. "Earlier" and "later" go by the order of
-`GET /releases`.
+It's only tested that requests are read and replies are written correctly, that uploads survive crashes
+and races, and that the rules on accounts and administrators hold.
+
+Nothing checks that a picture really shows the messages that its translator named, or shows them as
+its release's table words them. So an outdated file counts as current if it's confirmed or isn't
+recognized, or if its list leaves out the message that changed.
+
+`stet prove --thorough` checks the proofs, and `stet test --thorough --scripts` runs the tests. The rest
+of this page has the details. Its numbers are those of the rules in NOTES.md, and "earlier" and "later"
+go by the order of `GET /releases`.
+
+### The proofs
 
 What's stored:
 - An uploaded table is stored exactly, and nothing is left of the one that it replaces. No other
@@ -195,12 +299,11 @@ Which picture is chosen, by a manifest or by a download of `…/figures/:figure`
   language's, it's the release's own, or else the latest earlier one, or else the next later one.
   There's none only if nothing along the chain is current.
 - (9, 10, 11) There's a stopgap just when nothing along the chain is current, and some picture along
-  it *qualifies*: it's from the requested release or an earlier one, and is neither superseded nor
-  barred. A download gives it only to a builder who asks for stopgaps.
+  it qualifies. A download gives it only to a builder who asks for stopgaps.
 - The stopgap comes from the first language that has a picture which qualifies. Among that
   language's, the fewest changes win, and then the latest release.
-- A stopgap always has a change, and never in a message that the requested release lists as barred.
-- (17) Nor does it have one in a message that's listed by any release after its own, up to the
+- (10) A stopgap always has a change, and never in a message that the requested release lists as barred.
+- (10) Nor does it have one in a message that's listed by any release after its own, up to the
   requested one.
 - While nothing changes, a download chooses the very picture or stopgap that the manifest lists, and
   finds none just when the manifest has none.
@@ -224,14 +327,15 @@ For every route:
 - (12) A change that adds a language never replaces or removes a fallback.
 - (5) Nobody outside a language's team can add, replace or remove its pictures. But a coordinator may
   put anyone on a team, including themselves.
-- (5, 10) Only coordinators alter languages, teams, releases, pages, tables and barred lists, except
+- (5) Only coordinators alter languages, teams, releases, pages, tables and barred lists, except
   that a member can take themselves off their teams, by deleting their account.
 - (14) Releases are never reordered or removed.
 - No two releases have the same place in the order, and each picture's and bar's release exists.
 
-The server also checks the parts of rules 5, 10, 12 and 14 in that last list at every change.
+The server also checks the parts of rules 5, 12 and 14 in that last list at every change.
 
 ### Where the proofs stop
+
 - They take the store and sign-in on trust, and that the server's library runs the function that a
   route gives it and hands back that function's result.
 - They begin with a request that has been parsed, and end with a change to the store, a record to
@@ -241,7 +345,7 @@ The server also checks the parts of rules 5, 10, 12 and 14 in that last list at 
 - The rules on loops and on releases are proved from an empty store, and so is what rests on them.
   Nothing checks data that was written some other way.
 
-## What's only tested
+### What's only tested
 
 - That requests are routed and parsed as sent, that replies have the chosen bytes and the right
   JSON, and that a label's `url` leads to its route. src/model.tests compares every manifest,
@@ -254,9 +358,10 @@ The server also checks the parts of rules 5, 10, 12 and 14 in that last list at 
 - That `GET /releases` lists releases in their order, and that an unknown `after` is refused. Whatever
   fails, a release is added in its place or not at all.
 - (15) Who appoints and dismisses whom. src/teams.tests compares that with a plain model, over drawn
-  histories of administrators.
+  histories of administrators. A dismissal undoes no appointment.
 - (16) `DELETE /me` needs the right password, at any age of the session. The compiler checks that no
-  other route deletes an account.
+  other route deletes an account. Logging out ends just that session.
+- That a picture stays when its translator leaves, or the pages drop its figure.
 - (7) Under crashes, power loss and a full disk, an upload of a picture, a table, pages or a barred
   list is saved whole or not at all, and is kept once acknowledged.
 - Races: a download with a replacement or a removal that moves it to another language, uploads with
@@ -267,16 +372,3 @@ The server also checks the parts of rules 5, 10, 12 and 14 in that last list at 
   loop; that a team gets and loses the member whom a coordinator named; which tags are accepted; the
   order of a manifest's figures and of a retake's pages; that other refusals come before
   `outdated_file`; a barred list's limit and repeats, and reading it back; and reviews.
-
-Not checked at all: that a picture really shows the messages that its translator named, or shows them
-as its release's table words them. So an outdated file counts as current if it's confirmed or isn't
-recognized, or if its list leaves out the message that changed.
-
-test/largest.py sends the largest requests to the built server. On four cores, a table of 50,000
-messages is saved in about a second, and a manifest of 5,000 pictures with 200 messages each takes
-about 4 seconds. An upload for a figure that has 1,000 such pictures takes under half a second.
-With 500 languages, the slowest adoption takes about 30 ms.
-The gate doesn't run the scripts in slow/. long_reads.py tries reads that end near the usual CPU limit.
-many_stopgaps.py asks for a manifest of 5,000 stopgaps with 200 changes each, behind 999 full barred
-lists. That's 155 MB, and takes about 9 seconds. Barred lists are kept in memory, and there the
-server peaks at 1.8 GB.
