@@ -317,7 +317,7 @@ What builders and teams are told:
 - A download by a `url` finds the picture that it names just when that still has the hash. It may be
   outdated or barred by then.
 - A team's removal by a `url` succeeds just when the picture still has the hash, and removes no other.
-- (6, 9) A retake list has just the release's figures that lack a current picture in that language,
+- (6) A retake list has just the release's figures that lack a current picture in that language,
   once each. Those on the most pages come first, and ties go by name.
 - Each retake has its figure's `pages` and the right `reason`. Its `substitute` is the nearest language
   that has a current picture, and its `stopgap` is the language of the figure's stopgap.
