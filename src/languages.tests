@@ -1,6 +1,6 @@
 import tasks
 import server/scenarios { anonymous, kill, start }
-import ./scenes { add_language, log_in, sign_up, with_admin, with_server }
+import ./scenes { add_language, log_in, post_language, sign_up, with_admin, with_server }
 
 with scenarios
 
@@ -36,7 +36,7 @@ test "of all the ways to arrange and repeat a tag's subtags, only the standard o
     subtags = ["", "-Latn", "-ES", "-419", "-valencia"]
     tags = subtags.flat_map(a => subtags.flat_map(b => subtags.map(c => "ca{a}{b}{c}")))
     for tag in Set.of(tags) {
-      reply = admin.post("/languages", json.object().put("tag", tag).put("name", "Català").finish())
+      reply = post_language(admin, tag)
       expect (tag, reply.status()) == (tag, if standard.has(tag) { 201 } else { 400 })
     }
   })

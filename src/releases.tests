@@ -13,7 +13,7 @@ test "releases are listed by their places, and not by their names" {
   with_admin(admin => {
     for name in ["9", "10"] { add_release(admin, name, `{}`) }
     expect admin.post("/releases", `{"name":"9"}`).text_at("error") == "exists"
-    expect anonymous().get("/releases").json_at("releases") == `["9","10"]`
+    expect listed() == `["9","10"]`
   })
 }
 

@@ -22,7 +22,7 @@ fn sample() -> State {
 // Returns whether the rules let `user_id` make this edit to the sample. Cora is a coordinator.
 fn is_allowed(user_id: Str, make_edit: fn(edit State)) -> Bool {
   before = sample()
-  role = if user_id == "cora" { access.coordinator_role } else { 0 }
+  role = if user_id == "cora" { access.coordinator_role } else { access.member_role }
   var after = copy before, tx = saved_state.fake_tx(user_id, Moment.epoch(), role)
   make_edit(edit after)
   saved_state.run_rules(before, after, edit tx)
