@@ -98,20 +98,7 @@ pub fn barred_by(state: State, edit cache: BarCache, release: Text, chosen: Choi
   }
 
   var latest: Text? = none
-  for at, shown in chosen.picture.wording {
-    invariant every i in 0..at {
-      every name: Text {
-        done = chosen.picture.wording[i]
-        if is_bar_in_force(state, release, done.id, name)
-            and position_of(state, chosen.taken_in) <= position_of(state, name)
-            and differs(state, release, chosen.language, done)
-            and (position_of(state, chosen.taken_in) < position_of(state, name)
-              or differs(state, chosen.taken_in, chosen.language, done)) {
-          latest is some(by) and position_of(state, name) <= position_of(state, by)
-        }
-      }
-    }
-
+  for shown in chosen.picture.wording {
     by = latest_bar(state, edit cache, release, shown.id) else continue
     if position(state, by) < position(state, latest else chosen.taken_in) { continue }
     is_later = position(state, by) > position(state, chosen.taken_in)

@@ -40,6 +40,8 @@ pub fn first_with_more(choices: [Choice]) -> List<Size?> {
   for at, choice in choices {
     invariant found.size == at
     invariant are_sound(sightings, choices, at)
+
+    // Each message of an earlier picture was sighted in that one or before it.
     invariant every i in 0..at { is_sighted(choices[i].picture, sightings, i) }
     invariant every id: Text {
       if seen.has(id) {
